@@ -1,0 +1,149 @@
+// One physical copy: where it is, who it's set aside for, and everywhere that it has been.
+// It's called a Book because `copy` is a reserved word.
+
+import ./ids { BorrowerId, BranchId, CopyId, Day }
+
+pub data Leg { from: BranchId, to: BranchId }
+
+pub type Place =
+  | shelf(BranchId)
+  | hold_shelf(BranchId)
+  | dock(Leg)  // It's waiting at `from` for room in a van.
+  | van(Leg)
+  | loan(BorrowerId)
+
+// A copy came to this place on this day.
+pub data Step { day: Day, place: Place }
+
+// The reservation that a copy is set aside for.
+pub data Hold { borrower: BorrowerId, pickup: BranchId }
+
+// Returns the branch whose building the place is in.
+pub fn Place.branch(self) -> BranchId? {
+  match self {
+    :shelf(branch) | :hold_shelf(branch) => branch
+    :dock(leg) => leg.from
+    :van(_) | :loan(_) => none
+  }
+}
+
+// Whether a real book could go straight from one place to the other.
+spec fn can_follow(before: Place, after: Place) -> Bool {
+  match after {
+    :loan(_) => before is :shelf(_) | :hold_shelf(_)
+    :van(leg) => before == :shelf(leg.from) or before == :dock(leg)
+    :shelf(branch) | :hold_shelf(branch) => can_reach(before, branch)
+    :dock(leg) => can_reach(before, leg.from)
+  }
+}
+
+spec fn can_reach(place: Place, branch: BranchId) -> Bool {
+  match place {
+    :loan(_) => true
+    :van(leg) => leg.to == branch
+    :shelf(here) | :hold_shelf(here) => here == branch
+    :dock(leg) => leg.from == branch
+  }
+}
+
+// A reserved copy is at its pickup branch or on the way, and the hold shelf has no others. A van
+// can't turn around, so it may be going anywhere.
+spec fn suits(place: Place, hold: Hold?) -> Bool {
+  match place {
+    :shelf(_) | :loan(_) => hold is none
+    :hold_shelf(branch) => hold is some(held) and held.pickup == branch
+    :dock(leg) => if hold is some(held) { held.pickup == leg.to }
+    :van(_) => true
+  }
+}
+
+pub type Book {
+  pub readonly id: CopyId,
+  pub readonly home: BranchId,
+  // A copy that floats stays where it's returned. Any other is sent home.
+  floats: Bool,
+  pub readonly place: Place,
+  pub readonly since: Day = 0,
+  pub readonly hold: Hold? = none,
+  earlier: List<Step> = [],
+}
+  claim suits(@place, @hold)
+  // Its travels have no gaps, and lead to where it is now.
+  claim every i in 1..@earlier.size { can_follow(@earlier[i - 1].place, @earlier[i].place) }
+  claim if @earlier.last() is some(step) { can_follow(step.place, @place) }
+
+pub fn Book.new(id: CopyId, home: BranchId, floats: Bool) -> Book {
+  claim result.place == :shelf(home)
+
+  Book { id, home, floats, place: :shelf(home) }
+}
+
+pub fn Book.travels(self) -> List<Step> {
+  claim result.last() == Step { day: @since, place: @place }
+  claim every i in 1..result.size { can_follow(result[i - 1].place, result[i].place) }
+
+  @earlier + [Step { day: @since, place: @place }]
+}
+
+// Whether a reservation could have this copy tonight.
+pub fn Book.is_free(self) -> Bool { @hold is none and @place is :shelf(_) | :dock(_) }
+
+pub fn Book.lend(edit self, borrower: BorrowerId, today: Day) {
+  // Nobody borrows a copy that's set aside for someone else.
+  proved require match @hold {
+    some(hold) => hold.borrower == borrower and @place is :hold_shelf(_)
+    none => @place is :shelf(_)
+  }
+
+  claim @place == :loan(borrower) and @hold is none
+
+  @move_to(:loan(borrower), none, today)
+}
+
+// Decides where a copy goes next, now that it's in a librarian's hands at this branch.
+pub fn Book.route(edit self, branch: BranchId, hold: Hold?, today: Day) {
+  proved require can_reach(@place, branch)
+  claim @hold == hold and @place.branch() == branch
+
+  place: Place = match hold {
+    some(held) if held.pickup == branch => :hold_shelf(branch)
+    some(held) => :dock(Leg { from: branch, to: held.pickup })
+    none if @floats or @home == branch => :shelf(branch)
+    none => :dock(Leg { from: branch, to: @home })
+  }
+
+  // A copy that still needs the same van keeps its turn for it.
+  if place is :dock(_) and place == @place { @hold = hold } else { @move_to(place, hold, today) }
+}
+
+// Sets the copy aside for another reservation, or for none. One in a van is routed when it arrives.
+pub fn Book.reassign(edit self, hold: Hold?, today: Day) {
+  proved require @place is not :loan(_)
+  claim @hold == hold
+
+  if @place.branch() is some(branch) { @route(branch, hold, today) } else { @hold = hold }
+}
+
+pub fn Book.load(edit self, leg: Leg, today: Day) {
+  require @place == :shelf(leg.from) or @place == :dock(leg)
+  claim @place == :van(leg) and @hold == old @hold
+
+  @move_to(:van(leg), @hold, today)
+}
+
+// Does nothing unless the copy is in a van.
+pub fn Book.unload(edit self, today: Day) {
+  claim @hold == old @hold and @place is not :van(_)
+
+  if @place is :van(leg) { @route(leg.to, @hold, today) }
+}
+
+fn Book.move_to(edit self, place: Place, hold: Hold?, today: Day) {
+  proved require can_follow(@place, place) and suits(place, hold)
+  claim @place == place and @hold == hold and @since == today
+
+  @earlier.push(Step { day: @since, place: @place })
+  @place = place
+  @hold = hold
+  @since = today
+}

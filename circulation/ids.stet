@@ -1,0 +1,10 @@
+// The caller keeps the catalog, so everything here is known only by its position, counted from 0,
+// in the list that the caller supplied.
+
+pub type BranchId = distinct Int
+pub type TitleId = distinct Int
+pub type CopyId = distinct Int
+pub type BorrowerId = distinct Int
+
+// Days are counted from 0, the day on which every copy starts on its home branch's shelf.
+pub type Day = Int

@@ -1,0 +1,130 @@
+// A title's copies, and the line of readers who have reserved it. No copy can fill another title's
+// reservation, so every rule about who gets which copy is in this module.
+
+import ./book { Book, Hold }
+import ./ids { BorrowerId, BranchId, CopyId, Day }
+import ./refusal { Refusal }
+
+// A copy's position among its title's books.
+pub type Slot = Size
+
+pub type Status = waiting | filled(Slot)
+
+pub data Reservation { hold: Hold, waiting_since: Day, status: Status = :waiting }
+
+pub type Title {
+  pub readonly books: List<Book> = [],
+  // The open reservations, oldest first.
+  pub readonly line: List<Reservation> = [],
+}
+  // A reader is in line at most once.
+  claim every j in 0..@line.size {
+    every i in 0..j { @line[i].hold.borrower != @line[j].hold.borrower }
+  }
+  // Reservations and copies agree about who has which.
+  claim every reservation in @line {
+    if reservation.status is :filled(slot) {
+      slot < @books.size and @books[slot].hold == reservation.hold
+    }
+  }
+  claim every slot, book in @books {
+    if book.hold is some(hold) {
+      any reservation in @line {
+        reservation.hold == hold and reservation.status == :filled(slot)
+      }
+    }
+  }
+
+pub fn Title.new() -> Title { Title {} }
+
+pub fn Title.add_book(edit self, id: CopyId, home: BranchId, floats: Bool) -> Slot {
+  @books.push(Book.new(id, home, floats))
+  @books.size - 1
+}
+
+pub fn Title.position_of(self, borrower: BorrowerId) -> Size? {
+  @line.find_where(reservation => reservation.hold.borrower == borrower)
+}
+
+pub fn Title.reserve(edit self, hold: Hold, today: Day) fails Refusal {
+  claim fails == (old @books.is_empty() or (old self).position_of(hold.borrower) is not none)
+  claim if fails { self == old self }
+  claim if succeeds {
+    @line == old @line + [Reservation { hold, waiting_since: today }]
+  }
+
+  if @books.is_empty() { fail :no_copies }
+  if @position_of(hold.borrower) is not none { fail :already_reserved }
+  @line.push(Reservation { hold, waiting_since: today })
+}
+
+// Lends a copy from the open shelves.
+pub fn Title.lend(edit self, slot: Slot, borrower: BorrowerId, today: Day) fails Refusal {
+  require slot < @books.size
+  claim succeeds == ((old @books)[slot].place is :shelf(_))
+  claim if (old @books)[slot].hold is not none { fails }
+  claim if fails { self == old self } else { @books[slot].place == :loan(borrower) }
+
+  if @books[slot].place is not :shelf(_) { fail :not_on_shelf }
+  @books[slot].lend(borrower, today)
+}
+
+pub fn Title.take_back(edit self, slot: Slot, branch: BranchId, today: Day) fails Refusal {
+  require slot < @books.size
+  claim succeeds == ((old @books)[slot].place is :loan(_))
+  claim if fails { self == old self }
+  claim if succeeds { goes_to_oldest(old @line, @line, slot) }
+
+  // It never goes back on the open shelves while somebody is waiting.
+  claim if succeeds and @books[slot].hold is none { nobody_waits(@line) }
+
+  if @books[slot].place is not :loan(_) { fail :not_on_loan }
+  @books[slot].route(branch, offer(edit @line, slot), today)
+}
+
+pub data Collected { id: CopyId, pickup: BranchId, days_waited: Int }
+
+// Lends a reader the copy that's on the hold shelf for them, which ends their reservation.
+pub fn Title.collect(edit self, borrower: BorrowerId, today: Day) -> Collected fails Refusal {
+  claim if fails { self == old self }
+
+  position = @position_of(borrower) else fail :not_reserved
+  Reservation { hold, waiting_since, status } = @line[position]
+  :filled(slot) = status else fail :not_ready
+  if @books[slot].place is not :hold_shelf(_) { fail :not_ready }
+
+  days_waited = @books[slot].since - waiting_since
+  _ = @line.remove(position)
+  @books[slot].lend(borrower, today)
+  Collected { id: @books[slot].id, pickup: hold.pickup, days_waited }
+}
+
+// No reader ever ties up two copies of a title.
+pub proof fn one_copy_each(title: Title, a: Slot, b: Slot) {
+  require a < b < title.books.size
+  claim if title.books[a].hold is some(first) and title.books[b].hold is some(second) {
+    first.borrower != second.borrower
+  }
+}
+
+spec fn nobody_waits(line: [Reservation]) -> Bool {
+  every reservation in line { reservation.status is not :waiting }
+}
+
+// The first reservation that was waiting now has this copy, and the line is otherwise the same.
+spec fn goes_to_oldest(before: [Reservation], after: [Reservation], slot: Slot) -> Bool {
+  after.size == before.size and every i, was in before {
+    if was.status is :waiting and every j in 0..i { before[j].status is not :waiting } {
+      after[i] == Reservation { ..was, status: :filled(slot) }
+    } else {
+      after[i] == was
+    }
+  }
+}
+
+// Gives a copy to the oldest reservation that's waiting, and returns the hold to put on the copy.
+fn offer(edit line: List<Reservation>, slot: Slot) -> Hold? {
+  edit oldest = try line.first_where(reservation => reservation.status is :waiting)
+  oldest.status = :filled(slot)
+  oldest.hold
+}

@@ -1,0 +1,56 @@
+import ./book { Leg }
+
+const north = BranchId(0)
+const south = BranchId(1)
+const ann = BorrowerId(0)
+const bo = BorrowerId(1)
+const cy = BorrowerId(2)
+const walk_in = BorrowerId(9)
+
+fn shelved_at(homes: [BranchId]) -> Title {
+  var title = Title.new()
+  for id, home in homes { _ = title.add_book(CopyId(id), home, floats: true) }
+  title
+}
+
+// Both copies are out, and Ann, Bo and Cy have reserved the title in that order, on day 1.
+fn in_demand() -> Title {
+  var title = shelved_at([north, north])
+  for slot in 0..2 { title.lend(slot, walk_in, 0) }
+  for borrower in [ann, bo, cy] { title.reserve(Hold { borrower, pickup: north }, 1) }
+  title
+}
+
+fn Title.statuses(self) -> List<Status> { @line.map(reservation => reservation.status) }
+
+test "returned copies go to the line in order, wherever they're returned" {
+  var title = in_demand()
+  title.take_back(1, south, 3)
+  title.take_back(0, north, 4)
+  expect title.statuses() == [:filled(1), :filled(0), :waiting]
+  expect title.books[1].place == :dock(Leg { from: south, to: north })
+  expect title.books[0].place == :hold_shelf(north)
+}
+
+test "a reader's wait ends when the copy reaches the hold shelf" {
+  var title = in_demand()
+  title.take_back(1, north, 4)
+  expect title.collect(ann, 6) == Collected { id: CopyId(1), pickup: north, days_waited: 3 }
+  expect title.books[1].place == :loan(ann) and title.position_of(ann) is none
+}
+
+test "nobody gets a copy that isn't ready for them" {
+  var title = in_demand()
+  title.take_back(0, north, 2)
+  title.take_back(1, south, 2)
+  expect title.lend(0, walk_in, 2) fails :not_on_shelf
+  expect title.collect(each(bo, cy), 2) fails :not_ready
+  expect title.collect(walk_in, 2) fails :not_reserved
+  expect title.take_back(0, north, 2) fails :not_on_loan
+}
+
+test "a reader can't join a line twice, or wait for a title that has no copies" {
+  var title = in_demand(), missing = Title.new()
+  expect title.reserve(Hold { borrower: bo, pickup: south }, 2) fails :already_reserved
+  expect missing.reserve(Hold { borrower: bo, pickup: south }, 2) fails :no_copies
+}

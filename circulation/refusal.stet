@@ -3,6 +3,8 @@ pub type Refusal =
   | no_copies
   | already_reserved
   | not_reserved
+  | already_paused
+  | not_paused
   | not_ready
   | not_on_shelf
   | not_on_loan

@@ -8,9 +8,17 @@ import ./refusal { Refusal }
 // A copy's position among its title's books.
 pub type Slot = Size
 
-pub type Status = waiting | filled(Slot)
+pub type Status =
+  | waiting  // It's active, and still lacks a copy.
+  | paused(Day)
+  | filled(Slot)
 
-pub data Reservation { hold: Hold, waiting_since: Day, status: Status = :waiting }
+pub data Reservation {
+  hold: Hold,
+  // The day it was placed, moved later by the length of each finished pause.
+  waiting_since: Day,
+  status: Status = :waiting,
+}
 
 pub type Title {
   pub readonly books: List<Book> = [],
@@ -99,12 +107,67 @@ pub fn Title.collect(edit self, borrower: BorrowerId, today: Day) -> Collected f
   Collected { id: @books[slot].id, pickup: hold.pickup, days_waited }
 }
 
+// Lets others go ahead for now. A copy that was set aside goes to the next in line.
+pub fn Title.pause(edit self, borrower: BorrowerId, today: Day) fails Refusal {
+  claim succeeds == any reservation in old @line {
+    reservation.hold.borrower == borrower and reservation.status is not :paused(_)
+  }
+
+  claim if fails { self == old self }
+  claim same_order(old @line, @line)
+  claim if succeeds { @status_of(borrower) == :paused(today) }
+
+  position = @position_of(borrower) else fail :not_reserved
+  status = @line[position].status
+  if status is :paused(_) { fail :already_paused }
+
+  @line[position].status = :paused(today)
+  if status is :filled(slot) { @books[slot].reassign(offer(edit @line, slot), today) }
+}
+
+pub fn Title.resume(edit self, borrower: BorrowerId, today: Day) fails Refusal {
+  claim succeeds == ((old self).status_of(borrower) is some(:paused(_)))
+  claim if fails { self == old self }
+  claim same_order(old @line, @line) and @books == old @books
+  claim if succeeds { @status_of(borrower) == :waiting }
+
+  position = @position_of(borrower) else fail :not_reserved
+  edit reservation = @line[position]
+  :paused(since) = reservation.status else fail :not_paused
+  reservation.waiting_since += today - since
+  reservation.status = :waiting
+}
+
+// Ends a reservation, and returns what it was. Its copy goes to the next in line.
+pub fn Title.cancel(edit self, borrower: BorrowerId, today: Day) -> Hold fails Refusal {
+  claim if fails { self == old self }
+
+  @withdraw(@position_of(borrower) else fail :not_reserved, today)
+}
+
+fn Title.withdraw(edit self, position: Size, today: Day) -> Hold {
+  require position < @line.size
+  claim same_order((old @line)[..position] + (old @line)[position + 1..], @line)
+
+  Reservation { hold, status, .. } = @line.remove(position)
+  if status is :filled(slot) { @books[slot].reassign(offer(edit @line, slot), today) }
+  hold
+}
+
 // No reader ever ties up two copies of a title.
 pub proof fn one_copy_each(title: Title, a: Slot, b: Slot) {
   require a < b < title.books.size
   claim if title.books[a].hold is some(first) and title.books[b].hold is some(second) {
     first.borrower != second.borrower
   }
+}
+
+spec fn Title.status_of(self, borrower: BorrowerId) -> Status? {
+  @line.first_where(reservation => reservation.hold.borrower == borrower)?.status
+}
+
+spec fn same_order(before: [Reservation], after: [Reservation]) -> Bool {
+  after.size == before.size and every i, was in before { after[i].hold == was.hold }
 }
 
 spec fn nobody_waits(line: [Reservation]) -> Bool {

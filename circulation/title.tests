@@ -54,3 +54,37 @@ test "a reader can't join a line twice, or wait for a title that has no copies" 
   expect title.reserve(Hold { borrower: bo, pickup: south }, 2) fails :already_reserved
   expect missing.reserve(Hold { borrower: bo, pickup: south }, 2) fails :no_copies
 }
+
+test "a paused reader is passed over, and is first again when they resume" {
+  var title = in_demand()
+  title.pause(ann, 2)
+  title.take_back(0, north, 3)
+  title.resume(ann, 7)
+  expect title.statuses() == [:waiting, :filled(0), :waiting]
+  title.take_back(1, north, 9)
+  expect title.statuses() == [:filled(1), :filled(0), :waiting]
+
+  // She reserved it on day 1, and five of the days since then were paused.
+  expect title.collect(ann, 9).days_waited == 3
+}
+
+test "pausing or canceling hands a copy to the next in line" {
+  var title = in_demand()
+  title.take_back(0, north, 2)
+  title.pause(ann, 3)
+  expect title.statuses() == [:paused(3), :filled(0), :waiting]
+  _ = title.cancel(bo, 4)
+  expect title.statuses() == [:paused(3), :filled(0)]
+  _ = title.cancel(cy, 5)
+  expect title.books[0].place == :shelf(north)
+}
+
+test "only an active reservation can be paused, and only a paused one resumed" {
+  var title = in_demand()
+  title.pause(ann, 2)
+  expect title.pause(ann, 3) fails :already_paused
+  expect title.resume(bo, 3) fails :not_paused
+  expect title.pause(walk_in, 3) fails :not_reserved
+  expect title.resume(walk_in, 3) fails :not_reserved
+  expect title.cancel(walk_in, 3) fails :not_reserved
+}

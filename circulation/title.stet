@@ -1,7 +1,7 @@
 // A title's copies, and the line of readers who have reserved it. No copy can fill another title's
 // reservation, so every rule about who gets which copy is in this module.
 
-import ./book { Book, Hold }
+import ./book { Book, Hold, Leg }
 import ./ids { BorrowerId, BranchId, CopyId, Day }
 import ./refusal { Refusal }
 
@@ -145,6 +145,74 @@ pub fn Title.cancel(edit self, borrower: BorrowerId, today: Day) -> Hold fails R
   @withdraw(@position_of(borrower) else fail :not_reserved, today)
 }
 
+// Ends the oldest reservation whose copy has had all its days on the hold shelf, if there is one.
+pub fn Title.expire_one(edit self, hold_days: Int, today: Day) -> Hold? {
+  claim match result {
+    some(hold) => any book in old @books {
+      book.hold == hold and book.place is :hold_shelf(_) and today - book.since >= hold_days
+    }
+    none => self == old self and every book in @books {
+      if book.place is :hold_shelf(_) { today - book.since < hold_days }
+    }
+  }
+
+  claim if result is some(hold) { @status_of(hold.borrower) is none }
+  claim if result is not none { @line.size == old @line.size - 1 }
+
+  position = try @line.find_where(reservation => {
+    :filled(slot) = reservation.status else return false
+    @books[slot].place is :hold_shelf(_) and today - @books[slot].since >= hold_days
+  })
+
+  @withdraw(position, today)
+}
+
+// Gives the waiting reservations, oldest first, the copies that nobody else has.
+pub fn Title.fill(edit self, today: Day) {
+  claim same_order(old @line, @line) and filled_in_turn(old @line, @line)
+
+  // No copy is left idle while a reader waits for it.
+  claim nobody_waits(@line)
+    or every book in @books { book.hold is not none or book.place is :loan(_) | :van(_) }
+
+  for position in 0..@line.size {
+    invariant same_order(old @line, @line) and filled_in_turn(old @line, @line)
+    invariant every i in 0..position { @line[i].status is not :waiting }
+
+    Reservation { hold, status, .. } = @line[position]
+    if status is not :waiting { continue }
+    slot = best_free_copy(@books, hold.pickup) else return
+    @line[position].status = :filled(slot)
+    @books[slot].reassign(hold, today)
+  }
+}
+
+// A copy at the pickup branch needs no van. Otherwise the one that has sat the longest is best.
+fn best_free_copy(books: [Book], pickup: BranchId) -> Slot? {
+  claim match result {
+    some(slot) => slot < books.size and books[slot].is_free()
+    none => every book in books { not book.is_free() }
+  }
+
+  slot =
+    try books.find_min_by(book => (not book.is_free(), book.place.branch() != pickup, book.since))
+  if books[slot].is_free() { slot } else { none }
+}
+
+pub fn Title.load(edit self, slot: Slot, leg: Leg, today: Day) {
+  require slot < @books.size
+  require @books[slot].place == :shelf(leg.from) or @books[slot].place == :dock(leg)
+  claim @line == old @line
+
+  @books[slot].load(leg, today)
+}
+
+pub fn Title.unload_vans(edit self, today: Day) {
+  claim @line == old @line
+
+  for slot in 0..@books.size { @books[slot].unload(today) }
+}
+
 fn Title.withdraw(edit self, position: Size, today: Day) -> Hold {
   require position < @line.size
   claim same_order((old @line)[..position] + (old @line)[position + 1..], @line)
@@ -168,6 +236,16 @@ spec fn Title.status_of(self, borrower: BorrowerId) -> Status? {
 
 spec fn same_order(before: [Reservation], after: [Reservation]) -> Bool {
   after.size == before.size and every i, was in before { after[i].hold == was.hold }
+}
+
+// Only waiting reservations were given a copy, and none went ahead of one that still waits.
+spec fn filled_in_turn(before: [Reservation], after: [Reservation]) -> Bool {
+  after.size == before.size and every i, was in before {
+    after[i] == was
+      or (was.status is :waiting
+        and after[i].status is :filled(_)
+        and every j in 0..i { after[j].status is not :waiting })
+  }
 }
 
 spec fn nobody_waits(line: [Reservation]) -> Bool {

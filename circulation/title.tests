@@ -88,3 +88,37 @@ test "only an active reservation can be paused, and only a paused one resumed" {
   expect title.resume(walk_in, 3) fails :not_reserved
   expect title.cancel(walk_in, 3) fails :not_reserved
 }
+
+test "a reservation takes a copy at its own branch, or else the one that has sat the longest" {
+  var title = shelved_at([north, north, south])
+  for (slot, branch) in [(0, north), (2, south)] {
+    title.lend(slot, walk_in, 1)
+    title.take_back(slot, branch, 2)
+  }
+
+  for borrower in [ann, bo] { title.reserve(Hold { borrower, pickup: south }, 3) }
+  title.fill(3)
+  expect title.statuses() == [:filled(2), :filled(1)]
+}
+
+test "filling skips a paused reader, and stops when the copies run out" {
+  var title = shelved_at([north])
+  for borrower in [ann, bo, cy] { title.reserve(Hold { borrower, pickup: north }, 0) }
+  title.pause(ann, 0)
+  title.fill(0)
+  expect title.statuses() == [:paused(0), :filled(0), :waiting]
+}
+
+test "a copy's days on the hold shelf start when its van arrives" {
+  var title = in_demand()
+  title.take_back(0, south, 2)
+  title.load(0, Leg { from: south, to: north }, 9)
+  expect title.expire_one(3, 9) is none
+  title.unload_vans(10)
+  expect title.expire_one(3, 12) is none
+  expect title.expire_one(3, 13) == Hold { borrower: ann, pickup: north }
+
+  // Bo is next, and gets three days too.
+  expect title.statuses() == [:filled(0), :waiting]
+  expect title.expire_one(3, 15) is none
+}

@@ -1,1 +1,105 @@
 // Circulates invented library copies through loans, reservations and van runs.
+//
+// This file has the library system's state, and what a reader can do at a desk.
+
+import ./circulation/book { Book, Hold, Step }
+import ./circulation/city { Branch, City, CityProblem, Policy }
+import ./circulation/ids { BorrowerId, BranchId, CopyId, Day, TitleId }
+import ./circulation/refusal { Refusal }
+import ./circulation/title { Slot, Title }
+
+// Which title's books a copy is among. It never changes, wherever the copy goes.
+type Listing { title: Size, slot: Slot }
+
+// A city's branches and everything that circulates among them.
+pub type Library {
+  policy: Policy,
+  branches: List<Branch>,
+  titles: List<Title>,
+  listings: List<Listing>,
+  borrower_count: Size,
+  today: Day = 0,
+}
+
+// Starts on day 0, with each copy on the shelf at its home branch.
+export fn Library.new(city: City, policy: Policy) -> Library fails CityProblem {
+  city.validate()
+
+  var titles = List.filled(city.title_count, Title.new()), listings = List<Listing>()
+  for id, new_copy in city.copies {
+    title = Int(new_copy.title)
+    slot = titles[title].add_book(CopyId(id), new_copy.home, policy.routing.floats)
+    listings.push(Listing { title, slot })
+  }
+
+  Library { policy, branches: city.branches, titles, listings, borrower_count: city.borrower_count }
+}
+
+export fn describe_problem(problem: CityProblem) -> Text { "{problem}" }
+
+// Lends a copy from the open shelves.
+export fn Library.borrow(edit self, borrower: BorrowerId, id: CopyId) fails Refusal {
+  @check_borrower(borrower)
+  Listing { title, slot } = @listing(id)
+  @titles[title].lend(slot, borrower, @today)
+}
+
+// Takes back a copy at any branch. It goes to the oldest active reservation that lacks one.
+export fn Library.return_copy(edit self, id: CopyId, branch: BranchId) fails Refusal {
+  Listing { title, slot } = @listing(id)
+  @check_branch(branch)
+  @titles[title].take_back(slot, branch, @today)
+}
+
+// Puts a reader at the end of a title's line.
+export fn Library.reserve(edit self, borrower: BorrowerId, title: TitleId, pickup: BranchId)
+    fails Refusal {
+  @check_request(borrower, title)
+  @check_branch(pickup)
+  @titles[Int(title)].reserve(Hold { borrower, pickup }, @today)
+}
+
+// Lets others go ahead of a reader, who keeps their place in line.
+export fn Library.pause(edit self, borrower: BorrowerId, title: TitleId) fails Refusal {
+  @check_request(borrower, title)
+  @titles[Int(title)].pause(borrower, @today)
+}
+
+export fn Library.resume(edit self, borrower: BorrowerId, title: TitleId) fails Refusal {
+  @check_request(borrower, title)
+  @titles[Int(title)].resume(borrower, @today)
+}
+
+export fn Library.cancel(edit self, borrower: BorrowerId, title: TitleId) fails Refusal {
+  @check_request(borrower, title)
+  _ = @titles[Int(title)].cancel(borrower, @today)
+}
+
+// Lends a reader the copy that's on the hold shelf for them, and says which it is.
+export fn Library.collect(edit self, borrower: BorrowerId, title: TitleId) -> CopyId fails Refusal {
+  @check_request(borrower, title)
+  @titles[Int(title)].collect(borrower, @today).id
+}
+
+// Every place that a copy has been, in order. The last is where it is now.
+export fn Library.travels(self, id: CopyId) -> List<Step> fails Refusal {
+  Listing { title, slot } = @listing(id)
+  @titles[title].books[slot].travels()
+}
+
+fn Library.listing(self, id: CopyId) -> Listing fails Refusal {
+  @listings.get(Int(id)) else fail :unknown_copy
+}
+
+fn Library.check_branch(self, branch: BranchId) fails Refusal {
+  if not 0 <= Int(branch) < @branches.size { fail :unknown_branch }
+}
+
+fn Library.check_borrower(self, borrower: BorrowerId) fails Refusal {
+  if not 0 <= Int(borrower) < @borrower_count { fail :unknown_borrower }
+}
+
+fn Library.check_request(self, borrower: BorrowerId, title: TitleId) fails Refusal {
+  @check_borrower(borrower)
+  if not 0 <= Int(title) < @titles.size { fail :unknown_title }
+}

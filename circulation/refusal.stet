@@ -1,5 +1,9 @@
 // Why something was refused at the desk. A refused call changes nothing.
 pub type Refusal =
+  | unknown_branch
+  | unknown_title
+  | unknown_copy
+  | unknown_borrower
   | no_copies
   | already_reserved
   | not_reserved

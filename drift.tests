@@ -1,0 +1,62 @@
+import ./circulation/book { Place }
+import ./circulation/city { NewCopy }
+
+const north = BranchId(0)
+const south = BranchId(1)
+const east = BranchId(2)
+const ann = BorrowerId(0)
+const bo = BorrowerId(1)
+const atlas = TitleId(0)
+const novel = TitleId(1)
+const floating = Policy { routing: :float, hold_days: 2, crate_size: 2 }
+
+// Three branches, each with room for four copies and a van of one crate.
+fn town(copies: [(TitleId, BranchId)]) -> City {
+  City {
+    branches: List.filled(3, Branch { shelf_space: 4, van_crates: 1 }),
+    title_count: 2,
+    copies: copies.map(((title, home)) => NewCopy { title, home }),
+    borrower_count: 5,
+  }
+}
+
+fn Library.places(self) -> List<Place> {
+  @listings.map(listing => @titles[listing.title].books[listing.slot].place)
+}
+
+test "a returned copy only goes to a reader of its own title" {
+  var library = Library(town([(novel, north), (atlas, north), (novel, south)]), floating)
+  for id in 0..3 { library.borrow(ann, CopyId(id)) }
+  library.reserve(bo, novel, east)
+  library.return_copy(CopyId(1), east)
+  library.return_copy(CopyId(2), east)
+  expect library.places() == [:loan(ann), :shelf(east), :hold_shelf(east)]
+  expect library.collect(bo, novel) == CopyId(2)
+  expect library.travels(CopyId(2)).map(step => step.place)
+    == [:shelf(south), :loan(ann), :hold_shelf(east), :loan(bo)]
+}
+
+test "a city can't name a title or a branch that it doesn't have" {
+  expect Library(
+    town([(atlas, north), (TitleId(each(-1, 2)), north)]),
+    floating,
+  ) fails :unknown_title(1)
+  expect Library(town([(atlas, BranchId(each(-1, 3)))]), floating) fails :unknown_home(0)
+}
+
+test "an unknown id is refused at the desk" {
+  var library = Library(town([(atlas, north)]), floating)
+  (borrower, id, title, branch) = each((-1, -1, -1, -1), (5, 1, 2, 3))
+  expect library.borrow(BorrowerId(borrower), CopyId(0)) fails :unknown_borrower
+  expect library.borrow(ann, CopyId(id)) fails :unknown_copy
+  expect library.return_copy(CopyId(id), north) fails :unknown_copy
+  expect library.return_copy(CopyId(0), BranchId(branch)) fails :unknown_branch
+  expect library.reserve(BorrowerId(borrower), atlas, north) fails :unknown_borrower
+  expect library.reserve(ann, TitleId(title), north) fails :unknown_title
+  expect library.reserve(ann, atlas, BranchId(branch)) fails :unknown_branch
+  expect library.pause(ann, TitleId(title)) fails :unknown_title
+  expect library.resume(ann, TitleId(title)) fails :unknown_title
+  expect library.cancel(ann, TitleId(title)) fails :unknown_title
+  expect library.collect(ann, TitleId(title)) fails :unknown_title
+  expect library.travels(CopyId(id)) fails :unknown_copy
+}

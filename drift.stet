@@ -2,11 +2,15 @@
 //
 // This file has the library system's state, and what a reader can do at a desk.
 
-import ./circulation/book { Book, Hold, Step }
+part evening
+
+import ./circulation/book { Hold, Leg, Step }
 import ./circulation/city { Branch, City, CityProblem, Policy }
 import ./circulation/ids { BorrowerId, BranchId, CopyId, Day, TitleId }
 import ./circulation/refusal { Refusal }
+import ./circulation/stock { take_stock }
 import ./circulation/title { Slot, Title }
+import ./circulation/van { Van }
 
 // Which title's books a copy is among. It never changes, wherever the copy goes.
 type Listing { title: Size, slot: Slot }

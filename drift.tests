@@ -60,3 +60,47 @@ test "an unknown id is refused at the desk" {
   expect library.collect(ann, TitleId(title)) fails :unknown_title
   expect library.travels(CopyId(id)) fails :unknown_copy
 }
+
+fn Library.end_days(edit self, days: Size) {
+  for _ in 0..days { @end_day() }
+}
+
+test "a reserved copy rides the van for a day, waits its days, and then stays where it expired" {
+  var library = Library(town([(atlas, north)]), floating)
+  library.reserve(ann, atlas, south)
+  library.end_days(5)
+  leg = Leg { from: north, to: south }
+  expect library.travels(CopyId(0)) == [
+    Step { day: 0, place: :shelf(north) },
+    Step { day: 0, place: :dock(leg) },
+    Step { day: 0, place: :van(leg) },
+    Step { day: 1, place: :hold_shelf(south) },
+    Step { day: 3, place: :shelf(south) },
+  ]
+
+  expect library.day() == 5
+  expect library.collect(ann, atlas) fails :not_reserved
+}
+
+test "an expired copy catches the same evening's van to the next reader" {
+  var library = Library(town([(atlas, north)]), floating)
+  library.reserve(ann, atlas, north)
+  library.reserve(bo, atlas, east)
+  library.end_days(3)
+  expect library.places() == [:van(Leg { from: north, to: east })]
+}
+
+test "what doesn't fit in the van goes home on a later one" {
+  copies = List.filled(3, (atlas, north))
+  var library = Library(town(copies), Policy { ..floating, routing: :return_home })
+  for id in 0..3 {
+    library.borrow(ann, CopyId(id))
+    library.return_copy(CopyId(id), south)
+  }
+
+  leg = Leg { from: south, to: north }
+  library.end_day()
+  expect library.places() == [:van(leg), :van(leg), :dock(leg)]
+  library.end_day()
+  expect library.places() == [:shelf(north), :shelf(north), :van(leg)]
+}

@@ -1,0 +1,37 @@
+// A count of what's in each branch's building. It's taken from the copies each time that it's
+// needed, so there's no second record of where a copy is.
+
+import ./ids { BranchId, CopyId, Day }
+import ./title { Title }
+import ./van { Parcel }
+
+pub data Shelved { id: CopyId, home: BranchId, since: Day }
+
+// The lists are in order of title, and then of copy.
+pub data Stock { shelf: List<Shelved> = [], dock: List<Parcel> = [], on_hold_shelf: Int = 0 }
+
+pub fn take_stock(titles: [Title], branch_count: Size) -> List<Stock> {
+  var stocks = List.filled(branch_count, Stock {})
+  for title in titles {
+    for book in title.books {
+      match book.place {
+        :shelf(branch) => {
+          stocks[Int(branch)].shelf.push(Shelved {
+            id: book.id,
+            home: book.home,
+            since: book.since,
+          })
+        }
+        :dock(leg) => {
+          is_reserved = book.hold is not none
+          parcel = Parcel { id: book.id, to: leg.to, is_reserved, since: book.since }
+          stocks[Int(leg.from)].dock.push(parcel)
+        }
+        :hold_shelf(branch) => stocks[Int(branch)].on_hold_shelf += 1
+        :van(_) | :loan(_) => {}
+      }
+    }
+  }
+
+  stocks
+}

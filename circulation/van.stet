@@ -1,0 +1,49 @@
+// One branch's van for one evening. Each crate goes to a single branch, so the van can be out of
+// room for one branch and still have room for another.
+
+import ./city { Positive }
+import ./ids { BranchId, CopyId, Day }
+
+pub data Crate { to: BranchId, copies: List<CopyId> }
+
+pub type Van {
+  pub readonly max_crates: Size,
+  pub readonly crate_size: Positive,
+  pub readonly crates: List<Crate> = [],
+}
+  claim @crates.size <= @max_crates
+  claim every crate in @crates { 1 <= crate.copies.size <= @crate_size }
+
+pub fn Van.new(max_crates: Size, crate_size: Positive) -> Van { Van { max_crates, crate_size } }
+
+pub fn Van.copy_count(self) -> Int { @crates.sum(crate => crate.copies.size) }
+
+// Finds a crate for this branch that has been started and isn't full.
+pub fn Van.open_crate(self, to: BranchId) -> Size? {
+  @crates.find_last_where(crate => crate.to == to and crate.copies.size < @crate_size)
+}
+
+pub fn Van.has_room_for(self, to: BranchId) -> Bool {
+  @crates.size < @max_crates or @open_crate(to) is not none
+}
+
+pub fn Van.pack(edit self, id: CopyId, to: BranchId) {
+  require @has_room_for(to)
+  claim any crate in @crates { crate.to == to and crate.copies.last() == id }
+  claim @max_crates == old @max_crates and @crate_size == old @crate_size
+
+  match @open_crate(to) {
+    some(open) => @crates[open].copies.push(id)
+    none => @crates.push(Crate { to, copies: [id] })
+  }
+}
+
+// A copy that's waiting on the dock.
+pub data Parcel { id: CopyId, to: BranchId, is_reserved: Bool, since: Day }
+
+// Packs reserved copies and then the others, each in order of how long they've waited.
+pub fn Van.pack_dock(edit self, dock: [Parcel]) {
+  for parcel in dock.sorted_by(parcel => (not parcel.is_reserved, parcel.since)) {
+    if @has_room_for(parcel.to) { @pack(parcel.id, parcel.to) }
+  }
+}

@@ -9,6 +9,7 @@ import ./circulation/city { Branch, City, CityProblem, Policy }
 import ./circulation/ids { BorrowerId, BranchId, CopyId, Day, TitleId }
 import ./circulation/refusal { Refusal }
 import ./circulation/stock { take_stock }
+import ./circulation/surplus { pack_surplus }
 import ./circulation/title { Slot, Title }
 import ./circulation/van { Van }
 

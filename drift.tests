@@ -8,7 +8,7 @@ const ann = BorrowerId(0)
 const bo = BorrowerId(1)
 const atlas = TitleId(0)
 const novel = TitleId(1)
-const floating = Policy { routing: :float, hold_days: 2, crate_size: 2 }
+const floating = Policy { routing: :float, hold_days: 2, crate_size: 2, fill_percent: 100 }
 
 // Three branches, each with room for four copies and a van of one crate.
 fn town(copies: [(TitleId, BranchId)]) -> City {
@@ -103,4 +103,62 @@ test "what doesn't fit in the van goes home on a later one" {
   expect library.places() == [:van(leg), :van(leg), :dock(leg)]
   library.end_day()
   expect library.places() == [:shelf(north), :shelf(north), :van(leg)]
+}
+
+const evening_out = Policy { ..floating, routing: :float_surplus_to_emptiest }
+
+fn Library.shelf_counts(self) -> List<Int> {
+  take_stock(@titles, @branches.size).map(stock => stock.shelf.size)
+}
+
+// Someone borrows the copy and returns it at this branch.
+fn Library.carry(edit self, id: Int, branch: BranchId) {
+  @borrow(ann, CopyId(id))
+  @return_copy(CopyId(id), branch)
+}
+
+test "surplus goes to the emptiest branch a crate at a time, until none is left" {
+  var library = Library(town(List.filled(9, (atlas, north)) + [(atlas, south)]), evening_out)
+  library.end_days(2)
+  expect library.shelf_counts() == [5, 1, 2]
+  library.end_days(9)
+  expect library.shelf_counts() == [4, 3, 3]
+}
+
+test "surplus stays on its shelf when no other branch has room" {
+  var library = Library(town(List.filled(20, (atlas, north))), evening_out)
+  library.end_days(20)
+  expect library.shelf_counts() == [12, 4, 4]
+}
+
+test "surplus rides with a reserved copy, and doesn't take its crate" {
+  copies = List.filled(8, (atlas, north)) + [(novel, north), (atlas, east)]
+  var library = Library(town(copies), evening_out)
+  library.reserve(bo, novel, east)
+  library.end_days(2)
+  expect library.places()[8] == :hold_shelf(east)
+  expect library.shelf_counts()[1..] == [0, 2]
+}
+
+test "only surplus is sent home, starting with the copy that has sat the longest" {
+  copies = List.filled(3, (atlas, north)) + [(atlas, south), (atlas, east)]
+  var library = Library(town(copies), Policy { ..floating, routing: :float_surplus_home })
+  library.carry(4, north)
+  library.end_day()
+  library.carry(3, north)
+  library.end_days(2)
+  expect library.places()[3..] == [:shelf(north), :shelf(east)]
+}
+
+test "the largest numbers in a policy or a branch don't overflow" {
+  most = Int.max_value()
+  var city = town(List.filled(6, (atlas, north)))
+  city.branches[1] = Branch { shelf_space: most, van_crates: 1 << 56 }
+  fill_percent = each(100, 1 << 56)
+  var library =
+    Library(city, Policy { ..evening_out, hold_days: most, crate_size: most, fill_percent })
+  library.reserve(ann, atlas, north)
+  library.end_days(3)
+  expect library.shelf_counts() == if fill_percent == 100 { [4, 1, 0] } else { [5, 0, 0] }
+  expect library.collect(ann, atlas) == CopyId(0)
 }

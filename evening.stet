@@ -14,6 +14,12 @@ export fn Library.end_day(edit self) {
   stocks = take_stock(@titles, @branches.size)
   var vans = @branches.map(branch => Van.new(branch.van_crates, @policy.crate_size))
   for from, stock in stocks { vans[from].pack_dock(stock.dock) }
+
+  // Surplus is packed last, so that it only gets room that nothing else could use.
+  if @policy.routing.surplus is some(rule) {
+    pack_surplus(edit vans, stocks, @branches, rule, @policy.fill_percent)
+  }
+
   for from, van in vans { @send(van, BranchId(from)) }
   @today += 1
 }

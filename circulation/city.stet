@@ -13,12 +13,16 @@ pub data Branch {
 
 pub data NewCopy { title: TitleId, home: BranchId }
 
-// What happens to a copy that nobody has reserved.
-pub table Routing | floats: Bool {
-  // It's sent back to its home branch.
-  return_home     | false
-  // It stays wherever it's returned.
-  float           | true
+// Where a crowded branch sends its surplus.
+pub type SurplusRule = send_home | send_to_emptiest
+
+// What happens to a copy that nobody has reserved. One that floats stays wherever it's returned,
+// and any other goes back to its home branch.
+pub table Routing           | floats: Bool | surplus: SurplusRule? {
+  return_home               | false        | none
+  float                     | true         | none
+  float_surplus_home        | true         | :send_home
+  float_surplus_to_emptiest | true         | :send_to_emptiest
 }
 
 pub data Policy {
@@ -27,6 +31,8 @@ pub data Policy {
   hold_days: Positive,
   // How many copies fit in a crate.
   crate_size: Positive,
+  // A branch's copies beyond this share of its shelf space are surplus.
+  fill_percent: Size,
 }
 
 pub data City {

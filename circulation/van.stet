@@ -28,7 +28,7 @@ pub fn Van.has_room_for(self, to: BranchId) -> Bool {
 }
 
 pub fn Van.pack(edit self, id: CopyId, to: BranchId) {
-  require @has_room_for(to)
+  proved require @has_room_for(to)
   claim any crate in @crates { crate.to == to and crate.copies.last() == id }
   claim @max_crates == old @max_crates and @crate_size == old @crate_size
 

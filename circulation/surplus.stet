@@ -1,0 +1,96 @@
+// Sends copies from crowded shelves to branches that have room, in whatever space the vans have
+// left.
+
+import ./city { Branch, Positive, SurplusRule }
+import ./ids { BranchId }
+import ./stock { Shelved, Stock }
+import ./van { Van }
+
+// A branch's shelves as they'll be once the surplus that's packed so far has arrived.
+data Load { copies: Size, shelf_space: Positive, fill_percent: Size }
+
+fn Load.would_be_crowded(self, extra: Size) -> Bool {
+  i128(@copies + extra) * 100 > i128(@shelf_space) * i128(@fill_percent)
+}
+
+fn Load.has_surplus(self) -> Bool { @would_be_crowded(0) }
+
+fn Load.has_room(self) -> Bool { not @would_be_crowded(1) }
+
+fn Load.fullness(self) -> F64 { F64(@copies) / F64(@shelf_space) }
+
+// The most crowded branch has the first pick, and sends the copies that have sat the longest.
+pub fn pack_surplus(
+  edit vans: [Van],
+  stocks: [Stock],
+  branches: [Branch],
+  rule: SurplusRule,
+  fill_percent: Size,
+) {
+  var loads = List.filled_by(branches.size, at => {
+    Load { copies: stocks[at].shelf.size, shelf_space: branches[at].shelf_space, fill_percent }
+  })
+
+  var crowded = List.filled_by(loads.size, at => at).filter(at => loads[at].has_surplus())
+  crowded.sort_by(at => -loads[at].fullness())
+  for from in crowded {
+    var shelf = copy stocks[from].shelf
+    shelf.sort_by_int(book => book.since)
+    match rule {
+      :send_home => pack_for_home(edit vans[from], edit loads, from, shelf)
+      :send_to_emptiest => pack_for_emptiest(edit vans[from], edit loads, from, shelf)
+    }
+  }
+}
+
+fn pack_for_home(edit van: Van, edit loads: [Load], from: Size, shelf: [Shelved]) {
+  for book in shelf {
+    if not loads[from].has_surplus() { return }
+    home = Int(book.home)
+    if can_send(van, loads, home) { send(edit van, edit loads, book, from, home) }
+  }
+}
+
+fn pack_for_emptiest(edit van: Van, edit loads: [Load], from: Size, shelf: [Shelved]) {
+  var previous: Size? = none
+  for book in shelf {
+    if not loads[from].has_surplus() { return }
+
+    // Filling a crate before choosing again keeps branches that tie from getting a crate for each
+    // copy.
+    to = match previous {
+      some(at) if loads[at].has_room() and van.open_crate(BranchId(at)) is not none => at
+      else => emptiest_in_reach(van, loads) else return
+    }
+
+    send(edit van, edit loads, book, from, to)
+    previous = to
+  }
+}
+
+fn emptiest_in_reach(van: Van, loads: [Load]) -> Size? {
+  var best: Size? = none
+  for to, load in loads {
+    if not can_send(van, loads, to) { continue }
+    if best is some(at) and loads[at].fullness() <= load.fullness() { continue }
+    best = to
+  }
+
+  best
+}
+
+fn can_send(van: Van, loads: [Load], to: Size) -> Bool {
+  loads[to].has_room() and van.has_room_for(BranchId(to))
+}
+
+fn send(edit van: Van, edit loads: [Load], book: Shelved, from: Size, to: Size) {
+  proved require from < loads.size and to < loads.size and van.has_room_for(BranchId(to))
+
+  // Only a crowded branch loses a copy, and the one that gets it doesn't become crowded.
+  proved require loads[from].has_surplus() and loads[to].has_room()
+  claim from != to and loads[to].copies * 100 <= loads[to].shelf_space * loads[to].fill_percent
+
+  van.pack(book.id, BranchId(to))
+  loads[from].copies -= 1
+  loads[to].copies += 1
+}

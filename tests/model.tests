@@ -1,0 +1,220 @@
+// A slow, plain library, written from SPEC.md and NOTES.md. It shares only data types with the real
+// one. It has a single line for all titles, and finds everything by searching from the start.
+
+import /circulation/book { Leg, Place, Step }
+import /circulation/city { City, Policy }
+import /circulation/ids { BorrowerId, BranchId, CopyId, TitleId }
+
+data Request {
+  borrower: BorrowerId,
+  title: TitleId,
+  pickup: BranchId,
+  is_paused: Bool = false,
+  claimed: Int? = none,
+}
+
+pub type Model {
+  city: City,
+  policy: Policy,
+  pub readonly travels: List<List<Step>>,
+  line: List<Request> = [],
+  today: Int = 0,
+}
+
+pub fn Model.new(city: City, policy: Policy) -> Model {
+  var travels = List<List<Step>>()
+  for each_copy in city.copies {
+    travels.push([Step { day: 0, place: :shelf(each_copy.home) }])
+  }
+
+  Model { city, policy, travels }
+}
+
+// Each action at the desk returns whether it was allowed.
+pub fn Model.borrow(edit self, borrower: BorrowerId, id: Int) -> Bool {
+  if @now(id).place is not :shelf(_) { return false }
+  @go(id, :loan(borrower))
+  true
+}
+
+pub fn Model.return_copy(edit self, id: Int, branch: BranchId) -> Bool {
+  if @now(id).place is not :loan(_) { return false }
+  @offer(id)
+  @put_away(id, branch)
+  true
+}
+
+pub fn Model.reserve(edit self, borrower: BorrowerId, title: TitleId, pickup: BranchId) -> Bool {
+  if @find(borrower, title) is not none { return false }
+  if not @city.copies.any(each_copy => each_copy.title == title) { return false }
+  @line.push(Request { borrower, title, pickup })
+  true
+}
+
+pub fn Model.pause(edit self, borrower: BorrowerId, title: TitleId) -> Bool {
+  at = @find(borrower, title) else return false
+  if @line[at].is_paused { return false }
+  @line[at].is_paused = true
+  if @line[at].claimed.take() is some(id) { @release(id) }
+  true
+}
+
+pub fn Model.resume(edit self, borrower: BorrowerId, title: TitleId) -> Bool {
+  at = @find(borrower, title) else return false
+  replace(edit @line[at].is_paused, false)
+}
+
+pub fn Model.cancel(edit self, borrower: BorrowerId, title: TitleId) -> Bool {
+  at = @find(borrower, title) else return false
+  if @line.remove(at).claimed is some(id) { @release(id) }
+  true
+}
+
+pub fn Model.collect(edit self, borrower: BorrowerId, title: TitleId) -> Bool {
+  at = @find(borrower, title) else return false
+  id = @line[at].claimed else return false
+  if @now(id).place is not :hold_shelf(_) { return false }
+  _ = @line.remove(at)
+  @go(id, :loan(borrower))
+  true
+}
+
+pub fn Model.end_day(edit self) {
+  for id in @ids() {
+    if @now(id).place is :van(leg) { @put_away(id, leg.to) }
+  }
+
+  for request in copy @line {
+    id = request.claimed else continue
+    if @now(id).place is :hold_shelf(_) and @today == @now(id).day + @policy.hold_days {
+      _ = @cancel(request.borrower, request.title)
+    }
+  }
+
+  for at in 0..@line.size { @fill(at) }
+  for branch in @branches() { @pack_dock(branch) }
+  for branch in @branches().sorted_by(branch => -@fullness(branch)) { @pack_surplus(branch) }
+  @today += 1
+}
+
+fn Model.fill(edit self, at: Int) {
+  request = @line[at]
+  if request.is_paused or request.claimed is not none { return }
+  free = @oldest_first().filter(id => {
+    @city.copies[id].title == request.title and @claimant(id) is none and @building(id) is not none
+  })
+
+  id = free.first_where(id => @building(id) == request.pickup) else free.first() else return
+  @line[at].claimed = id
+  @put_away(id, @building(id) else panic("a free copy is at a branch"))
+}
+
+fn Model.pack_dock(edit self, from: BranchId) {
+  for is_reserved in [true, false] {
+    for id in @oldest_first() {
+      :dock(leg) = @now(id).place else continue
+      if leg.from == from and (@claimant(id) is not none) == is_reserved and @fits(leg) {
+        @go(id, :van(leg))
+      }
+    }
+  }
+}
+
+fn Model.pack_surplus(edit self, from: BranchId) {
+  var filling: BranchId? = none
+  for id in @oldest_first() {
+    if @now(id).place != :shelf(from) or @expected(from) <= @allowance(from) { continue }
+    open = @branches().filter(to => @expected(to) < @allowance(to) and @fits(Leg { from, to }))
+    to = match @policy.routing {
+      :return_home | :float => continue
+      :float_surplus_home => @city.copies[id].home
+      :float_surplus_to_emptiest => match filling {
+        some(to) if open.has(to) and @aboard(Leg { from, to }) % @policy.crate_size != 0 => to
+        else => open.min_by(to => @fullness(to)) else continue
+      }
+    }
+
+    if not open.has(to) { continue }
+    @go(id, :van(Leg { from, to }))
+    filling = to
+  }
+}
+
+fn Model.fits(self, leg: Leg) -> Bool {
+  crates = @branches().sum(to => {
+    (@aboard(Leg { from: leg.from, to }) + Int(to == leg.to)).ceil_div(@policy.crate_size)
+  })
+
+  crates <= @city.branches[Int(leg.from)].van_crates
+}
+
+fn Model.aboard(self, leg: Leg) -> Int { @ids().count(id => @now(id).place == :van(leg)) }
+
+// The copies on a branch's shelves, and the unreserved ones in a van that's going there.
+fn Model.expected(self, branch: BranchId) -> Int {
+  @ids().count(id => {
+    place = @now(id).place
+    place == :shelf(branch) or (place is :van(leg) and leg.to == branch and @claimant(id) is none)
+  })
+}
+
+fn Model.allowance(self, branch: BranchId) -> Int {
+  @city.branches[Int(branch)].shelf_space * @policy.fill_percent / 100
+}
+
+fn Model.fullness(self, branch: BranchId) -> F64 {
+  F64(@expected(branch)) / F64(@city.branches[Int(branch)].shelf_space)
+}
+
+fn Model.release(edit self, id: Int) {
+  @offer(id)
+  if @building(id) is some(branch) { @put_away(id, branch) }
+}
+
+fn Model.offer(edit self, id: Int) {
+  title = @city.copies[id].title
+  for edit request in @line {
+    if request.title == title and not request.is_paused and request.claimed is none {
+      request.claimed = id
+      return
+    }
+  }
+}
+
+fn Model.put_away(edit self, id: Int, here: BranchId) {
+  owner = if @policy.routing == :return_home { @city.copies[id].home } else { here }
+  to = @claimant(id)?.pickup else owner
+  if to == here {
+    @go(id, if @claimant(id) is none { :shelf(here) } else { :hold_shelf(here) })
+  } else if @now(id).place != :dock(Leg { from: here, to }) {
+    @go(id, :dock(Leg { from: here, to }))
+  }
+}
+
+fn Model.go(edit self, id: Int, place: Place) { @travels[id].push(Step { day: @today, place }) }
+
+fn Model.now(self, id: Int) -> Step { @travels[id][@travels[id].size - 1] }
+
+fn Model.building(self, id: Int) -> BranchId? {
+  match @now(id).place {
+    :shelf(branch) | :hold_shelf(branch) => branch
+    :dock(leg) => leg.from
+    else => none
+  }
+}
+
+fn Model.claimant(self, id: Int) -> Request? { @line.first_where(request => request.claimed == id) }
+
+fn Model.find(self, borrower: BorrowerId, title: TitleId) -> Size? {
+  @line.find_where(request => request.borrower == borrower and request.title == title)
+}
+
+fn Model.ids(self) -> List<Int> { List.filled_by(@travels.size, id => id) }
+
+fn Model.oldest_first(self) -> List<Int> {
+  @ids().sorted_by(id => (@now(id).day, Int(@city.copies[id].title)))
+}
+
+fn Model.branches(self) -> List<BranchId> {
+  List.filled_by(@city.branches.size, at => BranchId(at))
+}

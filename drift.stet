@@ -2,7 +2,7 @@
 //
 // This file has the library system's state, and what a reader can do at a desk.
 
-part evening
+part evening, reports
 
 import ./circulation/book { Hold, Leg, Step }
 import ./circulation/city { Branch, City, CityProblem, Policy }
@@ -12,6 +12,7 @@ import ./circulation/stock { take_stock }
 import ./circulation/surplus { pack_surplus }
 import ./circulation/title { Slot, Title }
 import ./circulation/van { Van }
+import ./circulation/waits { Outcomes, Waits }
 
 // Which title's books a copy is among. It never changes, wherever the copy goes.
 type Listing { title: Size, slot: Slot }
@@ -20,6 +21,7 @@ type Listing { title: Size, slot: Slot }
 pub type Library {
   policy: Policy,
   branches: List<Branch>,
+  records: List<Records>,
   titles: List<Title>,
   listings: List<Listing>,
   borrower_count: Size,
@@ -37,7 +39,14 @@ export fn Library.new(city: City, policy: Policy) -> Library fails CityProblem {
     listings.push(Listing { title, slot })
   }
 
-  Library { policy, branches: city.branches, titles, listings, borrower_count: city.borrower_count }
+  Library {
+    policy,
+    branches: city.branches,
+    records: List.filled(city.branches.size, Records {}),
+    titles,
+    listings,
+    borrower_count: city.borrower_count,
+  }
 }
 
 export fn describe_problem(problem: CityProblem) -> Text { "{problem}" }
@@ -77,19 +86,16 @@ export fn Library.resume(edit self, borrower: BorrowerId, title: TitleId) fails 
 
 export fn Library.cancel(edit self, borrower: BorrowerId, title: TitleId) fails Refusal {
   @check_request(borrower, title)
-  _ = @titles[Int(title)].cancel(borrower, @today)
+  hold = @titles[Int(title)].cancel(borrower, @today)
+  @records[Int(hold.pickup)].outcomes.canceled += 1
 }
 
 // Lends a reader the copy that's on the hold shelf for them, and says which it is.
 export fn Library.collect(edit self, borrower: BorrowerId, title: TitleId) -> CopyId fails Refusal {
   @check_request(borrower, title)
-  @titles[Int(title)].collect(borrower, @today).id
-}
-
-// Every place that a copy has been, in order. The last is where it is now.
-export fn Library.travels(self, id: CopyId) -> List<Step> fails Refusal {
-  Listing { title, slot } = @listing(id)
-  @titles[title].books[slot].travels()
+  collected = @titles[Int(title)].collect(borrower, @today)
+  @records[Int(collected.pickup)].outcomes.count_collected(collected.days_waited)
+  collected.id
 }
 
 fn Library.listing(self, id: CopyId) -> Listing fails Refusal {

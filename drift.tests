@@ -1,5 +1,6 @@
 import ./circulation/book { Place }
 import ./circulation/city { NewCopy }
+import ./circulation/waits { DaysWaited }
 
 const north = BranchId(0)
 const south = BranchId(1)
@@ -59,6 +60,7 @@ test "an unknown id is refused at the desk" {
   expect library.cancel(ann, TitleId(title)) fails :unknown_title
   expect library.collect(ann, TitleId(title)) fails :unknown_title
   expect library.travels(CopyId(id)) fails :unknown_copy
+  expect library.waits(BranchId(branch)) fails :unknown_branch
 }
 
 fn Library.end_days(edit self, days: Size) {
@@ -107,9 +109,7 @@ test "what doesn't fit in the van goes home on a later one" {
 
 const evening_out = Policy { ..floating, routing: :float_surplus_to_emptiest }
 
-fn Library.shelf_counts(self) -> List<Int> {
-  take_stock(@titles, @branches.size).map(stock => stock.shelf.size)
-}
+fn Library.shelf_counts(self) -> List<Int> { @crowding().map(branch => branch.on_shelf) }
 
 // Someone borrows the copy and returns it at this branch.
 fn Library.carry(edit self, id: Int, branch: BranchId) {
@@ -161,4 +161,55 @@ test "the largest numbers in a policy or a branch don't overflow" {
   library.end_days(3)
   expect library.shelf_counts() == if fill_percent == 100 { [4, 1, 0] } else { [5, 0, 0] }
   expect library.collect(ann, atlas) == CopyId(0)
+}
+
+test "crowding shows each night's shelves, and what the van took" {
+  var library = Library(town(List.filled(7, (atlas, north)) + [(novel, north)]), evening_out)
+  library.reserve(ann, novel, south)
+  library.end_days(3)
+  library.reserve(ann, atlas, north)
+  library.end_day()
+  expect library.crowding()[0] == Crowding {
+    shelf_space: 4,
+    on_shelf: 3,
+    on_hold_shelf: 1,
+    on_dock: 0,
+    nightly: [6, 4, 4, 3],
+    nights_overfull: 1,
+    copies_sent: 4,
+    crates_sent: 2,
+  }
+}
+
+test "crowding shows a backlog on the dock" {
+  var library = Library(town(List.filled(3, (atlas, north))), floating)
+  for borrower in 0..3 { library.reserve(BorrowerId(borrower), atlas, south) }
+  library.end_day()
+  expect library.crowding().map(branch => branch.on_dock) == [1, 0, 0]
+}
+
+test "waits account for every reservation, at its pickup branch" {
+  var library = Library(town([(atlas, north), (novel, east)]), floating)
+  library.reserve(ann, atlas, south)
+  for borrower in 0..5 { library.reserve(BorrowerId(borrower), novel, east) }
+  library.cancel(bo, novel)
+  library.pause(BorrowerId(2), novel)
+  library.end_days(3)
+  _ = library.collect(ann, atlas)
+
+  days = DaysWaited { mean: 1.0, median: 1, percentile_90: 1, longest: 1 }
+  at_east = Waits {
+    collected: 0,
+    expired: 1,
+    canceled: 1,
+    days: none,
+    paused: 1,
+    lacking_a_copy: 1,
+    filled: 1,
+    longest_lacking: 3,
+  }
+
+  expect library.waits(south) == Waits { collected: 1, expired: 0, canceled: 0, days }
+  expect library.waits(east) == at_east
+  expect library.waits(none) == Waits { ..at_east, collected: 1, days }
 }

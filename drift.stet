@@ -2,13 +2,15 @@
 //
 // This file has the library system's state, and what a reader can do at a desk.
 
-part evening, reports
+part evening, borrowers, reports
 
+import random { Rng }
 import ./circulation/book { Hold, Leg, Step }
 import ./circulation/city { Branch, City, CityProblem, Policy }
+import ./circulation/crowd { Crowd, Visit }
 import ./circulation/ids { BorrowerId, BranchId, CopyId, Day, TitleId }
 import ./circulation/refusal { Refusal }
-import ./circulation/stock { take_stock }
+import ./circulation/stock { Shelved, take_stock }
 import ./circulation/surplus { pack_surplus }
 import ./circulation/title { Slot, Title }
 import ./circulation/van { Van }
@@ -24,15 +26,19 @@ pub type Library {
   records: List<Records>,
   titles: List<Title>,
   listings: List<Listing>,
-  borrower_count: Size,
+  crowd: Crowd,
+  // For borrowers' choices that depend on what the library has done, and so can't be in their
+  // plans.
+  whims: Rng,
   today: Day = 0,
 }
 
-// Starts on day 0, with each copy on the shelf at its home branch.
-export fn Library.new(city: City, policy: Policy) -> Library fails CityProblem {
+// Starts on day 0, with each copy on the shelf at its home branch. The same arguments, followed by
+// the same calls, always give the same results.
+export fn Library.new(city: City, policy: Policy, seed: u64 = 0) -> Library fails CityProblem {
   city.validate()
 
-  var titles = List.filled(city.title_count, Title.new()), listings = List<Listing>()
+  var titles = List.filled(city.popularity.size, Title.new()), listings = List<Listing>()
   for id, new_copy in city.copies {
     title = Int(new_copy.title)
     slot = titles[title].add_book(CopyId(id), new_copy.home, policy.routing.floats)
@@ -45,7 +51,8 @@ export fn Library.new(city: City, policy: Policy) -> Library fails CityProblem {
     records: List.filled(city.branches.size, Records {}),
     titles,
     listings,
-    borrower_count: city.borrower_count,
+    crowd: Crowd.new(city.borrowers, city.popularity, random.stream(seed, 0)),
+    whims: random.stream(seed, 1),
   }
 }
 
@@ -107,7 +114,7 @@ fn Library.check_branch(self, branch: BranchId) fails Refusal {
 }
 
 fn Library.check_borrower(self, borrower: BorrowerId) fails Refusal {
-  if not 0 <= Int(borrower) < @borrower_count { fail :unknown_borrower }
+  if not 0 <= Int(borrower) < @crowd.borrowers.size { fail :unknown_borrower }
 }
 
 fn Library.check_request(self, borrower: BorrowerId, title: TitleId) fails Refusal {

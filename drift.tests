@@ -1,5 +1,5 @@
 import ./circulation/book { Place }
-import ./circulation/city { NewCopy }
+import ./circulation/city { Borrower, NewCopy, Routing }
 import ./circulation/waits { DaysWaited }
 
 const north = BranchId(0)
@@ -15,9 +15,9 @@ const floating = Policy { routing: :float, hold_days: 2, crate_size: 2, fill_per
 fn town(copies: [(TitleId, BranchId)]) -> City {
   City {
     branches: List.filled(3, Branch { shelf_space: 4, van_crates: 1 }),
-    title_count: 2,
+    popularity: [1, 0],
     copies: copies.map(((title, home)) => NewCopy { title, home }),
-    borrower_count: 5,
+    borrowers: List.filled(5, Borrower { branch: north, other_branch: south, loan_days: 3 }),
   }
 }
 
@@ -43,6 +43,11 @@ test "a city can't name a title or a branch that it doesn't have" {
     floating,
   ) fails :unknown_title(1)
   expect Library(town([(atlas, BranchId(each(-1, 3)))]), floating) fails :unknown_home(0)
+
+  var city = town([])
+  (city.borrowers[3].branch, city.borrowers[3].other_branch) =
+    each((BranchId(3), east), (east, BranchId(-1)))
+  expect Library(city, floating) fails :unknown_branch(3)
 }
 
 test "an unknown id is refused at the desk" {
@@ -212,4 +217,75 @@ test "waits account for every reservation, at its pickup branch" {
   expect library.waits(south) == Waits { collected: 1, expired: 0, canceled: 0, days }
   expect library.waits(east) == at_east
   expect library.waits(none) == Waits { ..at_east, collected: 1, days }
+}
+
+fn Library.simulate(edit self, days: Size) {
+  for _ in 0..days { @simulate_day() }
+}
+
+const commuter = Borrower {
+  branch: north,
+  other_branch: south,
+  other_branch_chance: 1.0,
+  visit_chance: 1.0,
+  collect_chance: 1.0,
+  loan_days: 3,
+}
+
+test "a commuter carries a branch's copies away, the wanted title first" {
+  city = City { ..town([(novel, north), (novel, north), (atlas, north)]), borrowers: [commuter] }
+  var library = Library(city, floating)
+  library.simulate(1)
+  expect library.places() == [:shelf(north), :shelf(north), :loan(ann)]
+  library.simulate(5)
+  expect library.crowding().map(branch => branch.nightly)[..2]
+    == [[2, 1, 0, 0, 0, 0], [0, 0, 0, 1, 2, 3]]
+}
+
+test "a borrower reserves a title that's at another branch, and collects it" {
+  city = City { ..town([(atlas, east)]), borrowers: [Borrower { ..commuter, reserve_chance: 1.0 }] }
+  var library = Library(city, floating)
+  library.simulate(3)
+  expect library.travels(CopyId(0))[3..]
+    == [Step { day: 1, place: :hold_shelf(north) }, Step { day: 2, place: :loan(ann) }]
+}
+
+test "a trip pauses a borrower's reservations, and puts off their returns" {
+  traveler = Borrower { ..commuter, visit_chance: 0.0, trip_chance: 1.0, trip_days: 5 }
+  var library =
+    Library(City { ..town([(atlas, north), (novel, north)]), borrowers: [traveler] }, floating)
+  library.borrow(ann, CopyId(1))
+  library.reserve(ann, atlas, north)
+  library.simulate(5)
+  expect library.waits(none).paused == 1 and library.places() == [:shelf(north), :loan(ann)]
+  library.simulate(1)
+  expect library.places() == [:hold_shelf(north), :shelf(south)]
+}
+
+test "whatever the habits, every copy is counted once and a seed repeats" (
+  habits: List<Borrower>,
+  routing: Routing,
+  seed: u64,
+) {
+  var city = town(List.filled_by(12, id => (TitleId(id % 2), BranchId(id % 3))))
+  city.popularity = [3, 1, 1]
+  city.borrowers = habits.map(borrower => Borrower {
+    ..borrower,
+    branch: BranchId(Int(borrower.branch).floor_mod(3)),
+    other_branch: BranchId(Int(borrower.other_branch).floor_mod(3)),
+  })
+
+  policy = Policy { ..floating, routing }
+  var library = Library(city, policy, seed), again = Library(city, policy, seed)
+  for day in 0..30 {
+    library.simulate_day()
+    branches = library.crowding()
+    indoors = branches.sum(branch => branch.nightly[day] + branch.on_hold_shelf + branch.on_dock)
+    expect indoors + library.places().count(place => place is :van(_) | :loan(_)) == 12
+  }
+
+  again.simulate(30)
+  for id in 0..12 {
+    expect again.travels(CopyId(id)) == library.travels(CopyId(id))
+  }
 }

@@ -3,6 +3,7 @@
 import ./ids { BranchId, TitleId }
 
 pub type Positive = Int where it >= 1
+pub type Chance = F64 where 0.0 <= it <= 1.0
 
 pub data Branch {
   // How many copies fit on its open shelves. It can hold more, and is then overfull.
@@ -12,6 +13,27 @@ pub data Branch {
 }
 
 pub data NewCopy { title: TitleId, home: BranchId }
+
+// A made-up borrower's habits.
+pub data Borrower {
+  // Where they borrow, pick up reservations, and usually return things.
+  branch: BranchId,
+  // Where else they return things, such as a branch near work, and the chance of that for each
+  // copy.
+  other_branch: BranchId,
+  other_branch_chance: Chance = 0.0,
+  // The chance each day that they come in for a title.
+  visit_chance: Chance = 0.0,
+  // The chance that they reserve it if it isn't on the shelf. Otherwise they take any copy that is.
+  reserve_chance: Chance = 0.0,
+  // The chance each day that they collect a copy that's ready for them.
+  collect_chance: Chance = 0.0,
+  // How long they keep a copy.
+  loan_days: Positive,
+  // The chance each day that they pause their reservations and leave town, and for how long.
+  trip_chance: Chance = 0.0,
+  trip_days: Size = 0,
+}
 
 // Where a crowded branch sends its surplus.
 pub type SurplusRule = send_home | send_to_emptiest
@@ -37,26 +59,36 @@ pub data Policy {
 
 pub data City {
   branches: List<Branch>,
-  title_count: Size,
+  // There's one for each title. Borrowers ask for titles in proportion to these.
+  popularity: List<u32>,
   copies: List<NewCopy>,
-  borrower_count: Size,
+  borrowers: List<Borrower>,
 }
 
-// Each case holds the position of the copy that's at fault.
-pub type CityProblem = unknown_title(Int) | unknown_home(Int)
+// Each case holds the position of the copy or the borrower that's at fault.
+pub type CityProblem = unknown_title(Int) | unknown_home(Int) | unknown_branch(Int)
 
 CityProblem is Shown {
   fn text(self) -> Text {
     match self {
       :unknown_title(id) => "copy {id} has an unknown title"
       :unknown_home(id) => "copy {id} has an unknown home branch"
+      :unknown_branch(id) => "borrower {id} uses an unknown branch"
     }
   }
 }
 
 pub fn City.validate(self) fails CityProblem {
   for id, new_copy in @copies {
-    if not 0 <= Int(new_copy.title) < @title_count { fail :unknown_title(id) }
-    if not 0 <= Int(new_copy.home) < @branches.size { fail :unknown_home(id) }
+    if not 0 <= Int(new_copy.title) < @popularity.size { fail :unknown_title(id) }
+    if not @has_branch(new_copy.home) { fail :unknown_home(id) }
+  }
+
+  for id, borrower in @borrowers {
+    if not @has_branch(borrower.branch) or not @has_branch(borrower.other_branch) {
+      fail :unknown_branch(id)
+    }
   }
 }
+
+fn City.has_branch(self, branch: BranchId) -> Bool { 0 <= Int(branch) < @branches.size }

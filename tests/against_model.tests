@@ -1,5 +1,5 @@
 import random { Rng }
-import /circulation/city { Branch, City, NewCopy, Policy, Routing }
+import /circulation/city { Borrower, Branch, City, NewCopy, Policy, Routing }
 import /circulation/ids { BorrowerId, BranchId, CopyId, TitleId }
 import /circulation/refusal { Refusal }
 import /drift { Library }
@@ -19,7 +19,14 @@ fn small_city(edit rng: Rng) -> City {
     NewCopy { title: TitleId(rng.below(title_count)), home: BranchId(rng.below(branch_count)) }
   })
 
-  City { branches, title_count, copies, borrower_count }
+  // Their habits don't matter, since the test acts for them.
+  borrower = Borrower { branch: BranchId(0), other_branch: BranchId(0), loan_days: 1 }
+  City {
+    branches,
+    popularity: List.filled(title_count, u32(1)),
+    copies,
+    borrowers: List.filled(borrower_count, borrower),
+  }
 }
 
 fn is_allowed(action: fn() fails Refusal) -> Bool {

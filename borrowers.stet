@@ -1,0 +1,84 @@
+// Has the made-up borrowers use the library, by the same desk that a caller uses.
+
+part of drift
+
+// The borrowers act out a day by their habits, and then the day ends as in `end_day`.
+export fn Library.simulate_day(edit self) {
+  @act_out_day() catch refusal { panic("a made-up borrower was refused: {refusal}") }
+  @end_day()
+}
+
+fn Library.act_out_day(edit self) fails Refusal {
+  visits = @crowd.plan_day()
+  for title in 0..@titles.size {
+    @tend_reservations(title)
+    @return_finished_loans(title)
+  }
+
+  var stocks = take_stock(@titles, @branches.size)
+  for visit in visits {
+    branch = @crowd.borrowers[Int(visit.borrower)].branch
+    if not @seek_wanted(visit, branch) { @browse(visit.borrower, edit stocks[Int(branch)].shelf) }
+  }
+}
+
+fn Library.tend_reservations(edit self, title: Size) fails Refusal {
+  for reservation in copy @titles[title].line {
+    borrower = reservation.hold.borrower
+    match (@crowd.whereabouts[Int(borrower)], reservation.status) {
+      (:away(_), :waiting | :filled(_)) => @pause(borrower, TitleId(title))
+      (:just_back, :paused(_)) => @resume(borrower, TitleId(title))
+      (_, :filled(slot)) if @titles[title].books[slot].place is :hold_shelf(_) => {
+        if @whims.chance(@crowd.borrowers[Int(borrower)].collect_chance) {
+          _ = @collect(borrower, TitleId(title))
+        }
+      }
+      else => {}
+    }
+  }
+}
+
+fn Library.return_finished_loans(edit self, title: Size) fails Refusal {
+  for slot in 0..@titles[title].books.size {
+    :loan(borrower) = @titles[title].books[slot].place else continue
+    habits = @crowd.borrowers[Int(borrower)]
+    days_out = @today - @titles[title].books[slot].since
+    if days_out < habits.loan_days or @crowd.is_away(borrower) { continue }
+
+    branch = if @whims.chance(habits.other_branch_chance) {
+      habits.other_branch
+    } else {
+      habits.branch
+    }
+
+    @return_copy(@titles[title].books[slot].id, branch)
+  }
+}
+
+// Returns whether the visitor borrowed or reserved the title that they came for.
+fn Library.seek_wanted(edit self, visit: Visit, branch: BranchId) -> Bool fails Refusal {
+  wanted = visit.wanted else return false
+  title = Int(wanted)
+  if @titles[title].books.is_empty() or @titles[title].position_of(visit.borrower) is not none {
+    return false
+  }
+
+  if @titles[title].books.find_where(book => book.place == :shelf(branch)) is some(slot) {
+    @borrow(visit.borrower, @titles[title].books[slot].id)
+    return true
+  }
+
+  if visit.would_reserve { @reserve(visit.borrower, wanted, branch) }
+  visit.would_reserve
+}
+
+// Borrows any copy from the shelf, unless it's bare.
+fn Library.browse(edit self, borrower: BorrowerId, edit shelf: List<Shelved>) fails Refusal {
+  while not shelf.is_empty() {
+    id = shelf.swap_remove(@whims.below(shelf.size)).id
+
+    // The list was made this morning, and someone may have come for this very title since.
+    @borrow(borrower, id) catch :not_on_shelf { continue }
+    return
+  }
+}

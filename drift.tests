@@ -158,8 +158,8 @@ test "only surplus is sent home, starting with the copy that has sat the longest
 test "the largest numbers in a policy or a branch don't overflow" {
   most = Int.max_value()
   var city = town(List.filled(6, (atlas, north)))
-  city.branches[1] = Branch { shelf_space: most, van_crates: 1 << 56 }
-  fill_percent = each(100, 1 << 56)
+  city.branches[1] = Branch { shelf_space: most, van_crates: most }
+  fill_percent = each(100, most)
   var library =
     Library(city, Policy { ..evening_out, hold_days: most, crate_size: most, fill_percent })
   library.reserve(ann, atlas, north)

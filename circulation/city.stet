@@ -2,14 +2,22 @@
 
 import ./ids { BranchId, TitleId }
 
-pub type Positive = Int where it >= 1
+// A caller who passes a number that's out of range is told its type's name, so each setting has its
+// own.
+pub type ShelfSpace = Int where it >= 1
+pub type VanCrates = Int where it >= 0
+pub type LoanDays = Int where it >= 1
+pub type TripDays = Int where it >= 0
+pub type HoldDays = Int where it >= 1
+pub type CrateSize = Int where it >= 1
+pub type FillPercent = Int where it >= 0
 pub type Chance = F64 where 0.0 <= it <= 1.0
 
 pub data Branch {
   // How many copies fit on its open shelves. It can hold more, and is then overfull.
-  shelf_space: Positive,
+  shelf_space: ShelfSpace,
   // How many crates its van can take away each evening.
-  van_crates: Size,
+  van_crates: VanCrates,
 }
 
 pub data NewCopy { title: TitleId, home: BranchId }
@@ -29,10 +37,10 @@ pub data Borrower {
   // The chance each day that they collect a copy that's ready for them.
   collect_chance: Chance = 0.0,
   // How long they keep a copy.
-  loan_days: Positive,
+  loan_days: LoanDays,
   // The chance each day that they pause their reservations and leave town, and for how long.
   trip_chance: Chance = 0.0,
-  trip_days: Size = 0,
+  trip_days: TripDays = 0,
 }
 
 // Where a crowded branch sends its surplus.
@@ -50,11 +58,11 @@ pub table Routing           | floats: Bool | surplus: SurplusRule? {
 pub data Policy {
   routing: Routing,
   // How many whole days a reader has to collect a copy, after the day that it's ready.
-  hold_days: Positive,
+  hold_days: HoldDays,
   // How many copies fit in a crate.
-  crate_size: Positive,
+  crate_size: CrateSize,
   // A branch's copies beyond this share of its shelf space are surplus.
-  fill_percent: Size,
+  fill_percent: FillPercent,
 }
 
 pub data City {

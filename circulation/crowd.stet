@@ -2,12 +2,12 @@
 // This module can't see the library, so a seed gives the same plans under every policy.
 
 import random { Rng }
-import ./city { Borrower }
+import ./city { Borrower, TripDays }
 import ./ids { BorrowerId, TitleId }
 
 pub type Whereabouts =
   | in_town
-  | away(Size)  // It holds how many more days the trip lasts, after today.
+  | away(TripDays)  // It holds how many more days the trip lasts, after today.
   | just_back
 
 pub data Visit { borrower: BorrowerId, wanted: TitleId?, would_reserve: Bool }

@@ -1,13 +1,13 @@
 // Sends copies from crowded shelves to branches that have room, in whatever space the vans have
 // left.
 
-import ./city { Branch, Positive, SurplusRule }
+import ./city { Branch, FillPercent, ShelfSpace, SurplusRule }
 import ./ids { BranchId }
 import ./stock { Shelved, Stock }
 import ./van { Van }
 
 // A branch's shelves as they'll be once the surplus that's packed so far has arrived.
-data Load { copies: Size, shelf_space: Positive, fill_percent: Size }
+data Load { copies: Size, shelf_space: ShelfSpace, fill_percent: FillPercent }
 
 fn Load.would_be_crowded(self, extra: Size) -> Bool {
   i128(@copies + extra) * 100 > i128(@shelf_space) * i128(@fill_percent)
@@ -25,7 +25,7 @@ pub fn pack_surplus(
   stocks: [Stock],
   branches: [Branch],
   rule: SurplusRule,
-  fill_percent: Size,
+  fill_percent: FillPercent,
 ) {
   var loads = List.filled_by(branches.size, at => {
     Load { copies: stocks[at].shelf.size, shelf_space: branches[at].shelf_space, fill_percent }

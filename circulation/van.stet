@@ -1,20 +1,22 @@
 // One branch's van for one evening. Each crate goes to a single branch, so the van can be out of
 // room for one branch and still have room for another.
 
-import ./city { Positive }
+import ./city { CrateSize, VanCrates }
 import ./ids { BranchId, CopyId, Day }
 
 pub data Crate { to: BranchId, copies: List<CopyId> }
 
 pub type Van {
-  pub readonly max_crates: Size,
-  pub readonly crate_size: Positive,
+  pub readonly max_crates: VanCrates,
+  pub readonly crate_size: CrateSize,
   pub readonly crates: List<Crate> = [],
 }
   claim @crates.size <= @max_crates
   claim every crate in @crates { 1 <= crate.copies.size <= @crate_size }
 
-pub fn Van.new(max_crates: Size, crate_size: Positive) -> Van { Van { max_crates, crate_size } }
+pub fn Van.new(max_crates: VanCrates, crate_size: CrateSize) -> Van {
+  Van { max_crates, crate_size }
+}
 
 pub fn Van.copy_count(self) -> Int { @crates.sum(crate => crate.copies.size) }
 

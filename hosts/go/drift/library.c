@@ -1,0 +1,2 @@
+#include "lib/drift_rt.c"
+#include "lib/drift_try.c"

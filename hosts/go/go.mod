@@ -1,0 +1,3 @@
+module bookdrift
+
+go 1.24

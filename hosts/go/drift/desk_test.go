@@ -1,0 +1,81 @@
+package drift
+
+import (
+	"sync"
+	"sync/atomic"
+	"testing"
+)
+
+func TestAPausedReaderKeepsTheirPlace(t *testing.T) {
+	library := open(t, town(Copy{atlas, north}, Copy{novel, north}), floating)
+	must(t, library.Borrow(cy, 1))
+	for _, reader := range []BorrowerID{ann, bo, cy} {
+		must(t, library.Reserve(reader, novel, east))
+	}
+	must(t, library.Pause(ann, novel))
+
+	for _, next := range []BorrowerID{bo, ann, cy} {
+		must(t, library.Return(1, east))
+		if id, err := library.Collect(next, novel); id != 1 || err != nil {
+			t.Fatalf("reader %d got copy %d and %v", next, id, err)
+		}
+		if next == bo {
+			must(t, library.Resume(ann, novel))
+		}
+	}
+}
+
+func TestEachRefusalReachesGo(t *testing.T) {
+	library := open(t, town(Copy{atlas, north}), floating)
+	must(t, library.Borrow(cy, 0), library.Reserve(ann, atlas, north), library.Reserve(bo, atlas, north))
+	must(t, library.Pause(bo, atlas))
+	_, notReady := library.Collect(ann, atlas)
+
+	for want, got := range map[Refusal]error{
+		ErrUnknownBranch:   library.Return(0, 3),
+		ErrUnknownTitle:    library.Cancel(ann, -1),
+		ErrUnknownCopy:     library.Borrow(ann, 1),
+		ErrUnknownBorrower: library.Borrow(3, 0),
+		ErrNoCopies:        library.Reserve(ann, novel, north),
+		ErrAlreadyReserved: library.Reserve(ann, atlas, south),
+		ErrNotReserved:     library.Cancel(cy, atlas),
+		ErrAlreadyPaused:   library.Pause(bo, atlas),
+		ErrNotPaused:       library.Resume(ann, atlas),
+		ErrNotReady:        notReady,
+		ErrNotOnShelf:      library.Borrow(ann, 0),
+		ErrNotOnLoan:       open(t, town(Copy{atlas, north}), floating).Return(0, north),
+	} {
+		if got != want || refusalMessages[want] == "" {
+			t.Errorf("got %v, want refusal %d (%v)", got, want, want)
+		}
+	}
+	must(t, library.Cancel(ann, atlas))
+}
+
+func TestReadersRacingForCopiesGetEachOnce(t *testing.T) {
+	copies := make([]Copy, 500)
+	library := open(t, town(copies...), floating)
+
+	var loans atomic.Int64
+	var readers sync.WaitGroup
+	for _, reader := range []BorrowerID{ann, bo, cy} {
+		readers.Add(1)
+		go func() {
+			defer readers.Done()
+			for id := range copies {
+				if err := library.Borrow(reader, CopyID(id)); err == nil {
+					loans.Add(1)
+				} else if err != ErrNotOnShelf {
+					t.Error(err)
+				}
+				if err := library.EndDay(); err != nil {
+					t.Error(err)
+				}
+			}
+		}()
+	}
+	readers.Wait()
+	if day, _ := library.Day(); loans.Load() != 500 || day != 1500 {
+		t.Fatalf("got %d loans by day %d", loans.Load(), day)
+	}
+}

@@ -1,0 +1,72 @@
+package drift
+
+import (
+	"reflect"
+	"slices"
+	"testing"
+)
+
+func expect[T any](t *testing.T, got T, err error, want T) {
+	t.Helper()
+	if err != nil || !reflect.DeepEqual(got, want) {
+		t.Fatalf("got %+v and %v, want %+v", got, err, want)
+	}
+}
+
+func TestTravelsShowEveryKindOfPlace(t *testing.T) {
+	library := open(t, town(Copy{atlas, east}), floating)
+	must(t, library.Reserve(cy, atlas, south), library.EndDay(), library.EndDay())
+	_, err := library.Collect(cy, atlas)
+	must(t, err)
+
+	steps, err := library.Travels(0)
+	expect(t, steps, err, []Step{
+		{0, Shelf{east}}, {0, Dock{east, south}}, {0, Van{east, south}}, {1, HoldShelf{south}}, {2, Loan{cy}},
+	})
+	if _, err := library.Travels(1); err != ErrUnknownCopy {
+		t.Fatalf("got %v", err)
+	}
+}
+
+func TestCrowdingFollowsSurplusOutOfABranch(t *testing.T) {
+	policy := floating
+	policy.Routing = FloatSurplusToEmptiest
+	library := open(t, town(slices.Repeat([]Copy{{atlas, north}}, 10)...), policy)
+	must(t, library.Reserve(ann, atlas, north), library.EndDay(), library.EndDay())
+
+	branches, err := library.Crowding()
+	expect(t, branches, err, []Crowding{
+		{ShelfSpace: 4, OnShelf: 4, OnHoldShelf: 1, Nightly: []int{6, 4}, NightsOverfull: 1, CopiesSent: 5, CratesSent: 2},
+		{ShelfSpace: 4, OnShelf: 3, Nightly: []int{0, 3}},
+		{ShelfSpace: 4, Nightly: []int{0, 0}},
+	})
+}
+
+func TestWaitsForOneCopyThatGoesDownALine(t *testing.T) {
+	city := town(Copy{atlas, south})
+	city.Borrowers = slices.Repeat([]Borrower{{Branch: south, CollectChance: 1, LoanDays: 3}}, 20)
+	city.Borrowers[11].CollectChance = 0
+	library := open(t, city, floating)
+	for reader := range BorrowerID(20) {
+		must(t, library.Reserve(reader, atlas, south))
+	}
+	must(t, library.Cancel(18, atlas), library.Cancel(19, atlas))
+	must(t, library.Pause(15, atlas), library.Pause(16, atlas), library.Pause(17, atlas))
+
+	// Each reader has it for four days. The twelfth leaves it to expire on day 46, and the
+	// thirteenth collects it the next day.
+	must(t, library.Simulate(47))
+	want := Waits{
+		Collected: 11, Expired: 1, Canceled: 2, Paused: 3, LackingACopy: 2, Filled: 1, LongestLacking: 47,
+		Days: &DaysWaited{Mean: 20, Median: 20, Percentile90: 36, Longest: 40},
+	}
+	waits, err := library.Waits()
+	expect(t, waits, err, want)
+	waits, err = library.WaitsAt(south)
+	expect(t, waits, err, want)
+	waits, err = library.WaitsAt(north)
+	expect(t, waits, err, Waits{})
+	if _, err := library.WaitsAt(3); err != ErrUnknownBranch {
+		t.Fatalf("got %v", err)
+	}
+}

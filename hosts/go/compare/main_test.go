@@ -1,0 +1,71 @@
+package main
+
+import (
+	"io"
+	"strings"
+	"testing"
+
+	"bookdrift/drift"
+)
+
+const farMeadow = 7
+
+// afterAYear returns each branch's crowding, and how many copies the vans carried.
+func afterAYear(t *testing.T, routing drift.Routing) (crowding []drift.Crowding, carried int) {
+	library, err := drift.New(inventCity(1, 1), policyFor(routing), 1)
+	if err != nil {
+		t.Fatal(err)
+	}
+	defer library.Close()
+	if err := library.Simulate(365); err != nil {
+		t.Fatal(err)
+	}
+	if crowding, err = library.Crowding(); err != nil {
+		t.Fatal(err)
+	}
+	for _, branch := range crowding {
+		carried += branch.CopiesSent
+	}
+	return crowding, carried
+}
+
+func TestOnlyFloatingWithoutSurplusRunsLeavesShelvesBare(t *testing.T) {
+	_, carriedHome := afterAYear(t, drift.ReturnHome)
+	for _, each := range routings {
+		crowding, carried := afterAYear(t, each.routing)
+		isBare := crowding[farMeadow].OnShelf*2 < crowding[farMeadow].ShelfSpace
+		isPiledUp := crowding[station].NightsOverfull > 0
+		if drifts := each.routing == drift.Float; isBare != drifts || isPiledUp != drifts {
+			t.Errorf("%s: bare is %v, and piled up is %v", each.heading, isBare, isPiledUp)
+		}
+		if each.routing != drift.ReturnHome && carried >= carriedHome {
+			t.Errorf("%s: vans carried %d copies, against %d", each.heading, carried, carriedHome)
+		}
+	}
+}
+
+func TestTheSeedDecidesTheReport(t *testing.T) {
+	report := func(seed uint64) string {
+		var out strings.Builder
+		if err := compare(&out, options{days: 20, scale: 1, seed: seed, follow: new(drift.CopyID)}); err != nil {
+			t.Fatal(err)
+		}
+		return out.String()
+	}
+	first := report(1)
+	if first != report(1) || first == report(2) {
+		t.Error("the report doesn't follow the seed")
+	}
+	if strings.Count(first, "day   0  on the shelf at Central") != len(routings) {
+		t.Errorf("copy 0's travels are missing from:\n%s", first)
+	}
+}
+
+func TestBadOptionsAreRefused(t *testing.T) {
+	missing := drift.CopyID(11_100)
+	for _, o := range []options{{days: 0, scale: 1}, {days: 1, scale: 0}, {days: 1, scale: 1, follow: &missing}} {
+		if compare(io.Discard, o) == nil {
+			t.Errorf("%+v was accepted", o)
+		}
+	}
+}

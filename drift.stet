@@ -38,7 +38,10 @@ pub type Library {
 export fn Library.new(city: City, policy: Policy, seed: u64 = 0) -> Library fails CityProblem {
   city.validate()
 
-  var titles = List.filled(city.popularity.size, Title.new()), listings = List<Listing>()
+  // Each day visits every copy in order of title, so allocate their memory in that order too.
+  var copy_counts = List.filled(city.popularity.size, 0)
+  for new_copy in city.copies { copy_counts[Int(new_copy.title)] += 1 }
+  var titles = copy_counts.map(count => Title.new(room: count)), listings = List<Listing>()
   for id, new_copy in city.copies {
     title = Int(new_copy.title)
     slot = titles[title].add_book(CopyId(id), new_copy.home, policy.routing.floats)

@@ -43,7 +43,12 @@ pub type Title {
     }
   }
 
-pub fn Title.new() -> Title { Title {} }
+// Makes a title that has no copies yet, with room for this many.
+pub fn Title.new(room: Size = 0) -> Title {
+  var books = List<Book>()
+  books.reserve(room)
+  Title { books }
+}
 
 pub fn Title.add_book(edit self, id: CopyId, home: BranchId, floats: Bool) -> Slot {
   @books.push(Book.new(id, home, floats))

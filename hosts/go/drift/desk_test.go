@@ -1,6 +1,7 @@
 package drift
 
 import (
+	"slices"
 	"sync"
 	"sync/atomic"
 	"testing"
@@ -77,5 +78,21 @@ func TestReadersRacingForCopiesGetEachOnce(t *testing.T) {
 	readers.Wait()
 	if day, _ := library.Day(); loans.Load() != 500 || day != 1500 {
 		t.Fatalf("got %d loans by day %d", loans.Load(), day)
+	}
+}
+
+func TestABestsellerReachesEveryoneInALongLine(t *testing.T) {
+	const copies, readers = 1_000, 20_000
+	city := town(make([]Copy, copies)...)
+	city.Branches = slices.Repeat([]Branch{{ShelfSpace: 500, VanCrates: 100}}, 3)
+	city.Borrowers = slices.Repeat([]Borrower{{Branch: east, CollectChance: 0.5, LoanDays: 3}}, readers)
+	library := open(t, city, floating)
+	for reader := range BorrowerID(readers) {
+		must(t, library.Reserve(reader, atlas, south))
+	}
+
+	must(t, library.Simulate(200))
+	if waits, err := library.Waits(); err != nil || waits.Collected+waits.Expired != readers {
+		t.Fatalf("got %+v and %v", waits, err)
 	}
 }

@@ -141,6 +141,7 @@ pub fn Book.unload(edit self, today: Day) {
 fn Book.move_to(edit self, place: Place, hold: Hold?, today: Day) {
   proved require can_follow(@place, place) and suits(place, hold)
   claim @place == place and @hold == hold and @since == today
+  claim @earlier == old @earlier + [Step { day: old @since, place: old @place }]
 
   @earlier.push(Step { day: @since, place: @place })
   @place = place

@@ -42,6 +42,11 @@ pub type Title {
       }
     }
   }
+  // No copy is ever lost, doubled or swapped for another.
+  claim every method except [add_book] {
+    @books.size == old @books.size
+      and every slot, book in @books { book.id == (old @books)[slot].id }
+  }
 
 // Makes a title that has no copies yet, with room for this many.
 pub fn Title.new(room: Size = 0) -> Title {
@@ -99,7 +104,18 @@ pub data Collected { id: CopyId, pickup: BranchId, days_waited: Int }
 
 // Lends a reader the copy that's on the hold shelf for them, which ends their reservation.
 pub fn Title.collect(edit self, borrower: BorrowerId, today: Day) -> Collected fails Refusal {
-  claim if fails { self == old self }
+  claim succeeds == any book in old @books {
+    book.place is :hold_shelf(_) and book.hold?.borrower == borrower
+  }
+
+  claim if fails { self == old self } else { only_leaves(borrower, old @line, @line) }
+  claim every slot, was in old @books {
+    if succeeds and was.hold?.borrower == borrower {
+      @books[slot].place == :loan(borrower) and result.id == was.id
+    } else {
+      @books[slot] == was
+    }
+  }
 
   position = @position_of(borrower) else fail :not_reserved
   Reservation { hold, waiting_since, status } = @line[position]
@@ -145,7 +161,8 @@ pub fn Title.resume(edit self, borrower: BorrowerId, today: Day) fails Refusal {
 
 // Ends a reservation, and returns what it was. Its copy goes to the next in line.
 pub fn Title.cancel(edit self, borrower: BorrowerId, today: Day) -> Hold fails Refusal {
-  claim if fails { self == old self }
+  claim succeeds == ((old self).status_of(borrower) is not none)
+  claim if fails { self == old self } else { only_leaves(borrower, old @line, @line) }
 
   @withdraw(@position_of(borrower) else fail :not_reserved, today)
 }
@@ -162,7 +179,7 @@ pub fn Title.expire_one(edit self, hold_days: Int, today: Day) -> Hold? {
   }
 
   claim if result is some(hold) { @status_of(hold.borrower) is none }
-  claim if result is not none { @line.size == old @line.size - 1 }
+  claim if result is some(hold) { only_leaves(hold.borrower, old @line, @line) }
 
   position = try @line.find_where(reservation => {
     :filled(slot) = reservation.status else return false
@@ -207,13 +224,13 @@ fn best_free_copy(books: [Book], pickup: BranchId) -> Slot? {
 pub fn Title.load(edit self, slot: Slot, leg: Leg, today: Day) {
   require slot < @books.size
   require @books[slot].place == :shelf(leg.from) or @books[slot].place == :dock(leg)
-  claim @line == old @line
+  claim @line == old @line and @books[slot].place == :van(leg)
 
   @books[slot].load(leg, today)
 }
 
 pub fn Title.unload_vans(edit self, today: Day) {
-  claim @line == old @line
+  claim @line == old @line and every book in @books { book.place is not :van(_) }
 
   for slot in 0..@books.size { @books[slot].unload(today) }
 }
@@ -241,6 +258,12 @@ spec fn Title.status_of(self, borrower: BorrowerId) -> Status? {
 
 spec fn same_order(before: [Reservation], after: [Reservation]) -> Bool {
   after.size == before.size and every i, was in before { after[i].hold == was.hold }
+}
+
+// This reader has left the line, and everyone else is still in it, in the same order.
+spec fn only_leaves(borrower: BorrowerId, before: [Reservation], after: [Reservation]) -> Bool {
+  before.find_where(reservation => reservation.hold.borrower == borrower) is some(at)
+    and same_order(before[..at] + before[at + 1..], after)
 }
 
 // Only waiting reservations were given a copy, and none went ahead of one that still waits.

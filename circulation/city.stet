@@ -5,7 +5,9 @@ import ./ids { BranchId, TitleId }
 // A caller who passes a number that's out of range is told its type's name, so each setting has its
 // own.
 pub type ShelfSpace = Int where it >= 1
-pub type VanCrates = Int where it >= 0
+
+// With no van, a copy reserved for another branch would never leave.
+pub type VanCrates = Int where it >= 1
 pub type LoanDays = Int where it >= 1
 pub type TripDays = Int where it >= 0
 pub type HoldDays = Int where it >= 1
@@ -63,7 +65,7 @@ pub data Policy {
   crate_size: CrateSize,
   // A branch's copies beyond this share of its shelf space are surplus.
   fill_percent: FillPercent,
-}
+} where fill_percent >= 1 or routing.surplus is none
 
 pub data City {
   branches: List<Branch>,

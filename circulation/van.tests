@@ -6,7 +6,7 @@ fn parcel(id: Int, to: BranchId, since: Day, is_reserved: Bool = false) -> Parce
   Parcel { id: CopyId(id), to, is_reserved, since }
 }
 
-fn packed(max_crates: Size, dock: [Parcel]) -> List<(BranchId, List<Int>)> {
+fn packed(max_crates: VanCrates, dock: [Parcel]) -> List<(BranchId, List<Int>)> {
   var van = Van.new(max_crates, crate_size: 2)
   van.pack_dock(dock)
   van.crates.map(crate => (crate.to, crate.copies.map(id => Int(id))))
@@ -16,7 +16,6 @@ test "a reserved copy goes first, and then the one that has waited the longest" 
   dock = [parcel(0, north, 2), parcel(1, north, 1), parcel(2, north, 5, is_reserved: true)]
   expect packed(1, dock) == [(north, [2, 1])]
   expect packed(2, dock) == [(north, [2, 1]), (north, [0])]
-  expect packed(0, dock).is_empty()
 }
 
 test "a later copy rides in an open crate, past one that would need a new crate" {

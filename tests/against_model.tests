@@ -12,7 +12,7 @@ const borrower_count = 5
 // It's small, so that readers compete for copies, and copies for crates and shelves.
 fn small_city(edit rng: Rng) -> City {
   branches = List.filled_by(branch_count, _ => {
-    Branch { shelf_space: rng.between(1, 5), van_crates: rng.below(3) }
+    Branch { shelf_space: rng.between(1, 5), van_crates: rng.between(1, 2) }
   })
 
   copies = List.filled_by(rng.between(1, 16), _ => {

@@ -27,7 +27,7 @@ type City struct {
 
 type Branch struct {
 	ShelfSpace int // How many copies fit on its open shelves, at least 1.
-	VanCrates  int // How many crates its van can take away each evening.
+	VanCrates  int // How many crates its van can take away each evening, at least 1.
 }
 
 type Copy struct {
@@ -66,7 +66,7 @@ type Policy struct {
 	Routing     Routing
 	HoldDays    int // How many whole days a reader has to collect a copy, at least 1.
 	CrateSize   int // How many copies fit in a crate, at least 1.
-	FillPercent int // A branch's copies beyond this share of its shelf space are surplus.
+	FillPercent int // A branch's copies beyond this share of its shelf space are surplus. Only surplus routings need it.
 }
 
 func (p Policy) toC() C.drift_Policy {

@@ -58,11 +58,12 @@ func TestABadSetupSaysWhatIsWrong(t *testing.T) {
 		"copy 0 has an unknown home branch": func(c *City, _ *Policy) { c.Copies[0].Home = -1 },
 		"borrower 2 uses an unknown branch": func(c *City, _ *Policy) { c.Borrowers[2].Branch = 3 },
 		"ShelfSpace":                        func(c *City, _ *Policy) { c.Branches[1].ShelfSpace = 0 },
-		"VanCrates":                         func(c *City, _ *Policy) { c.Branches[1].VanCrates = -1 },
+		"VanCrates":                         func(c *City, _ *Policy) { c.Branches[1].VanCrates = 0 },
 		"Chance":                            func(c *City, _ *Policy) { c.Borrowers[1].VisitChance = math.NaN() },
 		"LoanDays":                          func(c *City, _ *Policy) { c.Borrowers[1].LoanDays = 0 },
 		"HoldDays":                          func(_ *City, p *Policy) { p.HoldDays = 0 },
 		"CrateSize":                         func(_ *City, p *Policy) { p.CrateSize = 0 },
+		"fill_percent":                      func(_ *City, p *Policy) { p.Routing, p.FillPercent = FloatSurplusHome, 0 },
 		"Routing":                           func(_ *City, p *Policy) { p.Routing = 4 },
 	} {
 		city, policy := town(Copy{atlas, north}), floating

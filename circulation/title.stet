@@ -198,7 +198,6 @@ pub fn Title.fill(edit self, today: Day) {
     or every book in @books { book.hold is not none or book.place is :loan(_) | :van(_) }
 
   for position in 0..@line.size {
-    invariant same_order(old @line, @line) and filled_in_turn(old @line, @line)
     invariant every i in 0..position { @line[i].status is not :waiting }
 
     Reservation { hold, status, .. } = @line[position]

@@ -4,6 +4,7 @@
 - **In what order do the daily jobs run?** SPEC.md lists them without saying. Here uncollected books expire before reservations are filled and crates are packed, so that the next reader's copy catches that evening's van.
 - **What if a reader pauses after a copy was set aside for them?** Here the copy goes to the next in line, and the reader keeps their place. One who resumes gets the next free copy, and takes nobody else's.
 - **May someone borrow a shelved copy of a title that was reserved earlier that day?** Here they may, since shelves are only searched in the evening.
+- **How are the vans arranged?** Here each branch has its own van, which takes a set number of crates each evening. A crate goes straight to one branch, and is unloaded the next evening. There's no depot, and no closed day.
 
 ## Rules that must always hold
 1. Each copy is in exactly one place, and only gets to another branch in a van or with a borrower.
@@ -12,4 +13,19 @@
 4. If I pause my reservation, I keep my place in line.
 5. My copy stays on the hold shelf for all the days that I was promised, and no longer.
 6. A van never takes more crates than it has, nor a crate more copies than fit.
-7. Surplus copies never take a reserved copy's room in the van, or crowd the branch they're sent to.
+7. Surplus copies never take a reserved copy's room in the van, and only go to a branch that has room for them that evening.
+
+## Other rules
+- A reader can have one open reservation for a title, and none for a title that has no copies.
+- A copy that's freed by a pause, a cancellation or an expiry is treated as a returned one. If it's in a van, it finishes that trip first.
+- A reservation is filled from its pickup branch if possible, and otherwise with the unreserved copy that has been longest on its shelf or dock.
+- A copy that reaches the hold shelf on day 10, with 3 hold days, can be collected through day 13. An expired reservation is over, and doesn't rejoin the line.
+- A van takes reserved copies, then copies that are going home, each by time on the dock, and then surplus. A copy that would need another crate is passed over for ones that fit an open crate. If reservations always fill the van, the others never leave.
+- The fullest branch sends its surplus first, starting with the copies that have been on its shelves the longest. Surplus that has no room in the van, or nowhere to go, stays on the shelf.
+- Surplus for the emptiest branch goes a crate at a time, to the emptiest that the van has room for. Fullness is relative to shelf space.
+- Ties go to the lowest branch, title and then copy number.
+- Shelf space never turns a copy away. Copies on the hold shelf or the dock don't count toward it.
+- A wait runs from placing a reservation until the collected copy reached the hold shelf, less the days paused. A median or a percentile is the fewest days that were enough for that share of readers.
+- A made-up borrower takes at most one copy on a visit: the title that they came for, or else any copy unless they reserve that title. If they've already reserved it, they take any copy.
+- Made-up borrowers also collect and return what the caller reserved or borrowed for them. While out of town they do nothing but pause, and on coming back they resume all their reservations.
+- A seed gives the same trips, visits and wanted titles under every policy.

@@ -29,45 +29,66 @@ fn small_city(edit rng: Rng) -> City {
   }
 }
 
-fn is_allowed(action: fn() fails Refusal) -> Bool {
-  action() catch _ { return false }
-  true
+type Answer = done | lent(CopyId) | refused(Refusal)
+
+fn answer(action: fn() fails Refusal) -> Answer {
+  action() catch refusal { return :refused(refusal) }
+  :done
 }
 
+fn loan(action: fn() -> CopyId fails Refusal) -> Answer {
+  :lent(action() catch refusal { return :refused(refusal) })
+}
+
+// Now and then it's just out of range.
+fn random_id(edit rng: Rng, count: Size) -> Int {
+  match rng.below(60) {
+    0 => -1
+    1 => count
+    else => rng.below(count)
+  }
+}
+
+// Makes the same call of the library and of the model, and returns both answers.
 fn take_random_step(
   edit library: Library,
   edit model: Model,
   edit rng: Rng,
   copy_count: Size,
-) -> Bool {
-  borrower = BorrowerId(rng.below(borrower_count))
-  title = TitleId(rng.below(title_count))
-  branch = BranchId(rng.below(branch_count))
-  id = rng.below(copy_count)
-  (real, plain) = match rng.below(16) {
-    0..=1 => (is_allowed(() => library.borrow(borrower, CopyId(id))), model.borrow(borrower, id))
-    2..=4 =>
-      (is_allowed(() => library.return_copy(CopyId(id), branch)), model.return_copy(id, branch))
-    5..=6 => (
-      is_allowed(() => library.reserve(borrower, title, branch)),
-      model.reserve(borrower, title, branch),
+) -> (Answer, Answer) {
+  borrower = BorrowerId(random_id(edit rng, borrower_count))
+  title = TitleId(random_id(edit rng, title_count))
+  branch = BranchId(random_id(edit rng, branch_count))
+  id = random_id(edit rng, copy_count)
+  match rng.below(16) {
+    0..=1 =>
+      (answer(() => library.borrow(borrower, CopyId(id))), answer(() => model.borrow(borrower, id)))
+    2..=4 => (
+      answer(() => library.return_copy(CopyId(id), branch)),
+      answer(() => model.return_copy(id, branch)),
     )
-    7 => (is_allowed(() => library.pause(borrower, title)), model.pause(borrower, title))
-    8..=9 => (is_allowed(() => library.resume(borrower, title)), model.resume(borrower, title))
-    10 => (is_allowed(() => library.cancel(borrower, title)), model.cancel(borrower, title))
+    5..=6 => (
+      answer(() => library.reserve(borrower, title, branch)),
+      answer(() => model.reserve(borrower, title, branch)),
+    )
+    7 => (answer(() => library.pause(borrower, title)), answer(() => model.pause(borrower, title)))
+    8..=9 =>
+      (answer(() => library.resume(borrower, title)), answer(() => model.resume(borrower, title)))
+    10 => (
+      answer(() => library.cancel(borrower, title)),
+      answer(() => model.cancel(borrower, title)),
+    )
     11..=13 =>
-      (is_allowed(() => { _ = library.collect(borrower, title) }), model.collect(borrower, title))
+      (loan(() => library.collect(borrower, title)), loan(() => model.collect(borrower, title)))
     else => {
       library.end_day()
       model.end_day()
-      (true, true)
+      (:done, :done)
     }
   }
-
-  real == plain
 }
 
-test "the library and the plain model refuse the same things and move copies alike" (
+test "the library and the plain model give the same answers and move copies alike" (
   seed: u32,
   routing: Routing,
 ) {
@@ -81,8 +102,9 @@ test "the library and the plain model refuse the same things and move copies ali
   }
 
   var library = Library(city, policy), model = Model(city, policy)
-  for _ in 0..300 {
-    expect take_random_step(edit library, edit model, edit rng, city.copies.size)
+  for _ in 0..330 {
+    (real, plain) = take_random_step(edit library, edit model, edit rng, city.copies.size)
+    expect real == plain
   }
 
   for id, travels in model.travels { expect library.travels(CopyId(id)) == travels }

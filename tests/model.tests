@@ -4,6 +4,7 @@
 import /circulation/book { Leg, Place, Step }
 import /circulation/city { City, Policy }
 import /circulation/ids { BorrowerId, BranchId, CopyId, TitleId }
+import /circulation/refusal { Refusal }
 
 data Request {
   borrower: BorrowerId,
@@ -30,53 +31,55 @@ pub fn Model.new(city: City, policy: Policy) -> Model {
   Model { city, policy, travels }
 }
 
-// Each action at the desk returns whether it was allowed.
-pub fn Model.borrow(edit self, borrower: BorrowerId, id: Int) -> Bool {
-  if @now(id).place is not :shelf(_) { return false }
+pub fn Model.borrow(edit self, borrower: BorrowerId, id: Int) fails Refusal {
+  if @city.borrowers.get(Int(borrower)) is none { fail :unknown_borrower }
+  if @city.copies.get(id) is none { fail :unknown_copy }
+  if @now(id).place is not :shelf(_) { fail :not_on_shelf }
   @go(id, :loan(borrower))
-  true
 }
 
-pub fn Model.return_copy(edit self, id: Int, branch: BranchId) -> Bool {
-  if @now(id).place is not :loan(_) { return false }
+pub fn Model.return_copy(edit self, id: Int, branch: BranchId) fails Refusal {
+  if @city.copies.get(id) is none { fail :unknown_copy }
+  if not @branches().has(branch) { fail :unknown_branch }
+  if @now(id).place is not :loan(_) { fail :not_on_loan }
   @offer(id)
   @put_away(id, branch)
-  true
 }
 
-pub fn Model.reserve(edit self, borrower: BorrowerId, title: TitleId, pickup: BranchId) -> Bool {
-  if @find(borrower, title) is not none { return false }
-  if not @city.copies.any(each_copy => each_copy.title == title) { return false }
+pub fn Model.reserve(edit self, borrower: BorrowerId, title: TitleId, pickup: BranchId)
+    fails Refusal {
+  existing = @find(borrower, title)
+  if not @branches().has(pickup) { fail :unknown_branch }
+  if existing is not none { fail :already_reserved }
+  if not @city.copies.any(each_copy => each_copy.title == title) { fail :no_copies }
   @line.push(Request { borrower, title, pickup })
-  true
 }
 
-pub fn Model.pause(edit self, borrower: BorrowerId, title: TitleId) -> Bool {
-  at = @find(borrower, title) else return false
-  if @line[at].is_paused { return false }
+pub fn Model.pause(edit self, borrower: BorrowerId, title: TitleId) fails Refusal {
+  at = @find(borrower, title) else fail :not_reserved
+  if @line[at].is_paused { fail :already_paused }
   @line[at].is_paused = true
   if @line[at].claimed.take() is some(id) { @release(id) }
-  true
 }
 
-pub fn Model.resume(edit self, borrower: BorrowerId, title: TitleId) -> Bool {
-  at = @find(borrower, title) else return false
-  replace(edit @line[at].is_paused, false)
+pub fn Model.resume(edit self, borrower: BorrowerId, title: TitleId) fails Refusal {
+  at = @find(borrower, title) else fail :not_reserved
+  if not @line[at].is_paused { fail :not_paused }
+  @line[at].is_paused = false
 }
 
-pub fn Model.cancel(edit self, borrower: BorrowerId, title: TitleId) -> Bool {
-  at = @find(borrower, title) else return false
+pub fn Model.cancel(edit self, borrower: BorrowerId, title: TitleId) fails Refusal {
+  at = @find(borrower, title) else fail :not_reserved
   if @line.remove(at).claimed is some(id) { @release(id) }
-  true
 }
 
-pub fn Model.collect(edit self, borrower: BorrowerId, title: TitleId) -> Bool {
-  at = @find(borrower, title) else return false
-  id = @line[at].claimed else return false
-  if @now(id).place is not :hold_shelf(_) { return false }
+pub fn Model.collect(edit self, borrower: BorrowerId, title: TitleId) -> CopyId fails Refusal {
+  at = @find(borrower, title) else fail :not_reserved
+  id = @line[at].claimed else fail :not_ready
+  if @now(id).place is not :hold_shelf(_) { fail :not_ready }
   _ = @line.remove(at)
   @go(id, :loan(borrower))
-  true
+  CopyId(id)
 }
 
 pub fn Model.end_day(edit self) {
@@ -87,7 +90,8 @@ pub fn Model.end_day(edit self) {
   for request in copy @line {
     id = request.claimed else continue
     if @now(id).place is :hold_shelf(_) and @today == @now(id).day + @policy.hold_days {
-      _ = @cancel(request.borrower, request.title)
+      @line.retain(other => other.claimed != id)
+      @release(id)
     }
   }
 
@@ -205,7 +209,9 @@ fn Model.building(self, id: Int) -> BranchId? {
 
 fn Model.claimant(self, id: Int) -> Request? { @line.first_where(request => request.claimed == id) }
 
-fn Model.find(self, borrower: BorrowerId, title: TitleId) -> Size? {
+fn Model.find(self, borrower: BorrowerId, title: TitleId) -> Size? fails Refusal {
+  if @city.borrowers.get(Int(borrower)) is none { fail :unknown_borrower }
+  if @city.popularity.get(Int(title)) is none { fail :unknown_title }
   @line.find_where(request => request.borrower == borrower and request.title == title)
 }
 

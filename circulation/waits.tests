@@ -1,3 +1,7 @@
+import ./book { Hold }
+import ./ids { BorrowerId, BranchId }
+import ./title { Status }
+
 fn collected_after(waits: [Size]) -> Outcomes {
   var outcomes = Outcomes {}
   for days in waits { outcomes.count_collected(days) }
@@ -25,4 +29,19 @@ test "two branches' waits add up to what one sorted list shows" (
     percentile_90: all[all.size - 1 - all.size / 10],
     longest: all[all.size - 1],
   }
+}
+
+test "the longest wait for a copy is found wherever it comes in the count" {
+  var waits = Outcomes {}.summary()
+  hold = Hold { borrower: BorrowerId(0), pickup: BranchId(0) }
+  for waiting_since in each([2, 5, 9], [5, 2, 9], [9, 5, 2]) {
+    waits.count_open(Reservation { hold, waiting_since }, 10)
+  }
+
+  // These are older, and don't lack a copy.
+  for status in [Status.paused(1), :filled(0)] {
+    waits.count_open(Reservation { hold, waiting_since: 0, status }, 10)
+  }
+
+  expect waits.lacking_a_copy == 3 and waits.longest_lacking == 8
 }

@@ -88,7 +88,7 @@ fn take_random_step(
   }
 }
 
-test "the library and the plain model give the same answers and move copies alike" (
+test "the library and the plain model give the same answers, reports and travels" (
   seed: u32,
   routing: Routing,
 ) {
@@ -102,9 +102,13 @@ test "the library and the plain model give the same answers and move copies alik
   }
 
   var library = Library(city, policy), model = Model(city, policy)
-  for _ in 0..330 {
+  for step in 0..330 {
     (real, plain) = take_random_step(edit library, edit model, edit rng, city.copies.size)
     expect real == plain
+    expect library.crowding() == model.crowding()
+    expect library.waits(none) == model.waits(none)
+    pickup = BranchId(step % branch_count)
+    expect library.waits(pickup) == model.waits(pickup)
   }
 
   for id, travels in model.travels { expect library.travels(CopyId(id)) == travels }

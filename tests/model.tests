@@ -5,6 +5,8 @@ import /circulation/book { Leg, Place, Step }
 import /circulation/city { City, Policy }
 import /circulation/ids { BorrowerId, BranchId, CopyId, TitleId }
 import /circulation/refusal { Refusal }
+import /circulation/waits { DaysWaited, Waits }
+import /drift { Crowding }
 
 data Request {
   borrower: BorrowerId,
@@ -12,13 +14,24 @@ data Request {
   pickup: BranchId,
   is_paused: Bool = false,
   claimed: Int? = none,
+  // The nights that it has spent in line and not paused.
+  active_nights: Int = 0,
 }
+
+type Ending = collected_after(Int) | expired | canceled
+
+data Ended { pickup: BranchId, ending: Ending }
+
+// One branch after its van has left.
+data Night { branch: BranchId, on_shelf: Int, copies_sent: Int, crates_sent: Int }
 
 pub type Model {
   city: City,
   policy: Policy,
   pub readonly travels: List<List<Step>>,
   line: List<Request> = [],
+  ended: List<Ended> = [],
+  nights: List<Night> = [],
   today: Int = 0,
 }
 
@@ -70,14 +83,15 @@ pub fn Model.resume(edit self, borrower: BorrowerId, title: TitleId) fails Refus
 
 pub fn Model.cancel(edit self, borrower: BorrowerId, title: TitleId) fails Refusal {
   at = @find(borrower, title) else fail :not_reserved
-  if @line.remove(at).claimed is some(id) { @release(id) }
+  if @end_request(at, :canceled).claimed is some(id) { @release(id) }
 }
 
 pub fn Model.collect(edit self, borrower: BorrowerId, title: TitleId) -> CopyId fails Refusal {
   at = @find(borrower, title) else fail :not_reserved
   id = @line[at].claimed else fail :not_ready
   if @now(id).place is not :hold_shelf(_) { fail :not_ready }
-  _ = @line.remove(at)
+  nights_on_hold_shelf = @today - @now(id).day
+  _ = @end_request(at, :collected_after(@line[at].active_nights - nights_on_hold_shelf))
   @go(id, :loan(borrower))
   CopyId(id)
 }
@@ -90,7 +104,7 @@ pub fn Model.end_day(edit self) {
   for request in copy @line {
     id = request.claimed else continue
     if @now(id).place is :hold_shelf(_) and @today == @now(id).day + @policy.hold_days {
-      @line.retain(other => other.claimed != id)
+      _ = @end_request(@line.find(request) else panic("it's still in line"), :expired)
       @release(id)
     }
   }
@@ -98,7 +112,71 @@ pub fn Model.end_day(edit self) {
   for at in 0..@line.size { @fill(at) }
   for branch in @branches() { @pack_dock(branch) }
   for branch in @branches().sorted_by(branch => -@fullness(branch)) { @pack_surplus(branch) }
+  for branch in @branches() { @record_night(branch) }
+  for edit request in @line { request.active_nights += Int(not request.is_paused) }
   @today += 1
+}
+
+pub fn Model.waits(self, pickup: BranchId?) -> Waits {
+  endings = @ended.filter(ended => pickup is none or pickup == ended.pickup).map(e => e.ending)
+  open = @line.filter(request => pickup is none or pickup == request.pickup)
+  lacking = open.filter(request => not request.is_paused and request.claimed is none)
+  waits = endings.filter_map(ending => if ending is :collected_after(days) { days } else { none })
+  Waits {
+    collected: waits.size,
+    expired: endings.count(ending => ending is :expired),
+    canceled: endings.count(ending => ending is :canceled),
+    days: summarize(waits),
+    paused: open.count(request => request.is_paused),
+    lacking_a_copy: lacking.size,
+    filled: open.count(request => request.claimed is not none),
+    longest_lacking: lacking.map(request => request.active_nights).max() else 0,
+  }
+}
+
+fn summarize(waits: [Int]) -> DaysWaited? {
+  DaysWaited {
+    longest: try waits.max(),
+    mean: F64(waits.sum()) / F64(waits.size),
+    median: try enough_for(waits, percent: 50),
+    percentile_90: try enough_for(waits, percent: 90),
+  }
+}
+
+fn enough_for(waits: [Int], percent: Int) -> Int? {
+  waits.filter(days => waits.count(wait => wait <= days) * 100 >= waits.size * percent).min()
+}
+
+pub fn Model.crowding(self) -> List<Crowding> {
+  @branches().map(branch => {
+    shelf_space = @city.branches[Int(branch)].shelf_space
+    nights = @nights.filter(night => night.branch == branch)
+    Crowding {
+      shelf_space,
+      on_shelf: @count_at(:shelf(branch)),
+      on_hold_shelf: @count_at(:hold_shelf(branch)),
+      on_dock: @branches().sum(to => @count_at(:dock(Leg { from: branch, to }))),
+      nightly: nights.map(night => night.on_shelf),
+      nights_overfull: nights.count(night => night.on_shelf > shelf_space),
+      copies_sent: nights.sum(night => night.copies_sent),
+      crates_sent: nights.sum(night => night.crates_sent),
+    }
+  })
+}
+
+fn Model.record_night(edit self, from: BranchId) {
+  loads = @branches().map(to => @aboard(Leg { from, to }))
+  @nights.push(Night {
+    branch: from,
+    on_shelf: @count_at(:shelf(from)),
+    copies_sent: loads.sum(),
+    crates_sent: loads.sum(copies => copies.ceil_div(@policy.crate_size)),
+  })
+}
+
+fn Model.end_request(edit self, at: Int, ending: Ending) -> Request {
+  @ended.push(Ended { pickup: @line[at].pickup, ending })
+  @line.remove(at)
 }
 
 fn Model.fill(edit self, at: Int) {
@@ -152,7 +230,9 @@ fn Model.fits(self, leg: Leg) -> Bool {
   crates <= @city.branches[Int(leg.from)].van_crates
 }
 
-fn Model.aboard(self, leg: Leg) -> Int { @ids().count(id => @now(id).place == :van(leg)) }
+fn Model.aboard(self, leg: Leg) -> Int { @count_at(:van(leg)) }
+
+fn Model.count_at(self, place: Place) -> Int { @ids().count(id => @now(id).place == place) }
 
 // The copies on a branch's shelves, and the unreserved ones in a van that's going there.
 fn Model.expected(self, branch: BranchId) -> Int {

@@ -1,5 +1,6 @@
 import ./circulation/book { Place }
 import ./circulation/city { Borrower, NewCopy, Routing }
+import ./circulation/crowd { Whereabouts }
 import ./circulation/waits { DaysWaited }
 
 const north = BranchId(0)
@@ -288,4 +289,52 @@ test "whatever the habits, every copy is counted once and a seed repeats" (
   for id in 0..12 {
     expect again.travels(CopyId(id)) == library.travels(CopyId(id))
   }
+}
+
+// Its borrowers do a bit of everything, and compete for a few copies.
+fn busy_town() -> City {
+  City {
+    ..town(List.filled_by(12, id => (TitleId(id % 4), BranchId(id % 3)))),
+    // The last title has no copies.
+    popularity: [5, 3, 1, 1, 1],
+    borrowers: List.filled_by(9, id => Borrower {
+      branch: BranchId(id % 3),
+      other_branch: BranchId(id / 3),
+      other_branch_chance: 0.5,
+      visit_chance: 0.4,
+      reserve_chance: 0.6,
+      collect_chance: 0.5,
+      loan_days: 1 + id % 4,
+      trip_chance: 0.1,
+      trip_days: id % 5,
+    }),
+  }
+}
+
+// Who is about to be out of town today, and who is about to visit.
+fn Library.plans(self) -> (List<Whereabouts>, List<Visit>) {
+  var crowd = copy @crowd
+  visits = crowd.plan_day()
+  (crowd.whereabouts, visits)
+}
+
+test "a seed gives the same trips, visits and wanted titles under every policy" (
+  seed: u64,
+  policy: Policy,
+) {
+  var library = Library(busy_town(), policy, seed)
+  var other = Library(busy_town(), Policy { ..floating, routing: each(Routing.all) }, seed)
+
+  // Nor does what the caller does at the desk change them.
+  other.reserve(ann, atlas, east)
+  other.borrow(bo, CopyId(1))
+  for _ in 0..20 {
+    expect library.plans() == other.plans()
+    library.simulate_day()
+    other.simulate_day()
+  }
+}
+
+test "another seed gives other plans" {
+  expect Library(busy_town(), floating, 1).plans() != Library(busy_town(), floating, 2).plans()
 }

@@ -1,6 +1,7 @@
 import ./circulation/book { Place }
 import ./circulation/city { Borrower, NewCopy, Routing }
 import ./circulation/crowd { Whereabouts }
+import ./circulation/title { Status }
 import ./circulation/waits { DaysWaited }
 
 const north = BranchId(0)
@@ -337,4 +338,125 @@ test "a seed gives the same trips, visits and wanted titles under every policy" 
 
 test "another seed gives other plans" {
   expect Library(busy_town(), floating, 1).plans() != Library(busy_town(), floating, 2).plans()
+}
+
+test "a visitor who reserves a title takes no other copy until their next visit" {
+  keen = Borrower { ..commuter, reserve_chance: 1.0 }
+  var library =
+    Library(City { ..town([(atlas, east), (novel, north)]), borrowers: [keen] }, floating)
+  library.simulate(1)
+  expect library.waits(north).filled == 1 and library.places()[1] == :shelf(north)
+  library.simulate(1)
+  expect library.places() == [:hold_shelf(north), :loan(ann)]
+}
+
+test "a visitor who can't have their title, or wants none, takes any copy" {
+  var city = City { ..town([(novel, north), (TitleId(2), east)]), borrowers: [commuter] }
+  (city.popularity, city.borrowers[0].reserve_chance) =
+    each(([0, 0, 0], 1.0), ([1, 0, 0], 1.0), ([0, 0, 1], 0.0))
+  var library = Library(city, floating)
+  library.simulate(1)
+  expect library.places() == [:loan(ann), :shelf(east)]
+}
+
+test "a browser looks past the copies that were taken earlier that day" (seed: u64) {
+  copies = List.filled(4, (atlas, north)) + [(novel, north)]
+  city = City { ..town(copies), borrowers: List.filled(5, commuter) }
+  var library = Library(city, floating, seed)
+  library.simulate(1)
+  expect library.places().all(place => place is :loan(_))
+}
+
+test "a borrower who leaves town gives up a copy that was set aside, and keeps their place" {
+  traveler = Borrower { ..commuter, visit_chance: 0.0, trip_chance: 1.0, trip_days: 2 }
+  homebody = Borrower { ..commuter, visit_chance: 0.0, collect_chance: 0.0 }
+  var library =
+    Library(City { ..town([(atlas, north)]), borrowers: [traveler, homebody] }, floating)
+
+  // Ann's copy is on the hold shelf, or else in the van.
+  library.reserve(ann, atlas, each(north, south))
+  library.reserve(bo, atlas, north)
+  library.end_day()
+  library.simulate(1)
+  expect library.titles[0].line.map(reservation => reservation.status) == [:paused(1), :filled(0)]
+  library.simulate(2)
+  expect library.titles[0].position_of(ann) == 0 and library.waits(none).paused == 0
+}
+
+test "collecting, returning elsewhere and browsing each follow their chance" {
+  habits = Borrower {
+    ..commuter,
+    visit_chance: 0.0,
+    collect_chance: 0.25,
+    other_branch_chance: 0.75,
+    loan_days: 1,
+  }
+
+  browser = Borrower { ..commuter, branch: east }
+  copies = List.filled(2000, (atlas, north)) + List.filled(2000, (novel, east))
+  borrowers = List.filled(1000, habits) + List.filled(1000, browser)
+  var library = Library(City { ..town(copies), borrowers, popularity: [0, 0] }, floating)
+  for id in 0..1000 {
+    library.borrow(BorrowerId(id), CopyId(id))
+    library.reserve(BorrowerId(id), atlas, north)
+  }
+
+  library.end_day()
+  library.simulate(1)
+  expect 200 < library.waits(none).collected < 300
+  expect 700 < library.shelf_counts()[1] < 800
+  expect 450 < library.places()[3000..].count(place => place is :loan(_)) < 550
+}
+
+fn Library.reservations_of(self, borrower: BorrowerId) -> List<(Size, Status)> {
+  List.filled_by(@titles.size, title => title).filter_map(title => {
+    (title, @titles[title].line[try @titles[title].position_of(borrower)].status)
+  })
+}
+
+// How many copies someone has borrowed today from these shelves.
+fn Library.taken_today(self, borrower: BorrowerId, from: fn(Place) -> Bool) -> Int {
+  @titles.sum(title => title.books.count(book => {
+    [.., before, now] = book.travels() else return false
+    now == Step { day: @today, place: :loan(borrower) } and from(before.place)
+  }))
+}
+
+test "each day, every borrower does just what their habits and plans allow" (
+  seed: u64,
+  routing: Routing,
+) {
+  var library = Library(busy_town(), Policy { ..floating, routing }, seed)
+  for _ in 0..40 {
+    morning = copy library
+    (whereabouts, visits) = library.plans()
+    library.act_out_day()
+    for id, habits in library.crowd.borrowers {
+      borrower = BorrowerId(id)
+      is_away = whereabouts[id] is :away(_)
+      (had, has) = (morning.reservations_of(borrower), library.reservations_of(borrower))
+      expect has.all(((_, status)) => (status is :paused(_)) == is_away)
+
+      // A visit brings one copy or one reservation, unless the shelves are bare.
+      collected = library.taken_today(borrower, place => place is :hold_shelf(_))
+      reserved = has.size - (had.size - collected)
+      borrowed = library.taken_today(borrower, place => place is :shelf(_))
+      visit_count = visits.count(visit => visit.borrower == borrower)
+      is_bare = library.shelf_counts()[Int(habits.branch)] == 0
+      expect borrowed + reserved == visit_count or (is_bare and borrowed + reserved == 0)
+      expect borrowed == library.taken_today(borrower, place => place == :shelf(habits.branch))
+      expect not is_away or collected == 0
+
+      // A copy comes back on the first day that it's due and its borrower is in town.
+      for at, title in morning.titles {
+        for slot, book in title.books {
+          if book.place != :loan(borrower) { continue }
+          is_due = morning.today - book.since >= habits.loan_days
+          expect (library.titles[at].books[slot] != book) == (is_due and not is_away)
+        }
+      }
+    }
+
+    library.end_day()
+  }
 }

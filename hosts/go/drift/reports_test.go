@@ -70,3 +70,48 @@ func TestWaitsForOneCopyThatGoesDownALine(t *testing.T) {
 		t.Fatalf("got %v", err)
 	}
 }
+
+// Numbers that are equal in the test above differ here, so that none can stand in for another.
+func TestWaitsKeepTheirNumbersApart(t *testing.T) {
+	city := town(make([]Copy, 5)...)
+	city.Borrowers = slices.Repeat([]Borrower{{LoanDays: 1}}, 12)
+	library := open(t, city, floating)
+	for reader := range BorrowerID(12) {
+		must(t, library.Reserve(reader, atlas, north))
+	}
+	must(t, library.Cancel(11, atlas), library.Pause(9, atlas), library.Pause(10, atlas))
+	waits, err := library.Waits()
+	expect(t, waits, err, Waits{Canceled: 1, Paused: 2, LackingACopy: 9})
+
+	// Two readers collect a copy that took no days. Three let theirs expire, and one of the next
+	// three collects.
+	must(t, library.EndDay())
+	for _, reader := range []BorrowerID{0, 1} {
+		_, err = library.Collect(reader, atlas)
+		must(t, err)
+	}
+	must(t, library.EndDay(), library.EndDay())
+	_, err = library.Collect(5, atlas)
+	must(t, err)
+	waits, err = library.Waits()
+	expect(t, waits, err, Waits{
+		Collected: 3, Expired: 3, Canceled: 1, Paused: 2, LackingACopy: 1, Filled: 2, LongestLacking: 3,
+		Days: &DaysWaited{Mean: 2.0 / 3, Median: 0, Percentile90: 2, Longest: 2},
+	})
+}
+
+func TestCrowdingShowsWhatTheVanLeftOnTheDock(t *testing.T) {
+	city := town(slices.Repeat([]Copy{{atlas, east}}, 9)...)
+	city.Branches[north].VanCrates = 2
+	policy := floating
+	policy.Routing = ReturnHome
+	library := open(t, city, policy)
+	for id := range CopyID(9) {
+		must(t, library.Borrow(ann, id), library.Return(id, north))
+	}
+	must(t, library.EndDay())
+
+	branches, err := library.Crowding()
+	must(t, err)
+	expect(t, branches[north], nil, Crowding{ShelfSpace: 4, OnDock: 3, Nightly: []int{0}, CopiesSent: 6, CratesSent: 2})
+}

@@ -32,10 +32,35 @@ pub type Library {
   whims: Rng,
   today: Day = 0,
 }
+  claim lists_each_copy_once(@listings, @titles)
+  // No copy is added or lost, and the caller's settings stay as they were given.
+  claim every method {
+    @listings == old @listings and @policy == old @policy and @branches == old @branches
+  }
+
+// Each id leads to the book that has it, and there are no other books.
+spec fn lists_each_copy_once(listings: [Listing], titles: [Title]) -> Bool {
+  (every id, listing in listings {
+    listing.title < titles.size
+      and listing.slot < titles[listing.title].books.size
+      and Int(titles[listing.title].books[listing.slot].id) == id
+  })
+    and every at, title in titles {
+      every slot, book in title.books {
+        listings.get(Int(book.id)) is some(listing) and listing.title == at and listing.slot == slot
+      }
+    }
+}
 
 // Starts on day 0, with each copy on the shelf at its home branch. The same arguments, followed by
 // the same calls, always give the same results.
 export fn Library.new(city: City, policy: Policy, seed: u64 = 0) -> Library fails CityProblem {
+  claim if succeeds { result.policy == policy and result.branches == city.branches }
+  claim if succeeds {
+    result.listings.size == city.copies.size
+      and every id, new_copy in city.copies { result.listings[id].title == Int(new_copy.title) }
+  }
+
   city.validate()
 
   // Each day visits every copy in order of title, so allocate their memory in that order too.
@@ -43,6 +68,8 @@ export fn Library.new(city: City, policy: Policy, seed: u64 = 0) -> Library fail
   for new_copy in city.copies { copy_counts[Int(new_copy.title)] += 1 }
   var titles = copy_counts.map(count => Title.new(room: count)), listings = List<Listing>()
   for id, new_copy in city.copies {
+    invariant listings.size == id and lists_each_copy_once(listings, titles)
+
     title = Int(new_copy.title)
     slot = titles[title].add_book(CopyId(id), new_copy.home, policy.routing.floats)
     listings.push(Listing { title, slot })

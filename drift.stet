@@ -2,17 +2,17 @@
 //
 // This file has the library system's state, and what a reader can do at a desk.
 
-part evening, borrowers, reports
+part evening, evening_rules, borrowers, reports
 
 import random { Rng }
 import ./circulation/book { Hold, Leg, Step }
-import ./circulation/city { Branch, City, CityProblem, Policy }
+import ./circulation/city { Branch, City, CityProblem, HoldDays, Policy }
 import ./circulation/crowd { Crowd, Visit }
 import ./circulation/ids { BorrowerId, BranchId, CopyId, Day, TitleId }
 import ./circulation/refusal { Refusal }
 import ./circulation/stock { Shelved, take_stock }
 import ./circulation/surplus { pack_surplus }
-import ./circulation/title { Slot, Title }
+import ./circulation/title { Reservation, Slot, Title }
 import ./circulation/van { Van }
 import ./circulation/waits { Outcomes, Waits }
 
@@ -33,6 +33,12 @@ pub type Library {
   today: Day = 0,
 }
   claim lists_each_copy_once(@listings, @titles)
+  // No copy is on a hold shelf after its last day.
+  claim every title in @titles {
+    every book in title.books {
+      if book.place is :hold_shelf(_) { @today - book.since <= @policy.hold_days }
+    }
+  }
   // No copy is added or lost, and the caller's settings stay as they were given.
   claim every method {
     @listings == old @listings and @policy == old @policy and @branches == old @branches

@@ -105,6 +105,9 @@ pub fn Book.route(edit self, branch: BranchId, hold: Hold?, today: Day) {
   proved require can_reach(@place, branch)
   claim @hold == hold and @place.branch() == branch
 
+  // The days on the hold shelf start afresh for each reader.
+  claim if @place is :hold_shelf(_) { @since == today }
+
   place: Place = match hold {
     some(held) if held.pickup == branch => :hold_shelf(branch)
     some(held) => :dock(Leg { from: branch, to: held.pickup })
@@ -119,7 +122,7 @@ pub fn Book.route(edit self, branch: BranchId, hold: Hold?, today: Day) {
 // Sets the copy aside for another reservation, or for none. One in a van is routed when it arrives.
 pub fn Book.reassign(edit self, hold: Hold?, today: Day) {
   proved require @place is not :loan(_)
-  claim @hold == hold
+  claim @hold == hold and if @place is :hold_shelf(_) { @since == today }
 
   if @place.branch() is some(branch) { @route(branch, hold, today) } else { @hold = hold }
 }
@@ -134,6 +137,7 @@ pub fn Book.load(edit self, leg: Leg, today: Day) {
 // Does nothing unless the copy is in a van.
 pub fn Book.unload(edit self, today: Day) {
   claim @hold == old @hold and @place is not :van(_)
+  claim if (old @place) is :van(_) { @since == today } else { self == old self }
 
   if @place is :van(leg) { @route(leg.to, @hold, today) }
 }

@@ -82,6 +82,7 @@ pub fn Title.lend(edit self, slot: Slot, borrower: BorrowerId, today: Day) fails
   claim succeeds == ((old @books)[slot].place is :shelf(_))
   claim if (old @books)[slot].hold is not none { fails }
   claim if fails { self == old self } else { @books[slot].place == :loan(borrower) }
+  claim respects_holds(old @books, @books, none, today)
 
   if @books[slot].place is not :shelf(_) { fail :not_on_shelf }
   @books[slot].lend(borrower, today)
@@ -92,6 +93,7 @@ pub fn Title.take_back(edit self, slot: Slot, branch: BranchId, today: Day) fail
   claim succeeds == ((old @books)[slot].place is :loan(_))
   claim if fails { self == old self }
   claim if succeeds { goes_to_oldest(old @line, @line, slot) }
+  claim respects_holds(old @books, @books, none, today)
 
   // It never goes back on the open shelves while somebody is waiting.
   claim if succeeds and @books[slot].hold is none { nobody_waits(@line) }
@@ -137,6 +139,7 @@ pub fn Title.pause(edit self, borrower: BorrowerId, today: Day) fails Refusal {
   claim if fails { self == old self }
   claim same_order(old @line, @line)
   claim if succeeds { @status_of(borrower) == :paused(today) }
+  claim respects_holds(old @books, @books, borrower, today)
 
   position = @position_of(borrower) else fail :not_reserved
   status = @line[position].status
@@ -163,6 +166,7 @@ pub fn Title.resume(edit self, borrower: BorrowerId, today: Day) fails Refusal {
 pub fn Title.cancel(edit self, borrower: BorrowerId, today: Day) -> Hold fails Refusal {
   claim succeeds == ((old self).status_of(borrower) is not none)
   claim if fails { self == old self } else { only_leaves(borrower, old @line, @line) }
+  claim respects_holds(old @books, @books, borrower, today)
 
   @withdraw(@position_of(borrower) else fail :not_reserved, today)
 }
@@ -180,6 +184,7 @@ pub fn Title.expire_one(edit self, hold_days: Int, today: Day) -> Hold? {
 
   claim if result is some(hold) { @status_of(hold.borrower) is none }
   claim if result is some(hold) { only_leaves(hold.borrower, old @line, @line) }
+  claim respects_holds(old @books, @books, result?.borrower, today)
 
   position = try @line.find_where(reservation => {
     :filled(slot) = reservation.status else return false
@@ -192,6 +197,7 @@ pub fn Title.expire_one(edit self, hold_days: Int, today: Day) -> Hold? {
 // Gives the waiting reservations, oldest first, the copies that nobody else has.
 pub fn Title.fill(edit self, today: Day) {
   claim same_order(old @line, @line) and filled_in_turn(old @line, @line)
+  claim respects_holds(old @books, @books, none, today)
 
   // No copy is left idle while a reader waits for it.
   claim nobody_waits(@line)
@@ -230,6 +236,9 @@ pub fn Title.load(edit self, slot: Slot, leg: Leg, today: Day) {
 
 pub fn Title.unload_vans(edit self, today: Day) {
   claim @line == old @line and every book in @books { book.place is not :van(_) }
+  claim every slot, was in old @books {
+    if was.place is :van(_) { @books[slot].since == today } else { @books[slot] == was }
+  }
 
   for slot in 0..@books.size { @books[slot].unload(today) }
 }
@@ -237,6 +246,7 @@ pub fn Title.unload_vans(edit self, today: Day) {
 fn Title.withdraw(edit self, position: Size, today: Day) -> Hold {
   require position < @line.size
   claim same_order((old @line)[..position] + (old @line)[position + 1..], @line)
+  claim respects_holds(old @books, @books, result.borrower, today)
 
   Reservation { hold, status, .. } = @line.remove(position)
   if status is :filled(slot) { @books[slot].reassign(offer(edit @line, slot), today) }
@@ -249,6 +259,10 @@ pub proof fn one_copy_each(title: Title, a: Slot, b: Slot) {
   claim if title.books[a].hold is some(first) and title.books[b].hold is some(second) {
     first.borrower != second.borrower
   }
+}
+
+pub spec fn Title.has_reader(self, borrower: BorrowerId) -> Bool {
+  any reservation in @line { reservation.hold.borrower == borrower }
 }
 
 spec fn Title.status_of(self, borrower: BorrowerId) -> Status? {
@@ -272,6 +286,16 @@ spec fn filled_in_turn(before: [Reservation], after: [Reservation]) -> Bool {
       or (was.status is :waiting
         and after[i].status is :filled(_)
         and every j in 0..i { after[j].status is not :waiting })
+  }
+}
+
+// A copy that was set aside is left just as it was, unless its reader is the one who gave it up.
+// A copy that has come to a hold shelf has all its days ahead.
+spec fn respects_holds(before: [Book], after: [Book], giver: BorrowerId?, today: Day) -> Bool {
+  after.size == before.size and every slot, was in before {
+    after[slot] == was
+      or ((was.hold is none or was.hold?.borrower == giver)
+        and (after[slot].place is not :hold_shelf(_) or after[slot].since == today))
   }
 }
 

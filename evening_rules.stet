@@ -1,0 +1,42 @@
+// What the end of a day promises, in terms of where the copies are before and after it. Only claims
+// use these, so they share nothing with the code that they judge.
+
+part of drift
+
+spec fn keeps_hold_days(before: [Title], after: [Title], hold_days: Int, today: Int) -> Bool {
+  after.size == before.size
+    and every at, was in before { expires_on_time(was, after[at], hold_days, today) }
+}
+
+// What one evening does to a title's hold shelves.
+spec fn expires_on_time(before: Title, after: Title, hold_days: Int, today: Int) -> Bool {
+  after.books.size == before.books.size
+    // A copy that has days left stays just as it is.
+    and (every slot, was in before.books {
+      if was.place is :hold_shelf(_) and today - was.since < hold_days { after.books[slot] == was }
+    })
+    // Any other that's there now has just come, and has all its days ahead.
+    and (every slot, book in after.books {
+      if book.place is :hold_shelf(_) {
+        book.since == today or (book == before.books[slot] and today - book.since < hold_days)
+      }
+    })
+    // A reservation ends if its days are up, and not otherwise.
+    and every reservation in before.line {
+      after.has_reader(reservation.hold.borrower)
+        == not is_overdue(before, reservation, hold_days, today)
+    }
+}
+
+spec fn is_overdue(title: Title, reservation: Reservation, hold_days: Int, today: Int) -> Bool {
+  reservation.status is :filled(slot)
+    and title.books.get(slot) is some(book)
+    and book.place is :hold_shelf(_)
+    and today - book.since >= hold_days
+}
+
+// No unreserved copy is left on a shelf or a dock while an active reservation lacks one.
+spec fn leaves_no_copy_idle(title: Title) -> Bool {
+  (every reservation in title.line { reservation.status is not :waiting })
+    or every book in title.books { book.hold is not none or book.place is :loan(_) | :van(_) }
+}

@@ -2,18 +2,18 @@
 //
 // This file has the library system's state, and what a reader can do at a desk.
 
-part evening, evening_rules, borrowers, reports
+part evening, evening_rules, borrowers, reports, proofs/evening
 
 import random { Rng }
-import ./circulation/book { Hold, Leg, Step }
-import ./circulation/city { Branch, City, CityProblem, HoldDays, Policy }
+import ./circulation/book { Book, Hold, Leg, Step }
+import ./circulation/city { Branch, City, CityProblem, CrateSize, HoldDays, Policy }
 import ./circulation/crowd { Crowd, Visit }
 import ./circulation/ids { BorrowerId, BranchId, CopyId, Day, TitleId }
 import ./circulation/refusal { Refusal }
-import ./circulation/stock { Shelved, take_stock }
+import ./circulation/stock { Shelved, Stock, take_stock }
 import ./circulation/surplus { pack_surplus }
 import ./circulation/title { Reservation, Slot, Title }
-import ./circulation/van { Van }
+import ./circulation/van { Crate, Van, copies_fit, copies_for, crates_by_branch, crates_for }
 import ./circulation/waits { Outcomes, Waits }
 
 // Which title's books a copy is among. It never changes, wherever the copy goes.

@@ -8,23 +8,34 @@ export fn Library.end_day(edit self) {
   claim @today == old @today + 1
   claim keeps_hold_days(old @titles, @titles, @policy.hold_days, old @today)
   claim every title in @titles { leaves_no_copy_idle(title) }
+  claim every from, branch in @branches {
+    crates_needed(@titles, from, @branches.size, @policy.crate_size) <= branch.van_crates
+  }
 
   for edit title in @titles { settle(edit title, edit @records, @policy.hold_days, @today) }
 
   spec settled = @titles
-  stocks = take_stock(@titles, @branches.size)
-  var vans = @branches.map(branch => Van.new(branch.van_crates, @policy.crate_size))
-  for from, stock in stocks { vans[from].pack_dock(stock.dock) }
-
-  // Surplus is packed last, so that it only gets room that nothing else could use.
-  if @policy.routing.surplus is some(rule) {
-    pack_surplus(edit vans, stocks, @branches, rule, @policy.fill_percent)
+  prove every from: Size {
+    every to: Size { aboard(settled, from, to) == 0 }
   }
 
+  stocks = take_stock(@titles, @branches.size)
+  vans = pack_vans(stocks, @branches, @policy)
   for from, van in vans {
     invariant only_loads(settled, @titles)
+    invariant every at, sent in vans {
+      every to in 0..vans.size {
+        aboard(@titles, at, to) == if at < from { copies_for(sent.crates, to) } else { 0 }
+      }
+    }
 
     @send(van, from, on_shelf: stocks[from].shelf.size)
+  }
+
+  prove every from, van in vans {
+    crates_needed(@titles, from, vans.size, van.crate_size) <= van.max_crates
+  } by {
+    loaded_van_fits(@titles, from, van, vans.size)
   }
 
   @today += 1
@@ -35,6 +46,7 @@ export fn Library.day(self) -> Day { @today }
 // Does the part of the evening's work that concerns one title alone.
 fn settle(edit title: Title, edit records: [Records], hold_days: HoldDays, today: Day) {
   claim expires_on_time(old title, title, hold_days, today) and leaves_no_copy_idle(title)
+  claim every book in title.books { book.place is not :van(_) }
   claim every slot, book in title.books { book.id == (old title).books[slot].id }
 
   title.unload_vans(today)
@@ -43,6 +55,7 @@ fn settle(edit title: Title, edit records: [Records], hold_days: HoldDays, today
     invariant every slot, was in (old title).books {
       book = title.books[slot]
       book.id == was.id
+        and book.place is not :van(_)
         and (book == was or book.since == today or book.place is not :hold_shelf(_))
         and if was.place is :hold_shelf(_) and was.hold is some(held) {
           if today - was.since < hold_days {
@@ -64,17 +77,33 @@ fn settle(edit title: Title, edit records: [Records], hold_days: HoldDays, today
   title.fill(today)
 }
 
+// Decides what each branch's van takes tonight.
+fn pack_vans(stocks: [Stock], branches: [Branch], policy: Policy) -> List<Van> {
+  proved require stocks.size == branches.size
+  claim result.size == branches.size and every from, van in result {
+    van.max_crates == branches[from].van_crates and van.crate_size == policy.crate_size
+  }
+
+  var vans = branches.map(branch => Van.new(branch.van_crates, policy.crate_size))
+  for from, stock in stocks { vans[from].pack_dock(stock.dock) }
+
+  // Surplus is packed last, so that it only gets room that nothing else could use.
+  if policy.routing.surplus is some(rule) {
+    pack_surplus(edit vans, stocks, branches, rule, policy.fill_percent)
+  }
+
+  vans
+}
+
 // Moves the packed copies into a branch's van, and records how that leaves its shelves.
 fn Library.send(edit self, van: Van, from: Size, on_shelf: Size) {
-  claim @today == old @today and only_loads(old @titles, @titles)
+  claim @today == old @today and loads_van(old @titles, @titles, from, van.crates)
 
   var left_on_shelf: Int = on_shelf
-  for crate in van.crates {
-    for id in crate.copies {
-      Listing { title, slot } = @listings[Int(id)]
-      if @titles[title].books[slot].place is :shelf(_) { left_on_shelf -= 1 }
-      @titles[title].load(slot, Leg { from: BranchId(from), to: crate.to }, @today)
-    }
+  for done, crate in van.crates {
+    invariant @today == old @today and loads_van(old @titles, @titles, from, van.crates[..done])
+
+    left_on_shelf -= @load_crate(crate, from)
   }
 
   edit records = @records[from]
@@ -83,15 +112,19 @@ fn Library.send(edit self, van: Van, from: Size, on_shelf: Size) {
   records.crates_sent += van.crates.size
 }
 
-// Nothing has changed, except that copies have gone from a shelf or a dock into a van.
-spec fn only_loads(before: [Title], after: [Title]) -> Bool {
-  after.size == before.size and every at, title in before {
-    after[at].line == title.line
-      and after[at].books.size == title.books.size
-      and every slot, was in title.books {
-        book = after[at].books[slot]
-        book == was
-          or (was.place is :shelf(_) | :dock(_) and book.place is :van(_) and book.hold == was.hold)
-      }
+// Returns how many of its copies came off the shelves.
+fn Library.load_crate(edit self, crate: Crate, from: Size) -> Size {
+  claim @today == old @today
+  claim loads_copies(old @titles, @titles, from, Int(crate.to), crate.copies)
+
+  var off_shelf: Size = 0
+  for done, id in crate.copies {
+    invariant loads_copies(old @titles, @titles, from, Int(crate.to), crate.copies[..done])
+
+    Listing { title, slot } = @listings[Int(id)]
+    if @titles[title].books[slot].place is :shelf(_) { off_shelf += 1 }
+    @titles[title].load(slot, Leg { from: BranchId(from), to: crate.to }, @today)
   }
+
+  off_shelf
 }

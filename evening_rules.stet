@@ -40,3 +40,17 @@ spec fn leaves_no_copy_idle(title: Title) -> Bool {
   (every reservation in title.line { reservation.status is not :waiting })
     or every book in title.books { book.hold is not none or book.place is :loan(_) | :van(_) }
 }
+
+// How many copies are in the van from one branch to another.
+spec fn aboard(titles: [Title], from: Int, to: Int) -> Int {
+  titles.sum(title => title.books.count(book => is_aboard(book, from, to)))
+}
+
+spec fn is_aboard(book: Book, from: Int, to: Int) -> Bool {
+  book.place is :van(leg) and Int(leg.from) == from and Int(leg.to) == to
+}
+
+// The fewest crates that could hold all the copies in a branch's van.
+spec fn crates_needed(titles: [Title], from: Int, branch_count: Int, crate_size: CrateSize) -> Int {
+  range_list(0, branch_count).sum(to => aboard(titles, from, to).ceil_div(crate_size))
+}

@@ -198,6 +198,7 @@ pub fn Title.expire_one(edit self, hold_days: Int, today: Day) -> Hold? {
 pub fn Title.fill(edit self, today: Day) {
   claim same_order(old @line, @line) and filled_in_turn(old @line, @line)
   claim respects_holds(old @books, @books, none, today)
+  claim every slot, was in old @books { @books[slot] == was or @books[slot].place is not :van(_) }
 
   // No copy is left idle while a reader waits for it.
   claim nobody_waits(@line)

@@ -49,3 +49,21 @@ pub fn Van.pack_dock(edit self, dock: [Parcel]) {
     if @has_room_for(parcel.to) { @pack(parcel.id, parcel.to) }
   }
 }
+
+pub spec fn crates_for(crates: [Crate], to: Int) -> Int {
+  crates.count(crate => Int(crate.to) == to)
+}
+
+pub spec fn copies_for(crates: [Crate], to: Int) -> Int {
+  crates.sum(crate => if Int(crate.to) == to { crate.copies.size } else { 0 })
+}
+
+pub proof fn copies_fit(crates: [Crate], to: Int, crate_size: Int) {
+  require every crate in crates { crate.copies.size <= crate_size }
+  claim copies_for(crates, to) <= crates_for(crates, to) * crate_size
+}
+
+pub proof fn crates_by_branch(crates: [Crate], branch_count: Int) {
+  claim range_list(0, branch_count).sum(to => crates_for(crates, to))
+    == crates.count(crate => 0 <= Int(crate.to) < branch_count)
+}

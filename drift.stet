@@ -8,7 +8,7 @@ import random { Rng }
 import ./circulation/book { Book, Hold, Leg, Step }
 import ./circulation/city { Branch, City, CityProblem, CrateSize, HoldDays, Policy }
 import ./circulation/crowd { Crowd, Visit }
-import ./circulation/ids { BorrowerId, BranchId, CopyId, Day, TitleId }
+import ./circulation/ids { BorrowerId, BranchId, CopyId, Day, TitleId, is_branch }
 import ./circulation/refusal { Refusal }
 import ./circulation/stock { Shelved, Stock, take_stock }
 import ./circulation/surplus { pack_surplus }
@@ -33,6 +33,9 @@ pub type Library {
   today: Day = 0,
 }
   claim lists_each_copy_once(@listings, @titles)
+  claim @records.size == @branches.size
+  // Every copy is at one of the city's branches, between two of them, or on loan.
+  claim every title in @titles { title.is_within(@branches.size) }
   // No copy is on a hold shelf after its last day.
   claim every title in @titles {
     every book in title.books {
@@ -75,6 +78,7 @@ export fn Library.new(city: City, policy: Policy, seed: u64 = 0) -> Library fail
   var titles = copy_counts.map(count => Title.new(room: count)), listings = List<Listing>()
   for id, new_copy in city.copies {
     invariant listings.size == id and lists_each_copy_once(listings, titles)
+    invariant every title in titles { title.is_within(city.branches.size) }
 
     title = Int(new_copy.title)
     slot = titles[title].add_book(CopyId(id), new_copy.home, policy.routing.floats)

@@ -47,10 +47,12 @@ export fn Library.day(self) -> Day { @today }
 fn settle(edit title: Title, edit records: [Records], hold_days: HoldDays, today: Day) {
   claim expires_on_time(old title, title, hold_days, today) and leaves_no_copy_idle(title)
   claim every book in title.books { book.place is not :van(_) }
+  claim if (old title).is_within(records.size) { title.is_within(records.size) }
   claim every slot, book in title.books { book.id == (old title).books[slot].id }
 
   title.unload_vans(today)
   while title.expire_one(hold_days, today) is some(hold) {
+    invariant if (old title).is_within(records.size) { title.is_within(records.size) }
     invariant title.books.size == (old title).books.size
     invariant every slot, was in (old title).books {
       book = title.books[slot]
@@ -80,12 +82,22 @@ fn settle(edit title: Title, edit records: [Records], hold_days: HoldDays, today
 // Decides what each branch's van takes tonight.
 fn pack_vans(stocks: [Stock], branches: [Branch], policy: Policy) -> List<Van> {
   proved require stocks.size == branches.size
+  proved require every stock in stocks {
+    every parcel in stock.dock { is_branch(parcel.to, branches.size) }
+  }
+
   claim result.size == branches.size and every from, van in result {
     van.max_crates == branches[from].van_crates and van.crate_size == policy.crate_size
   }
 
+  claim every van in result { van.is_within(branches.size) }
+
   var vans = branches.map(branch => Van.new(branch.van_crates, policy.crate_size))
-  for from, stock in stocks { vans[from].pack_dock(stock.dock) }
+  for from, stock in stocks {
+    invariant every van in vans { van.is_within(branches.size) }
+
+    vans[from].pack_dock(stock.dock)
+  }
 
   // Surplus is packed last, so that it only gets room that nothing else could use.
   if policy.routing.surplus is some(rule) {
@@ -97,6 +109,7 @@ fn pack_vans(stocks: [Stock], branches: [Branch], policy: Policy) -> List<Van> {
 
 // Moves the packed copies into a branch's van, and records how that leaves its shelves.
 fn Library.send(edit self, van: Van, from: Size, on_shelf: Size) {
+  proved require from < @branches.size and van.is_within(@branches.size)
   claim @today == old @today and loads_van(old @titles, @titles, from, van.crates)
 
   var left_on_shelf: Int = on_shelf
@@ -114,6 +127,7 @@ fn Library.send(edit self, van: Van, from: Size, on_shelf: Size) {
 
 // Returns how many of its copies came off the shelves.
 fn Library.load_crate(edit self, crate: Crate, from: Size) -> Size {
+  proved require from < @branches.size and is_branch(crate.to, @branches.size)
   claim @today == old @today
   claim loads_copies(old @titles, @titles, from, Int(crate.to), crate.copies)
 

@@ -1,7 +1,7 @@
 // One physical copy: where it is, who it's set aside for, and everywhere that it has been.
 // It's called a Book because `copy` is a reserved word.
 
-import ./ids { BorrowerId, BranchId, CopyId, Day }
+import ./ids { BorrowerId, BranchId, CopyId, Day, is_branch }
 
 pub data Leg { from: BranchId, to: BranchId }
 
@@ -83,6 +83,15 @@ pub fn Book.travels(self) -> List<Step> {
   claim every i in 1..result.size { can_follow(result[i - 1].place, result[i].place) }
 
   @earlier + [Step { day: @since, place: @place }]
+}
+
+// It names no branch beyond these.
+pub spec fn Book.is_within(self, branch_count: Int) -> Bool {
+  is_branch(@home, branch_count) and match @place {
+    :shelf(branch) | :hold_shelf(branch) => is_branch(branch, branch_count)
+    :dock(leg) | :van(leg) => is_branch(leg.from, branch_count) and is_branch(leg.to, branch_count)
+    :loan(_) => true
+  }
 }
 
 // Whether a reservation could have this copy tonight.

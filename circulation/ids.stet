@@ -6,5 +6,9 @@ pub type TitleId = distinct Int
 pub type CopyId = distinct Int
 pub type BorrowerId = distinct Int
 
+pub spec fn is_branch(branch: BranchId, branch_count: Int) -> Bool {
+  0 <= Int(branch) < branch_count
+}
+
 // Days are counted from 0, the day on which every copy starts on its home branch's shelf.
 pub type Day = Int

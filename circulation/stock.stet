@@ -1,6 +1,7 @@
 // A count of what's in each branch's building. It's taken from the copies each time that it's
 // needed, so there's no second record of where a copy is.
 
+import ./book { Book }
 import ./ids { BranchId, CopyId, Day }
 import ./title { Title }
 import ./van { Parcel }
@@ -11,6 +12,26 @@ pub data Shelved { id: CopyId, home: BranchId, since: Day }
 pub data Stock { shelf: List<Shelved> = [], dock: List<Parcel> = [], on_hold_shelf: Int = 0 }
 
 pub fn take_stock(titles: [Title], branch_count: Size) -> List<Stock> {
+  claim result.size == branch_count
+
+  // A branch's dock has just the copies that are waiting there.
+  claim every from, stock in result {
+    every parcel in stock.dock {
+      any title in titles {
+        any book in title.books { describes(parcel, book, from) }
+      }
+    }
+  }
+
+  claim every title in titles {
+    every book in title.books {
+      if book.place is :dock(leg) {
+        result.get(Int(leg.from)) is some(stock)
+          and any parcel in stock.dock { describes(parcel, book, Int(leg.from)) }
+      }
+    }
+  }
+
   var stocks = List.filled(branch_count, Stock {})
   for title in titles {
     for book in title.books {
@@ -34,4 +55,12 @@ pub fn take_stock(titles: [Title], branch_count: Size) -> List<Stock> {
   }
 
   stocks
+}
+
+pub spec fn describes(parcel: Parcel, book: Book, from: Int) -> Bool {
+  book.place is :dock(leg)
+    and Int(leg.from) == from
+    and parcel.to == leg.to
+    and parcel.id == book.id
+    and parcel.is_reserved == (book.hold is not none)
 }

@@ -27,6 +27,8 @@ pub fn pack_surplus(
   rule: SurplusRule,
   fill_percent: FillPercent,
 ) {
+  claim every at, van in vans { tops_up((old vans)[at], van, branches.size) }
+
   var loads = List.filled_by(branches.size, at => {
     Load { copies: stocks[at].shelf.size, shelf_space: branches[at].shelf_space, fill_percent }
   })
@@ -34,6 +36,8 @@ pub fn pack_surplus(
   var crowded = List.filled_by(loads.size, at => at).filter(at => loads[at].has_surplus())
   crowded.sort_by(at => -loads[at].fullness())
   for from in crowded {
+    invariant every at, van in vans { tops_up((old vans)[at], van, branches.size) }
+
     var shelf = copy stocks[from].shelf
     shelf.sort_by_int(book => book.since)
     match rule {
@@ -44,6 +48,8 @@ pub fn pack_surplus(
 }
 
 fn pack_for_home(edit van: Van, edit loads: [Load], from: Size, shelf: [Shelved]) {
+  claim tops_up(old van, van, loads.size)
+
   for book in shelf {
     if not loads[from].has_surplus() { return }
     home = Int(book.home)
@@ -52,6 +58,8 @@ fn pack_for_home(edit van: Van, edit loads: [Load], from: Size, shelf: [Shelved]
 }
 
 fn pack_for_emptiest(edit van: Van, edit loads: [Load], from: Size, shelf: [Shelved]) {
+  claim tops_up(old van, van, loads.size)
+
   var previous: Size? = none
   for book in shelf {
     if not loads[from].has_surplus() { return }
@@ -93,4 +101,11 @@ fn send(edit van: Van, edit loads: [Load], book: Shelved, from: Size, to: Size) 
   van.pack(book.id, BranchId(to))
   loads[from].copies -= 1
   loads[to].copies += 1
+}
+
+// It's the same van, and any new crate is for one of these branches.
+pub spec fn tops_up(before: Van, after: Van, branch_count: Int) -> Bool {
+  after.max_crates == before.max_crates
+    and after.crate_size == before.crate_size
+    and if before.is_within(branch_count) { after.is_within(branch_count) }
 }

@@ -2,7 +2,7 @@
 // reservation, so every rule about who gets which copy is in this module.
 
 import ./book { Book, Hold, Leg }
-import ./ids { BorrowerId, BranchId, CopyId, Day }
+import ./ids { BorrowerId, BranchId, CopyId, Day, is_branch }
 import ./refusal { Refusal }
 
 // A copy's position among its title's books.
@@ -46,6 +46,12 @@ pub type Title {
   claim every method except [add_book] {
     @books.size == old @books.size
       and every slot, book in @books { book.id == (old @books)[slot].id }
+  }
+  // Only a caller can bring in a branch that the title doesn't name already.
+  claim every method except [add_book, reserve, take_back, load] {
+    every branch_count: Size {
+      if (old self).is_within(branch_count) { @is_within(branch_count) }
+    }
   }
 
 // Makes a title that has no copies yet, with room for this many.
@@ -260,6 +266,12 @@ pub proof fn one_copy_each(title: Title, a: Slot, b: Slot) {
   claim if title.books[a].hold is some(first) and title.books[b].hold is some(second) {
     first.borrower != second.borrower
   }
+}
+
+// It names no branch beyond these.
+pub spec fn Title.is_within(self, branch_count: Int) -> Bool {
+  (every book in @books { book.is_within(branch_count) })
+    and every reservation in @line { is_branch(reservation.hold.pickup, branch_count) }
 }
 
 pub spec fn Title.has_reader(self, borrower: BorrowerId) -> Bool {

@@ -2,7 +2,7 @@
 // room for one branch and still have room for another.
 
 import ./city { CrateSize, VanCrates }
-import ./ids { BranchId, CopyId, Day }
+import ./ids { BranchId, CopyId, Day, is_branch }
 
 pub data Crate { to: BranchId, copies: List<CopyId> }
 
@@ -45,9 +45,21 @@ pub data Parcel { id: CopyId, to: BranchId, is_reserved: Bool, since: Day }
 
 // Packs reserved copies and then the others, each in order of how long they've waited.
 pub fn Van.pack_dock(edit self, dock: [Parcel]) {
+  claim @max_crates == old @max_crates and @crate_size == old @crate_size
+  claim every branch_count: Size {
+    if (old self).is_within(branch_count)
+        and every parcel in dock { is_branch(parcel.to, branch_count) } {
+      @is_within(branch_count)
+    }
+  }
+
   for parcel in dock.sorted_by(parcel => (not parcel.is_reserved, parcel.since)) {
     if @has_room_for(parcel.to) { @pack(parcel.id, parcel.to) }
   }
+}
+
+pub spec fn Van.is_within(self, branch_count: Int) -> Bool {
+  every crate in @crates { is_branch(crate.to, branch_count) }
 }
 
 pub spec fn crates_for(crates: [Crate], to: Int) -> Int {

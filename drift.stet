@@ -13,7 +13,9 @@ import ./circulation/refusal { Refusal }
 import ./circulation/stock { Shelved, Stock, take_stock }
 import ./circulation/surplus { pack_surplus }
 import ./circulation/title { Reservation, Slot, Title }
-import ./circulation/van { Crate, Van, copies_fit, copies_for, crates_by_branch, crates_for }
+import ./circulation/van {
+  Crate, Van, copies_fit, copies_for, crates_by_branch, crates_for, extending_displaces_nothing,
+}
 import ./circulation/waits { Outcomes, Waits }
 
 // Which title's books a copy is among. It never changes, wherever the copy goes.

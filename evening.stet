@@ -90,18 +90,31 @@ fn pack_vans(stocks: [Stock], branches: [Branch], policy: Policy) -> List<Van> {
     van.max_crates == branches[from].van_crates and van.crate_size == policy.crate_size
   }
 
+  claim every from, van in result { van.serves_reserved_first(stocks[from].dock) }
+
   claim every van in result { van.is_within(branches.size) }
 
   var vans = branches.map(branch => Van.new(branch.van_crates, policy.crate_size))
   for from, stock in stocks {
-    invariant every van in vans { van.is_within(branches.size) }
+    invariant every at, van in vans {
+      van.is_within(branches.size)
+        and if at < from {
+          van.serves_reserved_first(stocks[at].dock)
+        } else {
+          van.crates.is_empty()
+        }
+    }
 
     vans[from].pack_dock(stock.dock)
   }
 
   // Surplus is packed last, so that it only gets room that nothing else could use.
   if policy.routing.surplus is some(rule) {
+    spec before = vans
     pack_surplus(edit vans, stocks, branches, rule, policy.fill_percent)
+    prove every from, van in vans { van.serves_reserved_first(stocks[from].dock) } by {
+      extending_displaces_nothing(before[from], van, stocks[from].dock)
+    }
   }
 
   vans

@@ -103,9 +103,7 @@ fn send(edit van: Van, edit loads: [Load], book: Shelved, from: Size, to: Size) 
   loads[to].copies += 1
 }
 
-// It's the same van, and any new crate is for one of these branches.
+// Nothing has left the van, and any new crate is for one of these branches.
 pub spec fn tops_up(before: Van, after: Van, branch_count: Int) -> Bool {
-  after.max_crates == before.max_crates
-    and after.crate_size == before.crate_size
-    and if before.is_within(branch_count) { after.is_within(branch_count) }
+  after.extends(before) and if before.is_within(branch_count) { after.is_within(branch_count) }
 }

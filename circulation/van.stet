@@ -1,6 +1,8 @@
 // One branch's van for one evening. Each crate goes to a single branch, so the van can be out of
 // room for one branch and still have room for another.
 
+part van_lemmas
+
 import ./city { CrateSize, VanCrates }
 import ./ids { BranchId, CopyId, Day, is_branch }
 
@@ -13,6 +15,10 @@ pub type Van {
 }
   claim @crates.size <= @max_crates
   claim every crate in @crates { 1 <= crate.copies.size <= @crate_size }
+  // The copies for a branch would never fit in fewer crates.
+  claim every to: Size {
+    copies_for(@crates, to) > (crates_for(@crates, to) - 1) * @crate_size
+  }
 
 pub fn Van.new(max_crates: VanCrates, crate_size: CrateSize) -> Van {
   Van { max_crates, crate_size }
@@ -32,8 +38,9 @@ pub fn Van.has_room_for(self, to: BranchId) -> Bool {
 pub fn Van.pack(edit self, id: CopyId, to: BranchId) {
   proved require @has_room_for(to)
   claim any crate in @crates { crate.to == to and crate.copies.last() == id }
-  claim @max_crates == old @max_crates and @crate_size == old @crate_size
+  claim @extends(old self)
 
+  proof full_crates(@crates, Int(to), @crate_size)
   match @open_crate(to) {
     some(open) => @crates[open].copies.push(id)
     none => @crates.push(Crate { to, copies: [id] })
@@ -45,17 +52,81 @@ pub data Parcel { id: CopyId, to: BranchId, is_reserved: Bool, since: Day }
 
 // Packs reserved copies and then the others, each in order of how long they've waited.
 pub fn Van.pack_dock(edit self, dock: [Parcel]) {
-  claim @max_crates == old @max_crates and @crate_size == old @crate_size
-  claim every branch_count: Size {
-    if (old self).is_within(branch_count)
-        and every parcel in dock { is_branch(parcel.to, branch_count) } {
-      @is_within(branch_count)
+  proved require @crates.is_empty()
+  claim @extends(old self) and @serves_reserved_first(dock)
+  claim every crate in @crates {
+    any parcel in dock { parcel.to == crate.to }
+  }
+
+  in_turn = dock.sorted_by(parcel => parcel.since)
+  @pack_each(in_turn.filter(parcel => parcel.is_reserved))
+  spec reserved_only = self
+  proof packs_reserved_tightly(self, dock)
+  @pack_each(in_turn.filter(parcel => not parcel.is_reserved))
+  proof extending_displaces_nothing(reserved_only, self, dock)
+}
+
+// Packs those that there's room for.
+fn Van.pack_each(edit self, parcels: [Parcel]) {
+  claim @extends(old self)
+  claim every parcel in parcels { @carries(parcel.id) or not @has_room_for(parcel.to) }
+  claim every at, crate in @crates {
+    at < old @crates.size or any parcel in parcels { parcel.to == crate.to }
+  }
+
+  claim if old @crates.is_empty() {
+    every crate in @crates {
+      every id in crate.copies {
+        any parcel in parcels { parcel.id == id }
+      }
     }
   }
 
-  for parcel in dock.sorted_by(parcel => (not parcel.is_reserved, parcel.since)) {
+  for parcel in parcels {
     if @has_room_for(parcel.to) { @pack(parcel.id, parcel.to) }
   }
+}
+
+// It's the same van, and all that was in it is still in the same crate.
+pub spec fn Van.extends(self, before: Van) -> Bool {
+  @max_crates == before.max_crates
+    and @crate_size == before.crate_size
+    and @crates.size >= before.crates.size
+    and every at, was in before.crates {
+      @crates[at].to == was.to and was.copies.is_prefix_of(@crates[at].copies)
+    }
+}
+
+pub spec fn Van.carries(self, id: CopyId) -> Bool {
+  any crate in @crates { crate.copies.has(id) }
+}
+
+// A reserved copy is only left behind if other reserved copies leave no room for it.
+pub spec fn Van.serves_reserved_first(self, dock: [Parcel]) -> Bool {
+  every parcel in dock {
+    if parcel.is_reserved {
+      @carries(parcel.id) or @is_full_of_reserved(dock, Int(parcel.to))
+    }
+  }
+}
+
+// Its reserved copies alone need all its crates, and fill those that go to this branch.
+pub spec fn Van.is_full_of_reserved(self, dock: [Parcel], to: Int) -> Bool {
+  @crates.size == @max_crates
+    and reserved_for(@crates, to, dock) >= crates_for(@crates, to) * @crate_size
+    and every other: Size {
+      reserved_for(@crates, other, dock) > (crates_for(@crates, other) - 1) * @crate_size
+    }
+}
+
+pub spec fn is_reserved_in(dock: [Parcel], id: CopyId) -> Bool {
+  any parcel in dock { parcel.id == id and parcel.is_reserved }
+}
+
+pub spec fn reserved_for(crates: [Crate], to: Int, dock: [Parcel]) -> Int {
+  crates.sum(crate => {
+    if Int(crate.to) == to { crate.copies.count(id => is_reserved_in(dock, id)) } else { 0 }
+  })
 }
 
 pub spec fn Van.is_within(self, branch_count: Int) -> Bool {
@@ -68,14 +139,4 @@ pub spec fn crates_for(crates: [Crate], to: Int) -> Int {
 
 pub spec fn copies_for(crates: [Crate], to: Int) -> Int {
   crates.sum(crate => if Int(crate.to) == to { crate.copies.size } else { 0 })
-}
-
-pub proof fn copies_fit(crates: [Crate], to: Int, crate_size: Int) {
-  require every crate in crates { crate.copies.size <= crate_size }
-  claim copies_for(crates, to) <= crates_for(crates, to) * crate_size
-}
-
-pub proof fn crates_by_branch(crates: [Crate], branch_count: Int) {
-  claim range_list(0, branch_count).sum(to => crates_for(crates, to))
-    == crates.count(crate => 0 <= Int(crate.to) < branch_count)
 }

@@ -15,6 +15,7 @@ import ./circulation/surplus { pack_surplus }
 import ./circulation/title { Reservation, Slot, Title }
 import ./circulation/van {
   Crate, Van, copies_fit, copies_for, crates_by_branch, crates_for, extending_displaces_nothing,
+  Parcel, is_reserved_in, reserved_for,
 }
 import ./circulation/waits { Outcomes, Waits }
 

@@ -12,6 +12,8 @@ export fn Library.end_day(edit self) {
     crates_needed(@titles, from, @branches.size, @policy.crate_size) <= branch.van_crates
   }
 
+  claim reserved_go_first(@titles, @branches, @policy.crate_size)
+
   for edit title in @titles { settle(edit title, edit @records, @policy.hold_days, @today) }
 
   spec settled = @titles
@@ -23,11 +25,14 @@ export fn Library.end_day(edit self) {
   vans = pack_vans(stocks, @branches, @policy)
   for from, van in vans {
     invariant only_loads(settled, @titles)
+    invariant every stock in stocks { is_right_about_holds(stock.dock, @titles) }
     invariant every at, sent in vans {
       every to in 0..vans.size {
         aboard(@titles, at, to) == if at < from { copies_for(sent.crates, to) } else { 0 }
       }
     }
+
+    invariant every at in 0..from { has_taken(@titles, at, vans[at].crates, stocks[at].dock) }
 
     @send(van, from, on_shelf: stocks[from].shelf.size)
   }
@@ -36,6 +41,21 @@ export fn Library.end_day(edit self) {
     crates_needed(@titles, from, vans.size, van.crate_size) <= van.max_crates
   } by {
     loaded_van_fits(@titles, from, van, vans.size)
+  }
+
+  prove every title in @titles {
+    every book in title.books {
+      if book.hold is not none and book.place is :dock(leg) {
+        has_no_room(@titles, leg, @branches, @policy.crate_size)
+      }
+    }
+  } by {
+    if book.place is :dock(leg) {
+      from = Int(leg.from)
+      prove not vans[from].carries(book.id)
+      prove vans[from].is_full_of_reserved(stocks[from].dock, Int(leg.to))
+      full_van_has_no_room(@titles, leg, vans[from], stocks[from].dock, @branches)
+    }
   }
 
   @today += 1

@@ -52,5 +52,38 @@ spec fn is_aboard(book: Book, from: Int, to: Int) -> Bool {
 
 // The fewest crates that could hold all the copies in a branch's van.
 spec fn crates_needed(titles: [Title], from: Int, branch_count: Int, crate_size: CrateSize) -> Int {
-  range_list(0, branch_count).sum(to => aboard(titles, from, to).ceil_div(crate_size))
+  range_list(0, branch_count).sum(to => crates_to_hold(aboard(titles, from, to), crate_size))
+}
+
+spec fn crates_to_hold(copies: Int, crate_size: CrateSize) -> Int {
+  (copies + crate_size - 1) / crate_size
+}
+
+// A reserved copy is only left on a dock if it wouldn't fit in the van even with every unreserved
+// copy taken off.
+spec fn reserved_go_first(titles: [Title], branches: [Branch], crate_size: CrateSize) -> Bool {
+  every title in titles {
+    every book in title.books {
+      if book.hold is not none and book.place is :dock(leg) {
+        has_no_room(titles, leg, branches, crate_size)
+      }
+    }
+  }
+}
+
+// The reserved copies in a van would need more crates than it has, if one more joined them.
+spec fn has_no_room(titles: [Title], leg: Leg, branches: [Branch], crate_size: CrateSize) -> Bool {
+  needed = range_list(0, branches.size).sum(to => {
+    crates_to_hold(reserved_aboard(titles, Int(leg.from), to) + Int(to == Int(leg.to)), crate_size)
+  })
+
+  branches.get(Int(leg.from)) is some(branch) and needed > branch.van_crates
+}
+
+spec fn reserved_aboard(titles: [Title], from: Int, to: Int) -> Int {
+  claim result >= 0
+
+  titles.sum(title => {
+    title.books.count(book => is_aboard(book, from, to) and book.hold is not none)
+  })
 }

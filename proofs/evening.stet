@@ -8,7 +8,7 @@ proof fn loaded_van_fits(titles: [Title], from: Int, van: Van, branch_count: Int
 
   crates_by_branch(van.crates, branch_count)
   prove every to in 0..branch_count {
-    aboard(titles, from, to).ceil_div(van.crate_size) <= crates_for(van.crates, to)
+    crates_to_hold(aboard(titles, from, to), van.crate_size) <= crates_for(van.crates, to)
   } by {
     copies_fit(van.crates, to, van.crate_size)
   }
@@ -22,27 +22,118 @@ spec fn only_loads(before: [Title], after: [Title]) -> Bool {
       and every slot, was in title.books {
         book = after[at].books[slot]
         book == was
-          or (was.place is :shelf(_) | :dock(_) and book.place is :van(_) and book.hold == was.hold)
+          or (was.place is :shelf(_) | :dock(_)
+            and book.place is :van(_)
+            and book.hold == was.hold
+            and book.id == was.id)
       }
   }
 }
 
 // These copies have gone into the van from one branch to another, and no others have moved.
 spec fn loads_copies(before: [Title], after: [Title], from: Int, to: Int, ids: [CopyId]) -> Bool {
-  only_loads(before, after) and every start: Size {
-    every end: Size {
-      added = if start == from and end == to { ids.size } else { 0 }
-      aboard(after, start, end) == aboard(before, start, end) + added
+  only_loads(before, after)
+    and are_in_vans(after, ids)
+    and keeps_reserved_aboard(before, after)
+    and (every start: Size {
+      every end: Size {
+        added = if start == from and end == to { ids.size } else { 0 }
+        aboard(after, start, end) == aboard(before, start, end) + added
+      }
+    })
+    and every dock: List<Parcel> {
+      if is_right_about_holds(dock, before) {
+        added = ids.count(id => is_reserved_in(dock, id))
+        reserved_aboard(after, from, to) >= reserved_aboard(before, from, to) + added
+      }
     }
-  }
 }
 
 // The same, for all of a branch's crates.
 spec fn loads_van(before: [Title], after: [Title], from: Int, crates: [Crate]) -> Bool {
-  only_loads(before, after) and every start: Size {
-    every end: Size {
-      added = if start == from { copies_for(crates, end) } else { 0 }
-      aboard(after, start, end) == aboard(before, start, end) + added
+  only_loads(before, after)
+    and keeps_reserved_aboard(before, after)
+    and (every start: Size {
+      every end: Size {
+        added = if start == from { copies_for(crates, end) } else { 0 }
+        aboard(after, start, end) == aboard(before, start, end) + added
+      }
+    })
+    and every dock: List<Parcel> {
+      if is_right_about_holds(dock, before) { has_taken(after, from, crates, dock) }
+    }
+}
+
+spec fn are_in_vans(titles: [Title], ids: [CopyId]) -> Bool {
+  every title in titles {
+    every book in title.books {
+      if ids.has(book.id) { book.place is :van(_) }
     }
   }
+}
+
+spec fn keeps_reserved_aboard(before: [Title], after: [Title]) -> Bool {
+  every from: Size {
+    every to: Size {
+      reserved_aboard(after, from, to) >= reserved_aboard(before, from, to)
+    }
+  }
+}
+
+// Each copy that this list calls reserved really is.
+spec fn is_right_about_holds(dock: [Parcel], titles: [Title]) -> Bool {
+  every title in titles {
+    every book in title.books {
+      if is_reserved_in(dock, book.id) { book.hold is not none }
+    }
+  }
+}
+
+// The copies in these crates are on their way, and the reserved ones are still reserved.
+spec fn has_taken(titles: [Title], from: Int, crates: [Crate], dock: [Parcel]) -> Bool {
+  (every crate in crates { are_in_vans(titles, crate.copies) }) and every to: Size {
+    reserved_aboard(titles, from, to) >= reserved_for(crates, to, dock)
+  }
+}
+
+proof fn full_van_has_no_room(
+  titles: [Title],
+  leg: Leg,
+  van: Van,
+  dock: [Parcel],
+  branches: [Branch],
+) {
+  spec from = Int(leg.from)
+
+  require is_branch(leg.from, branches.size) and is_branch(leg.to, branches.size)
+  require van.is_within(branches.size) and van.max_crates == branches[from].van_crates
+  require has_taken(titles, from, van.crates, dock) and van.is_full_of_reserved(dock, Int(leg.to))
+  require branches.size <= 1 << 48
+
+  claim has_no_room(titles, leg, branches, van.crate_size)
+
+  crates_by_branch(van.crates, branches.size)
+  prove every to in 0..branches.size {
+    crates_to_hold(reserved_aboard(titles, from, to) + Int(to == Int(leg.to)), van.crate_size)
+      >= crates_for(van.crates, to) + Int(to == Int(leg.to))
+  } by {
+    prove reserved_for(van.crates, to, dock) > (crates_for(van.crates, to) - 1) * van.crate_size
+    needs_at_least(
+      reserved_aboard(titles, from, to) + Int(to == Int(leg.to)),
+      van.crate_size,
+      crates_for(van.crates, to) + Int(to == Int(leg.to)),
+    )
+  }
+
+  sum_differs_at(
+    range_list(0, branches.size),
+    Int(leg.to),
+    to => crates_for(van.crates, to) + Int(to == Int(leg.to)),
+    to => crates_for(van.crates, to),
+  )
+}
+
+proof fn needs_at_least(copies: Int, crate_size: CrateSize, crates: Int) {
+  require copies >= 0 and copies > (crates - 1) * crate_size
+  claim crates_to_hold(copies, crate_size) >= crates
 }

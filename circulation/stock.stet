@@ -13,6 +13,10 @@ pub data Stock { shelf: List<Shelved> = [], dock: List<Parcel> = [], on_hold_she
 
 pub fn take_stock(titles: [Title], branch_count: Size) -> List<Stock> {
   claim result.size == branch_count
+  claim every at, stock in result {
+    stock.shelf.size
+      == titles.sum(title => title.books.count(book => book.place == :shelf(BranchId(at))))
+  }
 
   // A branch's dock has just the copies that are waiting there.
   claim every from, stock in result {

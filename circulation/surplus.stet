@@ -4,7 +4,7 @@
 import ./city { Branch, FillPercent, ShelfSpace, SurplusRule }
 import ./ids { BranchId }
 import ./stock { Shelved, Stock }
-import ./van { Van }
+import ./van { Van, copies_for }
 
 // A branch's shelves as they'll be once the surplus that's packed so far has arrived.
 data Load { copies: Size, shelf_space: ShelfSpace, fill_percent: FillPercent }
@@ -29,6 +29,12 @@ pub fn pack_surplus(
 ) {
   claim every at, van in vans { tops_up((old vans)[at], van, branches.size) }
 
+  // All the surplus that's sent to a branch, from all the vans together, fits on its shelves.
+  claim every to, branch in branches {
+    sent = bound_for(vans, to) - bound_for(old vans, to)
+    sent == 0 or (stocks[to].shelf.size + sent) * 100 <= branch.shelf_space * fill_percent
+  }
+
   var loads = List.filled_by(branches.size, at => {
     Load { copies: stocks[at].shelf.size, shelf_space: branches[at].shelf_space, fill_percent }
   })
@@ -37,6 +43,10 @@ pub fn pack_surplus(
   crowded.sort_by(at => -loads[at].fullness())
   for from in crowded {
     invariant every at, van in vans { tops_up((old vans)[at], van, branches.size) }
+    invariant loads.size == branches.size and every to, branch in branches {
+      start = Load { copies: stocks[to].shelf.size, shelf_space: branch.shelf_space, fill_percent }
+      takes_in(start, loads[to], bound_for(vans, to) - bound_for(old vans, to))
+    }
 
     var shelf = copy stocks[from].shelf
     shelf.sort_by_int(book => book.since)
@@ -48,9 +58,11 @@ pub fn pack_surplus(
 }
 
 fn pack_for_home(edit van: Van, edit loads: [Load], from: Size, shelf: [Shelved]) {
-  claim tops_up(old van, van, loads.size)
+  claim tops_up(old van, van, loads.size) and evens_out(old van, van, old loads, loads)
 
   for book in shelf {
+    invariant evens_out(old van, van, old loads, loads)
+
     if not loads[from].has_surplus() { return }
     home = Int(book.home)
     if can_send(van, loads, home) { send(edit van, edit loads, book, from, home) }
@@ -58,10 +70,12 @@ fn pack_for_home(edit van: Van, edit loads: [Load], from: Size, shelf: [Shelved]
 }
 
 fn pack_for_emptiest(edit van: Van, edit loads: [Load], from: Size, shelf: [Shelved]) {
-  claim tops_up(old van, van, loads.size)
+  claim tops_up(old van, van, loads.size) and evens_out(old van, van, old loads, loads)
 
   var previous: Size? = none
   for book in shelf {
+    invariant evens_out(old van, van, old loads, loads)
+
     if not loads[from].has_surplus() { return }
 
     // Filling a crate before choosing again keeps branches that tie from getting a crate for each
@@ -97,6 +111,7 @@ fn send(edit van: Van, edit loads: [Load], book: Shelved, from: Size, to: Size) 
   // Only a crowded branch loses a copy, and the one that gets it doesn't become crowded.
   proved require loads[from].has_surplus() and loads[to].has_room()
   claim from != to and loads[to].copies * 100 <= loads[to].shelf_space * loads[to].fill_percent
+  claim evens_out(old van, van, old loads, loads)
 
   van.pack(book.id, BranchId(to))
   loads[from].copies -= 1
@@ -106,4 +121,26 @@ fn send(edit van: Van, edit loads: [Load], book: Shelved, from: Size, to: Size) 
 // Nothing has left the van, and any new crate is for one of these branches.
 pub spec fn tops_up(before: Van, after: Van, branch_count: Int) -> Bool {
   after.extends(before) and if before.is_within(branch_count) { after.is_within(branch_count) }
+}
+
+spec fn bound_for(vans: [Van], to: Int) -> Int { vans.sum(van => copies_for(van.crates, to)) }
+
+// Each branch's load has kept up with what was added to the van.
+spec fn evens_out(before: Van, after: Van, old_loads: [Load], loads: [Load]) -> Bool {
+  loads.size == old_loads.size and every to, load in loads {
+    takes_in(old_loads[to], load, copies_for(after.crates, to) - copies_for(before.crates, to))
+  }
+}
+
+// A branch either gets copies that it has room for, or gives up ones that it has no room for.
+spec fn takes_in(before: Load, after: Load, sent: Int) -> Bool {
+  limit = before.shelf_space * before.fill_percent
+  after.shelf_space == before.shelf_space
+    and after.fill_percent == before.fill_percent
+    and if sent == 0 {
+      after.copies == before.copies
+        or (after.copies < before.copies and (after.copies + 1) * 100 > limit)
+    } else {
+      sent > 0 and after.copies == before.copies + sent and after.copies * 100 <= limit
+    }
 }

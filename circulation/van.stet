@@ -39,6 +39,9 @@ pub fn Van.pack(edit self, id: CopyId, to: BranchId) {
   proved require @has_room_for(to)
   claim any crate in @crates { crate.to == to and crate.copies.last() == id }
   claim @extends(old self)
+  claim every branch: Size {
+    copies_for(@crates, branch) == copies_for(old @crates, branch) + Int(branch == Int(to))
+  }
 
   proof full_crates(@crates, Int(to), @crate_size)
   match @open_crate(to) {

@@ -12,7 +12,7 @@ import ./circulation/ids { BorrowerId, BranchId, CopyId, Day, TitleId, is_branch
 import ./circulation/refusal { Refusal }
 import ./circulation/stock { Shelved, Stock, take_stock }
 import ./circulation/surplus { pack_surplus }
-import ./circulation/title { Reservation, Slot, Title }
+import ./circulation/title { Reservation, Slot, Title, same_order }
 import ./circulation/van {
   Crate, Van, copies_fit, copies_for, crates_by_branch, crates_for, extending_displaces_nothing,
   Parcel, is_reserved_in, reserved_for,
@@ -103,6 +103,9 @@ export fn describe_problem(problem: CityProblem) -> Text { "{problem}" }
 
 // Lends a copy from the open shelves.
 export fn Library.borrow(edit self, borrower: BorrowerId, id: CopyId) fails Refusal {
+  claim if fails { identical(self, old self) } else { @book(id)?.place == :loan(borrower) }
+  claim if (old self).book(id)?.hold is not none { fails }
+
   @check_borrower(borrower)
   Listing { title, slot } = @listing(id)
   @titles[title].lend(slot, borrower, @today)
@@ -110,6 +113,15 @@ export fn Library.borrow(edit self, borrower: BorrowerId, id: CopyId) fails Refu
 
 // Takes back a copy at any branch. It goes to the oldest active reservation that lacks one.
 export fn Library.return_copy(edit self, id: CopyId, branch: BranchId) fails Refusal {
+  claim succeeds
+    == (is_branch(branch, @branches.size) and (old self).book(id)?.place is some(:loan(_)))
+  claim if fails { identical(self, old self) }
+  claim if succeeds {
+    @book(id) is some(book)
+      and book.place.branch() == branch
+      and book.hold == (old @titles)[@listings[Int(id)].title].next_in_line()
+  }
+
   Listing { title, slot } = @listing(id)
   @check_branch(branch)
   @titles[title].take_back(slot, branch, @today)
@@ -118,6 +130,11 @@ export fn Library.return_copy(edit self, id: CopyId, branch: BranchId) fails Ref
 // Puts a reader at the end of a title's line.
 export fn Library.reserve(edit self, borrower: BorrowerId, title: TitleId, pickup: BranchId)
     fails Refusal {
+  claim if fails { identical(self, old self) }
+  claim if succeeds {
+    @titles[Int(title)].line.last()?.hold == Hold { borrower, pickup }
+  }
+
   @check_request(borrower, title)
   @check_branch(pickup)
   @titles[Int(title)].reserve(Hold { borrower, pickup }, @today)
@@ -125,16 +142,24 @@ export fn Library.reserve(edit self, borrower: BorrowerId, title: TitleId, picku
 
 // Lets others go ahead of a reader, who keeps their place in line.
 export fn Library.pause(edit self, borrower: BorrowerId, title: TitleId) fails Refusal {
+  claim if fails { identical(self, old self) }
+  claim every at, was in old @titles { same_order(was.line, @titles[at].line) }
+
   @check_request(borrower, title)
   @titles[Int(title)].pause(borrower, @today)
 }
 
 export fn Library.resume(edit self, borrower: BorrowerId, title: TitleId) fails Refusal {
+  claim if fails { identical(self, old self) }
+  claim every at, was in old @titles { same_order(was.line, @titles[at].line) }
+
   @check_request(borrower, title)
   @titles[Int(title)].resume(borrower, @today)
 }
 
 export fn Library.cancel(edit self, borrower: BorrowerId, title: TitleId) fails Refusal {
+  claim if fails { identical(self, old self) }
+
   @check_request(borrower, title)
   hold = @titles[Int(title)].cancel(borrower, @today)
   @records[Int(hold.pickup)].outcomes.canceled += 1
@@ -142,10 +167,20 @@ export fn Library.cancel(edit self, borrower: BorrowerId, title: TitleId) fails 
 
 // Lends a reader the copy that's on the hold shelf for them, and says which it is.
 export fn Library.collect(edit self, borrower: BorrowerId, title: TitleId) -> CopyId fails Refusal {
+  claim if fails { identical(self, old self) }
+  claim if succeeds {
+    (old self).book(result)?.hold?.borrower == borrower and @book(result)?.place == :loan(borrower)
+  }
+
   @check_request(borrower, title)
   collected = @titles[Int(title)].collect(borrower, @today)
   @records[Int(collected.pickup)].outcomes.count_collected(collected.days_waited)
   collected.id
+}
+
+spec fn Library.book(self, id: CopyId) -> Book? {
+  listing = try @listings.get(Int(id))
+  @titles[listing.title].books[listing.slot]
 }
 
 fn Library.listing(self, id: CopyId) -> Listing fails Refusal {

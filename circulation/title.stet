@@ -146,6 +146,7 @@ pub fn Title.pause(edit self, borrower: BorrowerId, today: Day) fails Refusal {
   claim same_order(old @line, @line)
   claim if succeeds { @status_of(borrower) == :paused(today) }
   claim respects_holds(old @books, @books, borrower, today)
+  claim if succeeds { passes_on(old self, self, borrower) }
 
   position = @position_of(borrower) else fail :not_reserved
   status = @line[position].status
@@ -173,6 +174,7 @@ pub fn Title.cancel(edit self, borrower: BorrowerId, today: Day) -> Hold fails R
   claim succeeds == ((old self).status_of(borrower) is not none)
   claim if fails { self == old self } else { only_leaves(borrower, old @line, @line) }
   claim respects_holds(old @books, @books, borrower, today)
+  claim if succeeds { passes_on(old self, self, borrower) }
 
   @withdraw(@position_of(borrower) else fail :not_reserved, today)
 }
@@ -191,6 +193,7 @@ pub fn Title.expire_one(edit self, hold_days: Int, today: Day) -> Hold? {
   claim if result is some(hold) { @status_of(hold.borrower) is none }
   claim if result is some(hold) { only_leaves(hold.borrower, old @line, @line) }
   claim respects_holds(old @books, @books, result?.borrower, today)
+  claim if result is some(hold) { passes_on(old self, self, hold.borrower) }
 
   position = try @line.find_where(reservation => {
     :filled(slot) = reservation.status else return false
@@ -254,6 +257,7 @@ fn Title.withdraw(edit self, position: Size, today: Day) -> Hold {
   require position < @line.size
   claim same_order((old @line)[..position] + (old @line)[position + 1..], @line)
   claim respects_holds(old @books, @books, result.borrower, today)
+  claim passes_on(old self, self, result.borrower)
 
   Reservation { hold, status, .. } = @line.remove(position)
   if status is :filled(slot) { @books[slot].reassign(offer(edit @line, slot), today) }
@@ -282,7 +286,7 @@ spec fn Title.status_of(self, borrower: BorrowerId) -> Status? {
   @line.first_where(reservation => reservation.hold.borrower == borrower)?.status
 }
 
-spec fn same_order(before: [Reservation], after: [Reservation]) -> Bool {
+pub spec fn same_order(before: [Reservation], after: [Reservation]) -> Bool {
   after.size == before.size and every i, was in before { after[i].hold == was.hold }
 }
 
@@ -310,6 +314,17 @@ spec fn respects_holds(before: [Book], after: [Book], giver: BorrowerId?, today:
       or ((was.hold is none or was.hold?.borrower == giver)
         and (after[slot].place is not :hold_shelf(_) or after[slot].since == today))
   }
+}
+
+// A copy that this reader had is now set aside for the oldest reservation that was waiting, if any.
+spec fn passes_on(before: Title, after: Title, giver: BorrowerId) -> Bool {
+  after.books.size == before.books.size and every slot, was in before.books {
+    if was.hold?.borrower == giver { after.books[slot].hold == before.next_in_line() }
+  }
+}
+
+pub spec fn Title.next_in_line(self) -> Hold? {
+  @line.first_where(reservation => reservation.status is :waiting)?.hold
 }
 
 spec fn nobody_waits(line: [Reservation]) -> Bool {

@@ -4,11 +4,16 @@ part of drift
 
 // The borrowers act out a day by their habits, and then the day ends as in `end_day`.
 export fn Library.simulate_day(edit self) {
+  // How their plans go on depends on nothing but the plans so far.
+  claim identical(@crowd, a_day_later(old @crowd))
+
   @act_out_day() catch refusal { panic("a made-up borrower was refused: {refusal}") }
   @end_day()
 }
 
 fn Library.act_out_day(edit self) fails Refusal {
+  claim identical(@crowd, a_day_later(old @crowd))
+
   visits = @crowd.plan_day()
   for title in 0..@titles.size {
     @tend_reservations(title)
@@ -81,4 +86,11 @@ fn Library.browse(edit self, borrower: BorrowerId, edit shelf: List<Shelved>) fa
     @borrow(borrower, id) catch :not_on_shelf { continue }
     return
   }
+}
+
+// This is for claims, which can't call a method that edits.
+fn a_day_later(crowd: Crowd) -> Crowd {
+  var later = copy crowd
+  _ = later.plan_day()
+  later
 }

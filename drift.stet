@@ -49,6 +49,8 @@ pub type Library {
   claim every method {
     @listings == old @listings and @policy == old @policy and @branches == old @branches
   }
+  // Nothing that happens in the library can change the borrowers' plans.
+  claim every method except [simulate_day, act_out_day] { identical(@crowd, old @crowd) }
 
 // Each id leads to the book that has it, and there are no other books.
 spec fn lists_each_copy_once(listings: [Listing], titles: [Title]) -> Bool {
@@ -71,6 +73,11 @@ export fn Library.new(city: City, policy: Policy, seed: u64 = 0) -> Library fail
   claim if succeeds {
     result.listings.size == city.copies.size
       and every id, new_copy in city.copies { result.listings[id].title == Int(new_copy.title) }
+  }
+
+  // The policy has no part in the borrowers' plans.
+  claim if succeeds {
+    identical(result.crowd, Crowd.new(city.borrowers, city.popularity, random.stream(seed, 0)))
   }
 
   city.validate()

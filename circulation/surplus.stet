@@ -42,7 +42,6 @@ pub fn pack_surplus(
   var crowded = List.filled_by(loads.size, at => at).filter(at => loads[at].has_surplus())
   crowded.sort_by(at => -loads[at].fullness())
   for from in crowded {
-    invariant every at, van in vans { tops_up((old vans)[at], van, branches.size) }
     invariant loads.size == branches.size and every to, branch in branches {
       start = Load { copies: stocks[to].shelf.size, shelf_space: branch.shelf_space, fill_percent }
       takes_in(start, loads[to], bound_for(vans, to) - bound_for(old vans, to))
@@ -61,8 +60,6 @@ fn pack_for_home(edit van: Van, edit loads: [Load], from: Size, shelf: [Shelved]
   claim tops_up(old van, van, loads.size) and evens_out(old van, van, old loads, loads)
 
   for book in shelf {
-    invariant evens_out(old van, van, old loads, loads)
-
     if not loads[from].has_surplus() { return }
     home = Int(book.home)
     if can_send(van, loads, home) { send(edit van, edit loads, book, from, home) }

@@ -25,8 +25,6 @@ proof fn packs_reserved_tightly(van: Van, dock: [Parcel]) {
 
   prove every to: Int {
     reserved_for(van.crates, to, dock) == copies_for(van.crates, to)
-  } by {
-    all_reserved(van.crates, to, dock)
   }
 
   prove every parcel in dock {
@@ -34,14 +32,6 @@ proof fn packs_reserved_tightly(van: Van, dock: [Parcel]) {
   } by {
     full_crates(van.crates, Int(parcel.to), van.crate_size)
   }
-}
-
-proof fn all_reserved(crates: [Crate], to: Int, dock: [Parcel]) {
-  require every crate in crates {
-    every id in crate.copies { is_reserved_in(dock, id) }
-  }
-
-  claim reserved_for(crates, to, dock) == copies_for(crates, to)
 }
 
 proof fn full_crates(crates: [Crate], to: Int, crate_size: Int) {

@@ -116,13 +116,6 @@ proof fn full_van_has_no_room(
   prove every to in 0..branches.size {
     crates_to_hold(reserved_aboard(titles, from, to) + Int(to == Int(leg.to)), van.crate_size)
       >= crates_for(van.crates, to) + Int(to == Int(leg.to))
-  } by {
-    prove reserved_for(van.crates, to, dock) > (crates_for(van.crates, to) - 1) * van.crate_size
-    needs_at_least(
-      reserved_aboard(titles, from, to) + Int(to == Int(leg.to)),
-      van.crate_size,
-      crates_for(van.crates, to) + Int(to == Int(leg.to)),
-    )
   }
 
   sum_differs_at(
@@ -131,9 +124,4 @@ proof fn full_van_has_no_room(
     to => crates_for(van.crates, to) + Int(to == Int(leg.to)),
     to => crates_for(van.crates, to),
   )
-}
-
-proof fn needs_at_least(copies: Int, crate_size: CrateSize, crates: Int) {
-  require copies >= 0 and copies > (crates - 1) * crate_size
-  claim crates_to_hold(copies, crate_size) >= crates
 }

@@ -12,7 +12,7 @@ import ./circulation/ids { BorrowerId, BranchId, CopyId, Day, TitleId, is_branch
 import ./circulation/refusal { Refusal }
 import ./circulation/stock { Shelved, Stock, take_stock }
 import ./circulation/surplus { pack_surplus }
-import ./circulation/title { Reservation, Slot, Title, same_order }
+import ./circulation/title { Reservation, Slot, Status, Title, same_order }
 import ./circulation/van {
   Crate, Van, copies_fit, copies_for, crates_by_branch, crates_for, extending_displaces_nothing,
   Parcel, is_reserved_in, reserved_for,
@@ -149,6 +149,8 @@ export fn Library.reserve(edit self, borrower: BorrowerId, title: TitleId, picku
 
 // Lets others go ahead of a reader, who keeps their place in line.
 export fn Library.pause(edit self, borrower: BorrowerId, title: TitleId) fails Refusal {
+  claim succeeds == ((old self).status(borrower, title) is some(:waiting | :filled(_)))
+  claim if succeeds { @status(borrower, title) == :paused(@today) }
   claim if fails { identical(self, old self) }
   claim every at, was in old @titles { same_order(was.line, @titles[at].line) }
 
@@ -157,6 +159,8 @@ export fn Library.pause(edit self, borrower: BorrowerId, title: TitleId) fails R
 }
 
 export fn Library.resume(edit self, borrower: BorrowerId, title: TitleId) fails Refusal {
+  claim succeeds == ((old self).status(borrower, title) is some(:paused(_)))
+  claim if succeeds { @status(borrower, title) == :waiting }
   claim if fails { identical(self, old self) }
   claim every at, was in old @titles { same_order(was.line, @titles[at].line) }
 
@@ -165,7 +169,8 @@ export fn Library.resume(edit self, borrower: BorrowerId, title: TitleId) fails 
 }
 
 export fn Library.cancel(edit self, borrower: BorrowerId, title: TitleId) fails Refusal {
-  claim if fails { identical(self, old self) }
+  claim succeeds == ((old self).status(borrower, title) is not none)
+  claim if fails { identical(self, old self) } else { @status(borrower, title) is none }
 
   @check_request(borrower, title)
   hold = @titles[Int(title)].cancel(borrower, @today)
@@ -188,6 +193,12 @@ export fn Library.collect(edit self, borrower: BorrowerId, title: TitleId) -> Co
 spec fn Library.book(self, id: CopyId) -> Book? {
   listing = try @listings.get(Int(id))
   @titles[listing.title].books[listing.slot]
+}
+
+// It's none unless they have an open reservation.
+spec fn Library.status(self, borrower: BorrowerId, title: TitleId) -> Status? {
+  if not 0 <= Int(borrower) < @crowd.borrowers.size { return none }
+  (try @titles.get(Int(title))).status_of(borrower)
 }
 
 fn Library.listing(self, id: CopyId) -> Listing fails Refusal {

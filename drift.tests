@@ -1,7 +1,6 @@
 import ./circulation/book { Place }
 import ./circulation/city { Borrower, NewCopy, Routing }
 import ./circulation/crowd { Whereabouts }
-import ./circulation/title { Status }
 import ./circulation/waits { DaysWaited }
 
 const north = BranchId(0)

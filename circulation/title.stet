@@ -282,7 +282,7 @@ pub spec fn Title.has_reader(self, borrower: BorrowerId) -> Bool {
   any reservation in @line { reservation.hold.borrower == borrower }
 }
 
-spec fn Title.status_of(self, borrower: BorrowerId) -> Status? {
+pub spec fn Title.status_of(self, borrower: BorrowerId) -> Status? {
   @line.first_where(reservation => reservation.hold.borrower == borrower)?.status
 }
 

@@ -10,12 +10,12 @@ import ./circulation/city { Branch, City, CityProblem, CrateSize, HoldDays, Poli
 import ./circulation/crowd { Crowd, Visit }
 import ./circulation/ids { BorrowerId, BranchId, CopyId, Day, TitleId, is_branch }
 import ./circulation/refusal { Refusal }
-import ./circulation/stock { Shelved, Stock, take_stock }
+import ./circulation/stock { Shelved, Stock, lists_docks, take_stock }
 import ./circulation/surplus { pack_surplus }
 import ./circulation/title { Reservation, Slot, Status, Title, same_order }
 import ./circulation/van {
-  Crate, Van, copies_fit, copies_for, crates_by_branch, crates_for, extending_displaces_nothing,
-  Parcel, is_reserved_in, reserved_for,
+  Crate, Parcel, Van, copies_fit, copies_for, crates_by_branch, crates_for,
+  extending_displaces_nothing, is_reserved_in, reserved_for,
 }
 import ./circulation/waits { Outcomes, Waits }
 

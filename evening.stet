@@ -8,56 +8,24 @@ export fn Library.end_day(edit self) {
   claim @today == old @today + 1
   claim keeps_hold_days(old @titles, @titles, @policy.hold_days, old @today)
   claim every title in @titles { leaves_no_copy_idle(title) }
-  claim every from, branch in @branches {
-    crates_needed(@titles, from, @branches.size, @policy.crate_size) <= branch.van_crates
-  }
-
+  claim vans_fit(@titles, @branches, @policy.crate_size)
   claim reserved_go_first(@titles, @branches, @policy.crate_size)
 
   for edit title in @titles { settle(edit title, edit @records, @policy.hold_days, @today) }
 
   spec settled = @titles
-  prove every from: Size {
-    every to: Size { aboard(settled, from, to) == 0 }
-  }
-
+  proof vans_are_empty(settled)
   stocks = take_stock(@titles, @branches.size)
   vans = pack_vans(stocks, @branches, @policy)
   for from, van in vans {
     invariant only_loads(settled, @titles)
     invariant every stock in stocks { is_right_about_holds(stock.dock, @titles) }
-    invariant every at, sent in vans {
-      every to in 0..vans.size {
-        aboard(@titles, at, to) == if at < from { copies_for(sent.crates, to) } else { 0 }
-      }
-    }
-
-    invariant every at in 0..from { has_taken(@titles, at, vans[at].crates, stocks[at].dock) }
+    invariant have_left(@titles, vans, stocks, from)
 
     @send(van, from, on_shelf: stocks[from].shelf.size)
   }
 
-  prove every from, van in vans {
-    crates_needed(@titles, from, vans.size, van.crate_size) <= van.max_crates
-  } by {
-    loaded_van_fits(@titles, from, van, vans.size)
-  }
-
-  prove every title in @titles {
-    every book in title.books {
-      if book.hold is not none and book.place is :dock(leg) {
-        has_no_room(@titles, leg, @branches, @policy.crate_size)
-      }
-    }
-  } by {
-    if book.place is :dock(leg) {
-      from = Int(leg.from)
-      prove not vans[from].carries(book.id)
-      prove vans[from].is_full_of_reserved(stocks[from].dock, Int(leg.to))
-      full_van_has_no_room(@titles, leg, vans[from], stocks[from].dock, @branches)
-    }
-  }
-
+  proof loaded_vans_keep_rules(settled, @titles, stocks, vans, @branches, @policy.crate_size)
   @today += 1
 }
 
@@ -106,13 +74,7 @@ fn pack_vans(stocks: [Stock], branches: [Branch], policy: Policy) -> List<Van> {
     every parcel in stock.dock { is_branch(parcel.to, branches.size) }
   }
 
-  claim result.size == branches.size and every from, van in result {
-    van.max_crates == branches[from].van_crates and van.crate_size == policy.crate_size
-  }
-
-  claim every from, van in result { van.serves_reserved_first(stocks[from].dock) }
-
-  claim every van in result { van.is_within(branches.size) }
+  claim are_well_packed(result, stocks, branches, policy.crate_size)
 
   var vans = branches.map(branch => Van.new(branch.van_crates, policy.crate_size))
   for from, stock in stocks {

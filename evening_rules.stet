@@ -41,6 +41,13 @@ spec fn leaves_no_copy_idle(title: Title) -> Bool {
     or every book in title.books { book.hold is not none or book.place is :loan(_) | :van(_) }
 }
 
+// No branch has sent more than its crates can hold.
+spec fn vans_fit(titles: [Title], branches: [Branch], crate_size: CrateSize) -> Bool {
+  every from, branch in branches {
+    crates_needed(titles, from, branches.size, crate_size) <= branch.van_crates
+  }
+}
+
 // How many copies are in the van from one branch to another.
 spec fn aboard(titles: [Title], from: Int, to: Int) -> Int {
   titles.sum(title => title.books.count(book => is_aboard(book, from, to)))

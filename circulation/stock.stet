@@ -27,14 +27,7 @@ pub fn take_stock(titles: [Title], branch_count: Size) -> List<Stock> {
     }
   }
 
-  claim every title in titles {
-    every book in title.books {
-      if book.place is :dock(leg) {
-        result.get(Int(leg.from)) is some(stock)
-          and any parcel in stock.dock { describes(parcel, book, Int(leg.from)) }
-      }
-    }
-  }
+  claim lists_docks(result, titles)
 
   var stocks = List.filled(branch_count, Stock {})
   for title in titles {
@@ -61,10 +54,22 @@ pub fn take_stock(titles: [Title], branch_count: Size) -> List<Stock> {
   stocks
 }
 
-pub spec fn describes(parcel: Parcel, book: Book, from: Int) -> Bool {
+spec fn describes(parcel: Parcel, book: Book, from: Int) -> Bool {
   book.place is :dock(leg)
     and Int(leg.from) == from
     and parcel.to == leg.to
     and parcel.id == book.id
     and parcel.is_reserved == (book.hold is not none)
+}
+
+// No copy that's on a dock is left out.
+pub spec fn lists_docks(stocks: [Stock], titles: [Title]) -> Bool {
+  every title in titles {
+    every book in title.books {
+      if book.place is :dock(leg) {
+        stocks.get(Int(leg.from)) is some(stock)
+          and any parcel in stock.dock { describes(parcel, book, Int(leg.from)) }
+      }
+    }
+  }
 }

@@ -2,6 +2,70 @@
 
 part of drift
 
+proof fn vans_are_empty(titles: [Title]) {
+  require every title in titles {
+    every book in title.books { book.place is not :van(_) }
+  }
+
+  claim every from: Size {
+    every to: Size { aboard(titles, from, to) == 0 }
+  }
+}
+
+spec fn are_well_packed(vans: [Van], stocks: [Stock], branches: [Branch], crate_size: Int) -> Bool {
+  vans.size == branches.size and stocks.size == branches.size and every from, van in vans {
+    van.max_crates == branches[from].van_crates
+      and van.crate_size == crate_size
+      and van.is_within(branches.size)
+      and van.serves_reserved_first(stocks[from].dock)
+  }
+}
+
+// The first `count` vans have left with just what was packed in them, and the rest are empty.
+spec fn have_left(titles: [Title], vans: [Van], stocks: [Stock], count: Int) -> Bool {
+  stocks.size == vans.size and every from, van in vans {
+    (every to in 0..vans.size {
+      aboard(titles, from, to) == if from < count { copies_for(van.crates, to) } else { 0 }
+    }) and if from < count { has_taken(titles, from, van.crates, stocks[from].dock) }
+  }
+}
+
+proof fn loaded_vans_keep_rules(
+  before: [Title],
+  after: [Title],
+  stocks: [Stock],
+  vans: [Van],
+  branches: [Branch],
+  crate_size: CrateSize,
+) {
+  require lists_docks(stocks, before) and are_well_packed(vans, stocks, branches, crate_size)
+  require only_loads(before, after) and have_left(after, vans, stocks, vans.size)
+  require branches.size <= 1 << 48 and every title in after { title.is_within(branches.size) }
+  claim vans_fit(after, branches, crate_size) and reserved_go_first(after, branches, crate_size)
+
+  prove every from, van in vans {
+    crates_needed(after, from, vans.size, van.crate_size) <= van.max_crates
+  } by {
+    loaded_van_fits(after, from, van, vans.size)
+  }
+
+  prove every title in after {
+    every book in title.books {
+      if book.hold is not none and book.place is :dock(leg) {
+        has_no_room(after, leg, branches, crate_size)
+      }
+    }
+  } by {
+    // It's still on the dock, so it wasn't packed, so reserved copies had filled its van.
+    if book.place is :dock(leg) {
+      from = Int(leg.from)
+      prove not vans[from].carries(book.id)
+      prove vans[from].is_full_of_reserved(stocks[from].dock, Int(leg.to))
+      full_van_has_no_room(after, leg, vans[from], stocks[from].dock, branches)
+    }
+  }
+}
+
 proof fn loaded_van_fits(titles: [Title], from: Int, van: Van, branch_count: Int) {
   require every to in 0..branch_count { aboard(titles, from, to) == copies_for(van.crates, to) }
   claim crates_needed(titles, from, branch_count, van.crate_size) <= van.max_crates

@@ -18,6 +18,7 @@ export fn Library.end_day(edit self) {
   stocks = take_stock(@titles, @branches.size)
   vans = pack_vans(stocks, @branches, @policy)
   for from, van in vans {
+    // Loading can't undo what was settled above.
     invariant only_loads(settled, @titles)
     invariant every stock in stocks { is_right_about_holds(stock.dock, @titles) }
     invariant have_left(@titles, vans, stocks, from)

@@ -28,4 +28,5 @@
 - A wait runs from placing a reservation until the collected copy reached the hold shelf, less the days paused. A median or a percentile is the fewest days that were enough for that share of readers.
 - A made-up borrower takes at most one copy on a visit: the title that they came for, or else any copy unless they reserve that title. If they've already reserved it, they take any copy.
 - Made-up borrowers also collect and return what the caller reserved or borrowed for them. While out of town they do nothing but pause, and on coming back they resume all their reservations.
+- Each day, made-up borrowers pause, resume and collect, then return what's due, and then make their visits in a random order.
 - A seed gives the same trips, visits and wanted titles under every policy.

@@ -407,6 +407,41 @@ test "collecting, returning elsewhere and browsing each follow their chance" {
   expect 450 < library.places()[3000..].count(place => place is :loan(_)) < 550
 }
 
+test "whether a borrower collects follows the seed, and not whether they visit" {
+  habits = Borrower { ..commuter, visit_chance: 0.5, collect_chance: 0.5 }
+  city = City { ..town([(atlas, north), (novel, north)]), borrowers: [habits] }
+  var outcomes = Map<List<Bool>, Int>()
+  for seed in 0..800 {
+    var library = Library(city, floating, u64(seed))
+    library.reserve(ann, atlas, north)
+    library.end_day()
+    library.simulate(1)
+    outcomes.increment(library.places().map(place => place is :loan(_)))
+  }
+
+  expect outcomes.size == 4 and outcomes.all((_, runs) => 150 < runs < 250)
+}
+
+test "a borrower who stays in town doesn't resume what the caller paused" {
+  homebody = Borrower { ..commuter, visit_chance: 0.0 }
+  var library = Library(City { ..town([(atlas, north)]), borrowers: [homebody] }, floating)
+  library.reserve(ann, atlas, north)
+  library.pause(ann, atlas)
+  library.simulate(3)
+  expect library.waits(none).paused == 1
+}
+
+test "a copy that's returned today is collected tomorrow at the earliest" {
+  homebody = Borrower { ..commuter, visit_chance: 0.0, loan_days: 1 }
+  city = City { ..town([(atlas, north)]), borrowers: [homebody, homebody] }
+  var library = Library(city, floating)
+  library.borrow(ann, CopyId(0))
+  library.reserve(bo, atlas, south)
+  library.simulate(3)
+  expect library.travels(CopyId(0))[2..]
+    == [Step { day: 1, place: :hold_shelf(south) }, Step { day: 2, place: :loan(bo) }]
+}
+
 fn Library.reservations_of(self, borrower: BorrowerId) -> List<(Size, Status)> {
   List.filled_by(@titles.size, title => title).filter_map(title => {
     (title, @titles[title].line[try @titles[title].position_of(borrower)].status)

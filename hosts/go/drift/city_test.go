@@ -1,9 +1,13 @@
 package drift
 
 import (
+	"fmt"
+	"math"
 	"reflect"
+	"runtime"
 	"slices"
 	"testing"
+	"unsafe"
 )
 
 func TestEachHabitReachesTheLibrary(t *testing.T) {
@@ -62,6 +66,25 @@ func TestEachHabitReachesTheLibrary(t *testing.T) {
 			expect(t, outcome{lastStep(t, library, 0), lastStep(t, library, 1), waits.Paused}, err, each.want)
 		})
 	}
+}
+
+// A run can't show a chance's exact value, so this looks at what C is given.
+func TestEachSettingIsPassedExactly(t *testing.T) {
+	b := Borrower{
+		Branch: 1, OtherBranch: 2, LoanDays: 3, TripDays: 4,
+		OtherBranchChance: 0.1, VisitChance: 0.2, ReserveChance: 0.3, CollectChance: 0.4, TripChance: 0.6,
+	}.toC()
+	expect(t, fmt.Sprint(b.branch, b.other_branch, b.loan_days, b.trip_days), nil, "1 2 3 4")
+	chances := fmt.Sprint(b.other_branch_chance, b.visit_chance, b.reserve_chance, b.collect_chance, b.trip_chance)
+	expect(t, chances, nil, "0.1 0.2 0.3 0.4 0.6")
+
+	p := Policy{HoldDays: 7, CrateSize: 20, FillPercent: 85}.toC()
+	expect(t, fmt.Sprint(p.hold_days, p.crate_size, p.fill_percent), nil, "7 20 85")
+
+	var pins runtime.Pinner
+	defer pins.Unpin()
+	popularity := City{Popularity: []uint32{5, 0, math.MaxUint32}}.toC(&pins).popularity
+	expect(t, fmt.Sprint(unsafe.Slice(popularity.data, popularity.size)), nil, "[5 0 4294967295]")
 }
 
 func TestEachRoutingReachesTheLibrary(t *testing.T) {

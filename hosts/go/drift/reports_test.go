@@ -83,20 +83,22 @@ func TestWaitsKeepTheirNumbersApart(t *testing.T) {
 	waits, err := library.Waits()
 	expect(t, waits, err, Waits{Canceled: 1, Paused: 2, LackingACopy: 9})
 
-	// Two readers collect a copy that took no days. Three let theirs expire, and one of the next
-	// three collects.
+	// Two readers collect a copy that took no days. Three let theirs expire, and two of the next
+	// three collect.
 	must(t, library.EndDay())
 	for _, reader := range []BorrowerID{0, 1} {
 		_, err = library.Collect(reader, atlas)
 		must(t, err)
 	}
 	must(t, library.EndDay(), library.EndDay())
-	_, err = library.Collect(5, atlas)
-	must(t, err)
+	for _, reader := range []BorrowerID{5, 6} {
+		_, err = library.Collect(reader, atlas)
+		must(t, err)
+	}
 	waits, err = library.Waits()
 	expect(t, waits, err, Waits{
-		Collected: 3, Expired: 3, Canceled: 1, Paused: 2, LackingACopy: 1, Filled: 2, LongestLacking: 3,
-		Days: &DaysWaited{Mean: 2.0 / 3, Median: 0, Percentile90: 2, Longest: 2},
+		Collected: 4, Expired: 3, Canceled: 1, Paused: 2, LackingACopy: 1, Filled: 1, LongestLacking: 3,
+		Days: &DaysWaited{Mean: 1, Median: 0, Percentile90: 2, Longest: 2},
 	})
 }
 

@@ -74,7 +74,7 @@ pub fn Title.reserve(edit self, hold: Hold, today: Day) fails Refusal {
   claim fails == (old @books.is_empty() or (old self).position_of(hold.borrower) is not none)
   claim if fails { self == old self }
   claim if succeeds {
-    @line == old @line + [Reservation { hold, waiting_since: today }]
+    @line == old @line + [Reservation { hold, waiting_since: today }] and @books == old @books
   }
 
   if @books.is_empty() { fail :no_copies }

@@ -63,24 +63,45 @@ func main() {
 NOTES.md has the detailed rules. Each day visits every copy, and every move is kept in memory. A year takes 0.2 s for 11,000 copies, and about 35 s and 1 GB for 555,000.
 
 ## What's proved
-These hold for each title's copies and line, and for each van, after any series of calls.
-- No copy is lost or doubled, and each has one place. It only gets to another branch in a van or with a borrower, and its travels show an unbroken route to where it is now.
+The proofs are about the Stet library, and cover any city, policy and series of calls. They say nothing about a call that panics.
+
+Always:
+- No copy is lost or doubled, and each id leads to its own copy. That has one place: at one of the city's branches, in a van between them, or on loan.
+- A copy only gets to another branch in a van or with a borrower, and its travels show an unbroken route to where it is now.
 - A reservation claims at most one copy, no two claim the same one, and only its reader can borrow that copy.
+- No copy is on a hold shelf after its last day.
+
+At the desk:
 - A returned copy goes to the oldest active reservation that lacks one.
-- Pausing and resuming change nobody's place in line, and nor does someone else's leaving it.
-- Filling reservations goes oldest first, and leaves no unreserved copy on a shelf or a dock while an active one lacks a copy.
-- The step that expires a reservation never picks one whose hold days aren't up, and finds one whenever any are.
-- A van never has more crates than its limit, nor a crate more copies than fit.
+- Pausing and resuming change nobody's place in line.
+- A refused call changes nothing.
+
+After a day's end:
+- A copy that has hold days left is still on its hold shelf. The reservations whose days are up have ended, and no others have.
+- No unreserved copy is left on a shelf or a dock while an active reservation for its title lacks one.
+- The copies that have left a branch fit in that branch's crates, at the policy's crate size.
+- A reserved copy is only left on a dock if it wouldn't fit in the van even with every unreserved copy taken off. So surplus never takes its room.
+
+These proofs stop at one step, and it's only tested that the rest of the library uses the step rightly:
+- Within a title, someone's leaving the line keeps its order, and a copy that's freed by a pause, a cancellation or an expiry goes to the oldest active reservation that lacks one. Filling reservations goes oldest first.
+- Within a title, no call at the desk moves a copy that's set aside for someone else, and a copy's hold days start when it reaches the hold shelf for its reader.
+- The step that packs surplus never sends a branch more than its shelves have room for, by the counts that it's given.
+- The borrowers' plans (their trips, visits and wanted titles) depend only on their habits, the titles' popularity, the seed and the number of days simulated. No policy or call at the desk changes them.
 
 ## What's only tested
-The evening's order of work, which free copy is chosen, who gets a copy that's freed by a pause, a cancellation or an expiry, what goes in each crate, and where surplus goes are compared with a slow, plain model on random cities. So is finding the right title for each call. Waiting times, crowding, the made-up borrowers and the Go package have tests of their own.
+- A slow, plain model runs the same random calls on small random cities, and has to give the same refusals, collected copies, waits, crowding and travels. That covers which free copy is chosen, the order in which the dock is packed, and whether, which and where surplus is sent.
+- The made-up borrowers' plans and actions have examples, counts over many runs, and a check of each borrower on each day of random runs.
+- The Go package's tests follow each setting in and each reported number out, and call it from several goroutines at once.
 
-Settings and ids are checked as they come in. Indexes and overflow are checked at run time: a failure there would close that `Library` and return an error.
+## What's checked at run time
+Settings and ids are checked as they come in. Indexes and overflow are checked too, and so is that a packed copy really is at the van's branch, and that no made-up borrower is refused. A failure of one of those would close that `Library` and return an error.
 
 ## Where things are
 | Path | What it has |
 |-|-|
 | drift.stet, evening.stet, borrowers.stet, reports.stet | What Go calls |
+| evening_rules.stet | What's claimed of a day's end |
+| proofs/ | The lemmas for that, and saved searches |
 | circulation/ | The rules for copies, titles, vans and surplus, with their claims |
 | tests/ | The plain model, and the comparison with it |
 | hosts/go/ | The Go package and the `compare` program, whose tests test/hosts.sh runs |

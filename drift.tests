@@ -137,6 +137,13 @@ test "surplus stays on its shelf when no other branch has room" {
   expect library.shelf_counts() == [12, 4, 4]
 }
 
+test "a policy that puts up with overfull shelves doesn't overfill them by van" {
+  copies = List.filled(10, (atlas, north)) + List.filled(4, (atlas, south)) + [(atlas, east)]
+  var library = Library(town(copies), Policy { ..evening_out, fill_percent: 150 })
+  library.end_days(4)
+  expect library.shelf_counts() == [7, 4, 4]
+}
+
 test "surplus rides with a reserved copy, and doesn't take its crate" {
   copies = List.filled(8, (atlas, north)) + [(novel, north), (atlas, east)]
   var library = Library(town(copies), evening_out)

@@ -144,6 +144,35 @@ test "a policy that puts up with overfull shelves doesn't overfill them by van" 
   expect library.shelf_counts() == [7, 4, 4]
 }
 
+// How many unreserved copies are in vans that are going to this branch.
+fn Library.unreserved_bound_for(self, to: BranchId) -> Int {
+  @titles.sum(title => {
+    title.books.count(book => book.hold is none and book.place is :van(leg) and leg.to == to)
+  })
+}
+
+test "whatever the policy, each evening's surplus fits on the shelves that it's going to" (
+  seed: u64,
+) {
+  var rng = random.new(seed), city = busy_town()
+  for edit branch in city.branches { branch.shelf_space = rng.between(1, 12) }
+  city.copies += List.filled(rng.below(20), NewCopy { title: novel, home: north })
+  policy = Policy {
+    ..floating,
+    routing: each(:float_surplus_home, :float_surplus_to_emptiest),
+    fill_percent: rng.between(1, 300),
+  }
+
+  var library = Library(city, policy, seed)
+  for _ in 0..30 {
+    library.simulate_day()
+    for at, branch in library.crowding() {
+      surplus = library.unreserved_bound_for(BranchId(at))
+      expect surplus == 0 or branch.on_shelf + surplus <= branch.shelf_space
+    }
+  }
+}
+
 test "surplus rides with a reserved copy, and doesn't take its crate" {
   copies = List.filled(8, (atlas, north)) + [(novel, north), (atlas, east)]
   var library = Library(town(copies), evening_out)

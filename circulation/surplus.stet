@@ -32,6 +32,12 @@ pub fn pack_surplus(
   // All the surplus that's sent to a branch, from all the vans together, fits on its shelves.
   claim every to, branch in branches {
     sent = bound_for(vans, to) - bound_for(old vans, to)
+    sent == 0 or stocks[to].shelf.size + sent <= branch.shelf_space
+  }
+
+  // None of it is surplus there too.
+  claim every to, branch in branches {
+    sent = bound_for(vans, to) - bound_for(old vans, to)
     sent == 0 or (stocks[to].shelf.size + sent) * 100 <= branch.shelf_space * fill_percent
   }
 

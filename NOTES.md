@@ -5,6 +5,7 @@
 - **What if a reader pauses after a copy was set aside for them?** Here the copy goes to the next in line, and the reader keeps their place. One who resumes gets the next free copy, and takes nobody else's.
 - **May someone borrow a shelved copy of a title that was reserved earlier that day?** Here they may, since shelves are only searched in the evening.
 - **How are the vans arranged?** Here each branch has its own van, which takes a set number of crates each evening. A crate goes straight to one branch, and is unloaded the next evening. There's no depot, and no closed day.
+- **Should a fill percent over 100 spread the overflow among the branches?** Here it only delays when a branch starts to send surplus. No surplus goes to full shelves, so if every branch is full, it all stays where it is.
 
 ## Rules that must always hold
 1. Each copy is in exactly one place, and only gets to another branch in a van or with a borrower.
@@ -22,6 +23,7 @@
 - A copy that reaches the hold shelf on day 10, with 3 hold days, can be collected through day 13. An expired reservation is over, and doesn't rejoin the line.
 - A van takes reserved copies, then copies that are going home, each by time on the dock, and then surplus. A copy that would need another crate is passed over for ones that fit an open crate. If reservations always fill the van, the others never leave.
 - The fullest branch sends its surplus first, starting with the copies that have been on its shelves the longest. Surplus that has no room in the van, or nowhere to go, stays on the shelf.
+- A branch has room for surplus until it reaches the policy's fill percent or its shelves are full, whichever comes first.
 - Surplus for the emptiest branch goes a crate at a time, to the emptiest that the van has room for. Fullness is relative to shelf space.
 - Ties go to the lowest branch, title and then copy number.
 - Shelf space never turns a copy away. Copies on the hold shelf or the dock don't count toward it.

@@ -15,7 +15,8 @@ fn Load.would_be_crowded(self, extra: Size) -> Bool {
 
 fn Load.has_surplus(self) -> Bool { @would_be_crowded(0) }
 
-fn Load.has_room(self) -> Bool { not @would_be_crowded(1) }
+// A fill percent may be over 100, so a branch can be full without being crowded.
+fn Load.has_room(self) -> Bool { @copies < @shelf_space and not @would_be_crowded(1) }
 
 fn Load.fullness(self) -> F64 { F64(@copies) / F64(@shelf_space) }
 
@@ -144,6 +145,9 @@ spec fn takes_in(before: Load, after: Load, sent: Int) -> Bool {
       after.copies == before.copies
         or (after.copies < before.copies and (after.copies + 1) * 100 > limit)
     } else {
-      sent > 0 and after.copies == before.copies + sent and after.copies * 100 <= limit
+      sent > 0
+        and after.copies == before.copies + sent
+        and after.copies * 100 <= limit
+        and after.copies <= before.shelf_space
     }
 }

@@ -206,7 +206,7 @@ fn Model.pack_surplus(edit self, from: BranchId) {
   var filling: BranchId? = none
   for id in @oldest_first() {
     if @now(id).place != :shelf(from) or @expected(from) <= @allowance(from) { continue }
-    open = @branches().filter(to => @expected(to) < @allowance(to) and @fits(Leg { from, to }))
+    open = @branches().filter(to => @has_room(to) and @fits(Leg { from, to }))
     to = match @policy.routing {
       :return_home | :float => continue
       :float_surplus_home => @city.copies[id].home
@@ -244,6 +244,10 @@ fn Model.expected(self, branch: BranchId) -> Int {
 
 fn Model.allowance(self, branch: BranchId) -> Int {
   @city.branches[Int(branch)].shelf_space * @policy.fill_percent / 100
+}
+
+fn Model.has_room(self, branch: BranchId) -> Bool {
+  @expected(branch) < min(@allowance(branch), @city.branches[Int(branch)].shelf_space)
 }
 
 fn Model.fullness(self, branch: BranchId) -> F64 {

@@ -37,3 +37,40 @@ func TestABestsellerDoesNotSlowTheSimulation(t *testing.T) {
 		return time.Since(start)
 	})
 }
+
+func TestNoCallSearchesALineForItsReader(t *testing.T) {
+	type call func(*Library, BorrowerID, TitleID) error
+	reserve := func(l *Library, reader BorrowerID, title TitleID) error { return l.Reserve(reader, title, north) }
+	collect := func(l *Library, reader BorrowerID, title TitleID) error {
+		_, err := l.Collect(reader, title)
+		return err
+	}
+
+	for name, each := range map[string]struct {
+		calls []call
+		want  error
+	}{
+		"reserve twice":      {[]call{reserve}, ErrAlreadyReserved},
+		"collect too soon":   {[]call{collect}, ErrNotReady},
+		"pause and resume":   {[]call{(*Library).Pause, (*Library).Resume}, nil},
+		"cancel and reserve": {[]call{(*Library).Cancel, reserve}, nil},
+	} {
+		t.Run(name, func(t *testing.T) {
+			expectLongLineIsNoSlower(t, func(titles int) time.Duration {
+				library := open(t, eagerTown(titles), floating)
+				for reader := range readers {
+					must(t, library.Reserve(BorrowerID(reader), TitleID(reader%titles), north))
+				}
+
+				const last = readers - 1
+				start := time.Now()
+				for _, call := range slices.Repeat(each.calls, 10_000) {
+					if err := call(library, last, TitleID(last%titles)); err != each.want {
+						t.Fatalf("got %v, want %v", err, each.want)
+					}
+				}
+				return time.Since(start)
+			})
+		})
+	}
+}

@@ -13,8 +13,12 @@ pub type Status =
   | paused(Day)
   | filled(Slot)
 
+// Tickets rise along a line. Unlike a position, a ticket stays the same when others leave.
+pub type Ticket = Int
+
 pub data Reservation {
   hold: Hold,
+  ticket: Ticket,
   // The day it was placed, moved later by the length of each finished pause.
   waiting_since: Day,
   status: Status = :waiting,
@@ -24,10 +28,22 @@ pub type Title {
   pub readonly books: List<Book> = [],
   // The open reservations, oldest first.
   pub readonly line: List<Reservation> = [],
+  // A bestseller's line is too long to search for a reader.
+  tickets: Map<BorrowerId, Ticket> = Map(),
 }
   // A reader is in line at most once.
   claim every j in 0..@line.size {
     every i in 0..j { @line[i].hold.borrower != @line[j].hold.borrower }
+  }
+  // The line is in order of ticket, and `tickets` has just those of the readers in it.
+  claim every j in 0..@line.size {
+    every i in 0..j { @line[i].ticket < @line[j].ticket }
+  }
+  claim every reservation in @line {
+    @tickets.get(reservation.hold.borrower) == reservation.ticket
+  }
+  claim every borrower, _ in @tickets {
+    any reservation in @line { reservation.hold.borrower == borrower }
   }
   // Reservations and copies agree about who has which.
   claim every reservation in @line {
@@ -67,19 +83,27 @@ pub fn Title.add_book(edit self, id: CopyId, home: BranchId, floats: Bool) -> Sl
 }
 
 pub fn Title.position_of(self, borrower: BorrowerId) -> Size? {
-  @line.find_where(reservation => reservation.hold.borrower == borrower)
+  claim result == @line.find_where(reservation => reservation.hold.borrower == borrower)
+
+  ticket = try @tickets.get(borrower)
+  @line.partition_point(reservation => reservation.ticket < ticket)
 }
 
 pub fn Title.reserve(edit self, hold: Hold, today: Day) fails Refusal {
   claim fails == (old @books.is_empty() or (old self).position_of(hold.borrower) is not none)
   claim if fails { self == old self }
   claim if succeeds {
-    @line == old @line + [Reservation { hold, waiting_since: today }] and @books == old @books
+    @line.last() is some(last)
+      and @line == old @line + [Reservation { hold, ticket: last.ticket, waiting_since: today }]
+      and @books == old @books
   }
 
   if @books.is_empty() { fail :no_copies }
   if @position_of(hold.borrower) is not none { fail :already_reserved }
-  @line.push(Reservation { hold, waiting_since: today })
+
+  ticket = if @line.last() is some(last) { last.ticket + 1 } else { 0 }
+  @tickets[hold.borrower] = ticket
+  @line.push(Reservation { hold, ticket, waiting_since: today })
 }
 
 // Lends a copy from the open shelves.
@@ -126,12 +150,13 @@ pub fn Title.collect(edit self, borrower: BorrowerId, today: Day) -> Collected f
   }
 
   position = @position_of(borrower) else fail :not_reserved
-  Reservation { hold, waiting_since, status } = @line[position]
+  Reservation { hold, waiting_since, status, .. } = @line[position]
   :filled(slot) = status else fail :not_ready
   if @books[slot].place is not :hold_shelf(_) { fail :not_ready }
 
   days_waited = @books[slot].since - waiting_since
   _ = @line.remove(position)
+  @tickets.swap_remove(borrower)
   @books[slot].lend(borrower, today)
   Collected { id: @books[slot].id, pickup: hold.pickup, days_waited }
 }
@@ -260,6 +285,7 @@ fn Title.withdraw(edit self, position: Size, today: Day) -> Hold {
   claim passes_on(old self, self, result.borrower)
 
   Reservation { hold, status, .. } = @line.remove(position)
+  @tickets.swap_remove(hold.borrower)
   if status is :filled(slot) { @books[slot].reassign(offer(edit @line, slot), today) }
   hold
 }

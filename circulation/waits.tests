@@ -35,12 +35,12 @@ test "the longest wait for a copy is found wherever it comes in the count" {
   var waits = Outcomes {}.summary()
   hold = Hold { borrower: BorrowerId(0), pickup: BranchId(0) }
   for waiting_since in each([2, 5, 9], [5, 2, 9], [9, 5, 2]) {
-    waits.count_open(Reservation { hold, waiting_since }, 10)
+    waits.count_open(Reservation { hold, ticket: 0, waiting_since }, 10)
   }
 
   // These are older, and don't lack a copy.
   for status in [Status.paused(1), :filled(0)] {
-    waits.count_open(Reservation { hold, waiting_since: 0, status }, 10)
+    waits.count_open(Reservation { hold, ticket: 0, waiting_since: 0, status }, 10)
   }
 
   expect waits.lacking_a_copy == 3 and waits.longest_lacking == 8

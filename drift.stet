@@ -110,6 +110,7 @@ export fn describe_problem(problem: CityProblem) -> Text { "{problem}" }
 
 // Lends a copy from the open shelves.
 export fn Library.borrow(edit self, borrower: BorrowerId, id: CopyId) fails Refusal {
+  claim succeeds == (@has_borrower(borrower) and (old self).book(id)?.place is some(:shelf(_)))
   claim if fails { identical(self, old self) } else { @book(id)?.place == :loan(borrower) }
   claim if (old self).book(id)?.hold is not none { fails }
 
@@ -137,6 +138,12 @@ export fn Library.return_copy(edit self, id: CopyId, branch: BranchId) fails Ref
 // Puts a reader at the end of a title's line.
 export fn Library.reserve(edit self, borrower: BorrowerId, title: TitleId, pickup: BranchId)
     fails Refusal {
+  claim succeeds
+    == (@has_borrower(borrower)
+      and is_branch(pickup, @branches.size)
+      and (old @titles).get(Int(title)) is some(wanted)
+      and not wanted.books.is_empty()
+      and not wanted.has_reader(borrower))
   claim if fails { identical(self, old self) }
   claim if succeeds {
     @titles[Int(title)].line.last()?.hold == Hold { borrower, pickup }
@@ -179,6 +186,9 @@ export fn Library.cancel(edit self, borrower: BorrowerId, title: TitleId) fails 
 
 // Lends a reader the copy that's on the hold shelf for them, and says which it is.
 export fn Library.collect(edit self, borrower: BorrowerId, title: TitleId) -> CopyId fails Refusal {
+  claim succeeds
+    == ((old self).status(borrower, title) is some(:filled(slot))
+      and (old @titles)[Int(title)].books[slot].place is :hold_shelf(_))
   claim if fails { identical(self, old self) }
   claim if succeeds {
     (old self).book(result)?.hold?.borrower == borrower and @book(result)?.place == :loan(borrower)
@@ -195,9 +205,13 @@ spec fn Library.book(self, id: CopyId) -> Book? {
   @titles[listing.title].books[listing.slot]
 }
 
+spec fn Library.has_borrower(self, borrower: BorrowerId) -> Bool {
+  0 <= Int(borrower) < @crowd.borrowers.size
+}
+
 // It's none unless they have an open reservation.
 spec fn Library.status(self, borrower: BorrowerId, title: TitleId) -> Status? {
-  if not 0 <= Int(borrower) < @crowd.borrowers.size { return none }
+  if not @has_borrower(borrower) { return none }
   (try @titles.get(Int(title))).status_of(borrower)
 }
 

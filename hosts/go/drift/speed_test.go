@@ -2,6 +2,7 @@ package drift
 
 import (
 	"slices"
+	"syscall"
 	"testing"
 	"time"
 )
@@ -19,6 +20,13 @@ func eagerTown(titles int) City {
 	return city
 }
 
+// Unlike the clock, this doesn't count the time that other programs had the processor.
+func cpuTime(t *testing.T) time.Duration {
+	var usage syscall.Rusage
+	must(t, syscall.Getrusage(syscall.RUSAGE_SELF, &usage))
+	return time.Duration(usage.Utime.Nano() + usage.Stime.Nano())
+}
+
 // Times the same work with the readers in 1,000 short lines and in one long one. It takes the best
 // of a few tries, since the machine may be busy.
 func expectLongLineIsNoSlower(t *testing.T, timeWith func(titles int) time.Duration) {
@@ -32,9 +40,9 @@ func expectLongLineIsNoSlower(t *testing.T, timeWith func(titles int) time.Durat
 func TestABestsellerDoesNotSlowTheSimulation(t *testing.T) {
 	expectLongLineIsNoSlower(t, func(titles int) time.Duration {
 		library := open(t, eagerTown(titles), floating)
-		start := time.Now()
+		start := cpuTime(t)
 		must(t, library.Simulate(3))
-		return time.Since(start)
+		return cpuTime(t) - start
 	})
 }
 
@@ -63,13 +71,13 @@ func TestNoCallSearchesALineForItsReader(t *testing.T) {
 				}
 
 				const last = readers - 1
-				start := time.Now()
+				start := cpuTime(t)
 				for _, call := range slices.Repeat(each.calls, 10_000) {
 					if err := call(library, last, TitleID(last%titles)); err != each.want {
 						t.Fatalf("got %v, want %v", err, each.want)
 					}
 				}
-				return time.Since(start)
+				return cpuTime(t) - start
 			})
 		})
 	}

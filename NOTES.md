@@ -6,6 +6,11 @@
 - **May someone borrow a shelved copy of a title that was reserved earlier that day?** Here they may, since shelves are only searched in the evening.
 - **How are the vans arranged?** Here each branch has its own van, which takes a set number of crates each evening. A crate goes straight to one branch, and is unloaded the next evening. There's no depot, and no closed day.
 - **Should a fill percent over 100 spread the overflow among the branches?** Here it only delays when a branch starts to send surplus. No surplus goes to full shelves, so if every branch is full, it all stays where it is.
+- **Should there be a limit on pausing?** Here there's none. A reader who pauses and resumes gets fresh hold days, and the days that they left the copy on the hold shelf count as waiting. Two who take turns can keep a copy from the rest of the line for good.
+- **Should a reservation get a nearer copy when there is one?** Here it keeps the first that it's given, even if that's stuck on a dock while another sits at the pickup branch. A copy that's returned or freed elsewhere is given out before that evening's search of the shelves.
+- **Should the waits show readers whose copy is stuck on a dock?** Here they count as filled, and their days only show once they collect.
+- **Should a copy that's going home ever go ahead of reserved ones?** Here it never does, so with a van of one crate, one reservation a day for another branch strands it.
+- **Should borrowing a title from the shelf end one's own reservation for it?** Here it doesn't, so a second copy is sent.
 
 ## Rules that must always hold
 1. Each copy is in exactly one place, and only gets to another branch in a van or with a borrower.
@@ -25,7 +30,7 @@
 - The fullest branch sends its surplus first, starting with the copies that have been on its shelves the longest. Surplus that has no room in the van, or nowhere to go, stays on the shelf.
 - A branch has room for surplus until it reaches the policy's fill percent or its shelves are full, whichever comes first.
 - Surplus for the emptiest branch goes a crate at a time, to the emptiest that the van has room for. Fullness is relative to shelf space.
-- Ties go to the lowest branch, title and then copy number.
+- A tie between branches goes to the lowest number. One between copies goes to the lowest title and then copy number, wherever they are.
 - Shelf space never turns a copy away. Copies on the hold shelf or the dock don't count toward it.
 - A wait runs from placing a reservation until the collected copy reached the hold shelf, less the days paused. A median or a percentile is the fewest days that were enough for that share of readers.
 - A made-up borrower takes at most one copy on a visit: the title that they came for, or else any copy unless they reserve that title. If they've already reserved it, they take any copy.

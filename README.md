@@ -60,7 +60,7 @@ func main() {
 | Act for them yourself, instead or as well | `Borrow`, `Return`, `Reserve`, `Pause`, `Resume`, `Cancel`, `Collect` and `EndDay` |
 | See what happened | `Waits`, `WaitsAt`, `Crowding` and `Travels` |
 
-NOTES.md has the detailed rules. Each day visits every copy, and every move is kept in memory. A year takes 0.2 s for 11,000 copies, and about 35 s and 1 GB for 555,000.
+NOTES.md has the detailed rules. Each day visits every copy and reservation, and every move is kept in memory. A year takes 0.2 s for 11,000 copies, and about 35 s and 1 GB for 555,000.
 
 ## What's proved
 The proofs are about the Stet library, and cover any city, policy and series of calls. They say nothing about a call that panics.
@@ -69,12 +69,12 @@ Always:
 - No copy is lost or doubled, and each id leads to its own copy. That has one place: at one of the city's branches, in a van between them, or on loan.
 - A copy only gets to another branch in a van or with a borrower, and its travels show an unbroken route to where it is now.
 - A reservation claims at most one copy, no two claim the same one, and only its reader can borrow that copy.
-- No copy is on a hold shelf after its last day.
+- No copy is on a hold shelf after its last day. Its days start afresh each time that it's set aside, even for the same reader.
 
 At the desk:
 - A returned copy goes to the oldest active reservation that lacks one.
 - Pausing and resuming change nobody's place in line.
-- A refused call changes nothing.
+- A call is only refused for a bad id, or when the copy or reservation isn't in the right state for it. A refused call changes nothing.
 
 After a day's end:
 - A copy that has hold days left is still on its hold shelf. The reservations whose days are up have ended, and no others have.
@@ -85,13 +85,14 @@ After a day's end:
 These proofs stop at one step, and it's only tested that the rest of the library uses the step rightly:
 - Within a title, someone's leaving the line keeps its order, and a copy that's freed by a pause, a cancellation or an expiry goes to the oldest active reservation that lacks one. Filling reservations goes oldest first.
 - Within a title, no call at the desk moves a copy that's set aside for someone else, and a copy's hold days start when it reaches the hold shelf for its reader.
-- The step that packs surplus never sends a branch more than its shelves have room for, by the counts that it's given.
+- The step that packs surplus never fills a branch beyond its shelf space or the policy's fill percent, by the counts that it's given.
 - The borrowers' plans (their trips, visits and wanted titles) depend only on their habits, the titles' popularity, the seed and the number of days simulated. No policy or call at the desk changes them.
 
 ## What's only tested
 - A slow, plain model runs the same random calls on small random cities, and has to give the same refusals, collected copies, waits, crowding and travels. That covers which free copy is chosen, the order in which the dock is packed, and whether, which and where surplus is sent.
+- In random runs, each evening's surplus has to fit on the shelves that it's going to.
 - The made-up borrowers' plans and actions have examples, counts over many runs, and a check of each borrower on each day of random runs.
-- The Go package's tests follow each setting in and each reported number out, and call it from several goroutines at once.
+- The Go package's tests follow each setting in and each reported number out, and call it from several goroutines at once. They also check that a reader is found as quickly in a long line as in a short one.
 
 ## What's checked at run time
 Settings and ids are checked as they come in. Indexes and overflow are checked too, and so is that a packed copy really is at the van's branch, and that no made-up borrower is refused. A failure of one of those would close that `Library` and return an error.

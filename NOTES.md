@@ -1,16 +1,7 @@
 # Notes
 
 ## Open questions about the spec
-- **In what order do the daily jobs run?** SPEC.md lists them without saying. Here uncollected books expire before reservations are filled and crates are packed, so that the next reader's copy catches that evening's van.
-- **What if a reader pauses after a copy was set aside for them?** Here the copy goes to the next in line, and the reader keeps their place. One who resumes gets the next free copy, and takes nobody else's.
-- **May someone borrow a shelved copy of a title that was reserved earlier that day?** Here they may, since shelves are only searched in the evening.
-- **How are the vans arranged?** Here each branch has its own van, which takes a set number of crates each evening. A crate goes straight to one branch, and is unloaded the next evening. There's no depot, and no closed day.
-- **Should a fill percent over 100 spread the overflow among the branches?** Here it only delays when a branch starts to send surplus. No surplus goes to full shelves, so if every branch is full, it all stays where it is.
-- **Should there be a limit on pausing?** Here there's none. A reader who pauses and resumes gets fresh hold days, and the days that they left the copy on the hold shelf count as waiting. Two who take turns can keep a copy from the rest of the line for good.
-- **Should a reservation get a nearer copy when there is one?** Here it keeps the first that it's given, even if that's stuck on a dock while another sits at the pickup branch. A copy that's returned or freed elsewhere is given out before that evening's search of the shelves.
-- **Should the waits show readers whose copy is stuck on a dock?** Here they count as filled, and their days only show once they collect.
-- **Should a copy that's going home ever go ahead of reserved ones?** Here it never does, so with a van of one crate, one reservation a day for another branch strands it.
-- **Should borrowing a title from the shelf end one's own reservation for it?** Here it doesn't, so a second copy is sent.
+None.
 
 ## Rules that must always hold
 1. Each copy is in exactly one place, and only gets to another branch in a van or with a borrower.
@@ -20,19 +11,26 @@
 5. My copy stays on the hold shelf for all the days that I was promised, and no longer.
 6. A van never takes more crates than it has, nor a crate more copies than fit.
 7. Surplus copies never take a reserved copy's room in the van, and only go to a branch that has room for them that evening.
+8. The end of a day never changes the order of those who stay in a line.
 
 ## Other rules
+- Each evening the vans are unloaded, uncollected copies expire, the search fills reservations, and then crates are packed. So an expired copy catches that evening's van to its next reader.
+- Shelves are only searched in the evening. Until then anyone may borrow a shelved copy, even of a title that was reserved earlier that day.
 - A reader can have one open reservation for a title, and none for a title that has no copies.
+- If a reader pauses after a copy was set aside for them, it goes to the next in line. One who resumes gets the next free copy, and takes nobody else's.
+- There's no limit on pausing. A reader who pauses and resumes gets fresh hold days, and the days that they left the copy on the hold shelf count as waiting.
 - A copy that's freed by a pause, a cancellation or an expiry is treated as a returned one. If it's in a van, it finishes that trip first.
 - A reservation is filled from its pickup branch if possible, and otherwise with the unreserved copy that has been longest on its shelf or dock.
 - A copy that reaches the hold shelf on day 10, with 3 hold days, can be collected through day 13. An expired reservation is over, and doesn't rejoin the line.
+- Each branch has its own van, which takes a set number of crates each evening. A crate goes straight to one branch, and is unloaded the next evening. There's no depot, and no closed day.
 - A van takes reserved copies, then copies that are going home, each by time on the dock, and then surplus. A copy that would need another crate is passed over for ones that fit an open crate. If reservations always fill the van, the others never leave.
 - The fullest branch sends its surplus first, starting with the copies that have been on its shelves the longest. Surplus that has no room in the van, or nowhere to go, stays on the shelf.
-- A branch has room for surplus until it reaches the policy's fill percent or its shelves are full, whichever comes first.
+- A branch has room for surplus until it reaches the policy's fill percent or its shelves are full, whichever comes first. So a fill percent over 100 only delays when a branch starts to send surplus, and if every branch is full, it all stays where it is.
 - Surplus for the emptiest branch goes a crate at a time, to the emptiest that the van has room for. Fullness is relative to shelf space.
 - A tie between branches goes to the lowest number. One between copies goes to the lowest title and then copy number, wherever they are.
 - Shelf space never turns a copy away. Copies on the hold shelf or the dock don't count toward it.
 - A wait runs from placing a reservation until the collected copy reached the hold shelf, less the days paused. A median or a percentile is the fewest days that were enough for that share of readers.
+- A filled reservation is on the way while its copy is on a dock or in a van. Its wait so far runs from when it was placed, less the days paused.
 - A made-up borrower takes at most one copy on a visit: the title that they came for, or else any copy unless they reserve that title. If they've already reserved it, they take any copy.
 - Made-up borrowers also collect and return what the caller reserved or borrowed for them. While out of town they do nothing but pause, and on coming back they resume all their reservations.
 - Each day, made-up borrowers pause, resume and collect, then return what's due, and then make their visits in a random order.

@@ -7,6 +7,7 @@ part of drift
 export fn Library.end_day(edit self) {
   claim @today == old @today + 1
   claim keeps_hold_days(old @titles, @titles, @policy.hold_days, old @today)
+  claim every at, was in old @titles { keeps_order(was, @titles[at]) }
   claim every title in @titles { leaves_no_copy_idle(title) }
   claim vans_fit(@titles, @branches, @policy.crate_size)
   claim reserved_go_first(@titles, @branches, @policy.crate_size)
@@ -35,6 +36,7 @@ export fn Library.day(self) -> Day { @today }
 // Does the part of the evening's work that concerns one title alone.
 fn settle(edit title: Title, edit records: [Records], hold_days: HoldDays, today: Day) {
   claim expires_on_time(old title, title, hold_days, today) and leaves_no_copy_idle(title)
+  claim keeps_order(old title, title)
   claim every book in title.books { book.place is not :van(_) }
   claim if (old title).is_within(records.size) { title.is_within(records.size) }
   claim every slot, book in title.books { book.id == (old title).books[slot].id }
@@ -42,6 +44,7 @@ fn settle(edit title: Title, edit records: [Records], hold_days: HoldDays, today
   title.unload_vans(today)
   while title.expire_one(hold_days, today) is some(hold) {
     invariant if (old title).is_within(records.size) { title.is_within(records.size) }
+    invariant keeps_order(old title, title)
     invariant title.books.size == (old title).books.size
     invariant every slot, was in (old title).books {
       book = title.books[slot]

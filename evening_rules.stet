@@ -35,6 +35,19 @@ spec fn is_overdue(title: Title, reservation: Reservation, hold_days: Int, today
     and today - book.since >= hold_days
 }
 
+// Whoever is ahead of someone in line now was ahead of them before.
+spec fn keeps_order(before: Title, after: Title) -> Bool {
+  every j, behind in after.line {
+    every i in 0..j { is_ahead(before.line, after.line[i].hold, behind.hold) }
+  }
+}
+
+spec fn is_ahead(line: [Reservation], first: Hold, second: Hold) -> Bool {
+  any j, behind in line {
+    behind.hold == second and any i in 0..j { line[i].hold == first }
+  }
+}
+
 // No unreserved copy is left on a shelf or a dock while an active reservation lacks one.
 spec fn leaves_no_copy_idle(title: Title) -> Bool {
   (every reservation in title.line { reservation.status is not :waiting })

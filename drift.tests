@@ -256,6 +256,39 @@ test "waits account for every reservation, at its pickup branch" {
   expect library.waits(none) == Waits { ..at_east, collected: 1, days }
 }
 
+// The town with room for ten copies at each branch, and for only one in a van.
+fn with_small_vans(copies: [(TitleId, BranchId)], routing: Routing = :float) -> Library {
+  branches = List.filled(3, Branch { shelf_space: 10, van_crates: 1 })
+  city = City { ..town(copies), branches, popularity: [1, 1, 1] }
+  Library(city, Policy { ..floating, routing, hold_days: 3, crate_size: 1 })
+}
+
+fn Waits.of_filled(self) -> (Int, Int, Int) { (@filled, @on_the_way, @longest_on_the_way) }
+
+test "waits show the readers whose copy is on a dock or in a van" {
+  var library = with_small_vans(List.filled_by(3, id => (TitleId(id), north)))
+  for id in 0..3 { library.reserve(BorrowerId(id), TitleId(id), south) }
+  pickup: BranchId? = each(none, south)
+  library.end_days(2)
+  expect library.waits(pickup).of_filled() == (3, 2, 2)
+  expect library.waits(north).of_filled() == (0, 0, 0)
+  library.end_days(2)
+  expect library.waits(pickup).of_filled() == (3, 0, 0)
+}
+
+test "the wait for a copy that's on the way counts the days without one, but not those paused" {
+  var library = with_small_vans([(atlas, north)])
+  library.borrow(bo, CopyId(0))
+  library.reserve(ann, atlas, south)
+  library.end_days(2)
+  library.pause(ann, atlas)
+  library.end_days(4)
+  library.resume(ann, atlas)
+  library.end_day()
+  library.return_copy(CopyId(0), north)
+  expect library.waits(none).of_filled() == (1, 1, 3)
+}
+
 fn Library.simulate(edit self, days: Size) {
   for _ in 0..days { @simulate_day() }
 }

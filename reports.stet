@@ -56,7 +56,7 @@ export fn Library.waits(self, pickup: BranchId?) -> Waits fails Refusal {
   for title in @titles {
     for reservation in title.line {
       if pickup is none or pickup == reservation.hold.pickup {
-        waits.count_open(reservation, @today)
+        waits.count_open(reservation, title.books, @today)
       }
     }
   }

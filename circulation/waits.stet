@@ -1,5 +1,6 @@
 // How reservations turned out, and how long their readers waited.
 
+import ./book { Book }
 import ./ids { Day }
 import ./title { Reservation }
 
@@ -19,15 +20,26 @@ pub data Waits {
   filled: Int = 0,
   // The most days so far of any that's lacking a copy.
   longest_lacking: Int = 0,
+  // The filled ones whose copy is on a dock or in a van, and the most days so far of any of them.
+  on_the_way: Int = 0,
+  longest_on_the_way: Int = 0,
 }
 
-pub fn Waits.count_open(edit self, reservation: Reservation, today: Day) {
+// The books are those of the reservation's title.
+pub fn Waits.count_open(edit self, reservation: Reservation, books: [Book], today: Day) {
+  days_so_far = today - reservation.waiting_since
   match reservation.status {
     :paused(_) => @paused += 1
-    :filled(_) => @filled += 1
+    :filled(slot) => {
+      @filled += 1
+      if books[slot].place is :dock(_) | :van(_) {
+        @on_the_way += 1
+        @longest_on_the_way = max(@longest_on_the_way, days_so_far)
+      }
+    }
     :waiting => {
       @lacking_a_copy += 1
-      @longest_lacking = max(@longest_lacking, today - reservation.waiting_since)
+      @longest_lacking = max(@longest_lacking, days_so_far)
     }
   }
 }

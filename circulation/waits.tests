@@ -1,5 +1,5 @@
 import ./book { Hold }
-import ./ids { BorrowerId, BranchId }
+import ./ids { BorrowerId, BranchId, CopyId }
 import ./title { Status }
 
 fn collected_after(waits: [Size]) -> Outcomes {
@@ -34,13 +34,15 @@ test "two branches' waits add up to what one sorted list shows" (
 test "the longest wait for a copy is found wherever it comes in the count" {
   var waits = Outcomes {}.summary()
   hold = Hold { borrower: BorrowerId(0), pickup: BranchId(0) }
+  var book = Book.new(CopyId(0), hold.pickup, floats: true)
+  book.reassign(hold, 0)
   for waiting_since in each([2, 5, 9], [5, 2, 9], [9, 5, 2]) {
-    waits.count_open(Reservation { hold, ticket: 0, waiting_since }, 10)
+    waits.count_open(Reservation { hold, ticket: 0, waiting_since }, [book], 10)
   }
 
   // These are older, and don't lack a copy.
   for status in [Status.paused(1), :filled(0)] {
-    waits.count_open(Reservation { hold, ticket: 0, waiting_since: 0, status }, 10)
+    waits.count_open(Reservation { hold, ticket: 0, waiting_since: 0, status }, [book], 10)
   }
 
   expect waits.lacking_a_copy == 3 and waits.longest_lacking == 8

@@ -121,6 +121,8 @@ pub fn Model.waits(self, pickup: BranchId?) -> Waits {
   endings = @ended.filter(ended => pickup is none or pickup == ended.pickup).map(e => e.ending)
   open = @line.filter(request => pickup is none or pickup == request.pickup)
   lacking = open.filter(request => not request.is_paused and request.claimed is none)
+  coming =
+    open.filter(request => request.claimed is some(id) and @now(id).place is not :hold_shelf(_))
   waits = endings.filter_map(ending => if ending is :collected_after(days) { days } else { none })
   Waits {
     collected: waits.size,
@@ -131,6 +133,8 @@ pub fn Model.waits(self, pickup: BranchId?) -> Waits {
     lacking_a_copy: lacking.size,
     filled: open.count(request => request.claimed is not none),
     longest_lacking: lacking.map(request => request.active_nights).max() else 0,
+    on_the_way: coming.size,
+    longest_on_the_way: coming.map(request => request.active_nights).max() else 0,
   }
 }
 

@@ -2,6 +2,7 @@ package main
 
 import (
 	"io"
+	"slices"
 	"strings"
 	"testing"
 
@@ -58,6 +59,23 @@ func TestTheSeedDecidesTheReport(t *testing.T) {
 	}
 	if strings.Count(first, "day   0  on the shelf at Central") != len(routings) {
 		t.Errorf("copy 0's travels are missing from:\n%s", first)
+	}
+}
+
+func TestEachPolicyShowsTheCopiesOnTheWay(t *testing.T) {
+	// Everyone at Station reserves a copy from Central, whose van takes 20 a day.
+	city := drift.City{
+		Branches:   slices.Repeat([]drift.Branch{{ShelfSpace: 100, VanCrates: 1}}, 2),
+		Popularity: []uint32{1},
+		Copies:     make([]drift.Copy, 90),
+		Borrowers:  slices.Repeat([]drift.Borrower{{Branch: station, VisitChance: 1, ReserveChance: 1, LoanDays: 9}}, 90),
+	}
+	for _, each := range routings {
+		var out strings.Builder
+		err := simulate(&out, city, each.routing, options{days: 3})
+		if err != nil || !strings.Contains(out.String(), "on the way: 50, longest wait so far 3 days.") {
+			t.Errorf("%s: got %v and:\n%s", each.heading, err, &out)
+		}
 	}
 }
 

@@ -14,6 +14,9 @@ type Waits struct {
 	LackingACopy   int
 	Filled         int // Their copy is on its way, or on the hold shelf.
 	LongestLacking int // The most days so far of any that's lacking a copy.
+
+	OnTheWay        int // The filled ones whose copy is on a dock or in a van.
+	LongestOnTheWay int // The most days so far of any of those, since it was placed and less its pauses.
 }
 
 // DaysWaited counts from placing a reservation until its copy is on the hold shelf, less any pauses.
@@ -47,13 +50,15 @@ func (l *Library) waits(pickup C.drift_IntOrNone) (waits Waits, err error) {
 
 func waitsFromC(c C.drift_Waits) Waits {
 	waits := Waits{
-		Collected:      int(c.collected),
-		Expired:        int(c.expired),
-		Canceled:       int(c.canceled),
-		Paused:         int(c.paused),
-		LackingACopy:   int(c.lacking_a_copy),
-		Filled:         int(c.filled),
-		LongestLacking: int(c.longest_lacking),
+		Collected:       int(c.collected),
+		Expired:         int(c.expired),
+		Canceled:        int(c.canceled),
+		Paused:          int(c.paused),
+		LackingACopy:    int(c.lacking_a_copy),
+		Filled:          int(c.filled),
+		LongestLacking:  int(c.longest_lacking),
+		OnTheWay:        int(c.on_the_way),
+		LongestOnTheWay: int(c.longest_on_the_way),
 	}
 	if days := c.days.value; c.days.is_some {
 		waits.Days = &DaysWaited{

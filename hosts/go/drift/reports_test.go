@@ -102,6 +102,23 @@ func TestWaitsKeepTheirNumbersApart(t *testing.T) {
 	})
 }
 
+func TestWaitsShowCopiesThatAreStuckOnADock(t *testing.T) {
+	city := town(make([]Copy, 10)...)
+	city.Borrowers = slices.Repeat([]Borrower{{LoanDays: 1}}, 10)
+	library := open(t, city, floating)
+	for reader := range BorrowerID(10) {
+		must(t, library.Reserve(reader, atlas, south))
+	}
+
+	// Three have arrived, three are in the van, and four are on the dock.
+	must(t, library.EndDay(), library.EndDay())
+	want := Waits{Filled: 10, OnTheWay: 7, LongestOnTheWay: 2}
+	waits, err := library.Waits()
+	expect(t, waits, err, want)
+	waits, err = library.WaitsAt(south)
+	expect(t, waits, err, want)
+}
+
 func TestCrowdingShowsWhatTheVanLeftOnTheDock(t *testing.T) {
 	city := town(slices.Repeat([]Copy{{atlas, east}}, 9)...)
 	city.Branches[north].VanCrates = 2

@@ -289,6 +289,35 @@ test "the wait for a copy that's on the way counts the days without one, but not
   expect library.waits(none).of_filled() == (1, 1, 3)
 }
 
+fn two_atlases() -> Library { with_small_vans([(atlas, north), (atlas, south)]) }
+
+test "borrowing a title ends one's reservation, and its copy goes to the next in line" {
+  var library = two_atlases()
+  library.reserve(ann, atlas, south)
+  library.end_day()
+  library.reserve(bo, atlas, south)
+  library.borrow(ann, CopyId(0))
+  expect library.collect(ann, atlas) fails :not_reserved
+  expect library.waits(south).canceled == 1 and library.waits(north).canceled == 0
+  expect library.waits(none).days is none
+  expect library.collect(bo, atlas) == CopyId(1)
+}
+
+test "a loan ends a paused reservation too, and a refused one ends nothing" {
+  var library = two_atlases()
+  library.reserve(ann, atlas, south)
+  library.pause(ann, atlas)
+  library.borrow(bo, CopyId(1))
+  expect library.borrow(ann, CopyId(1)) fails :not_on_shelf
+  expect library.waits(none).paused == 1
+  library.borrow(ann, CopyId(0))
+  expect library.waits(none).paused == 0 and library.waits(none).canceled == 1
+  expect library.resume(ann, atlas) fails :not_reserved
+
+  // She may still reserve what she has on loan.
+  library.reserve(ann, atlas, south)
+}
+
 fn Library.simulate(edit self, days: Size) {
   for _ in 0..days { @simulate_day() }
 }

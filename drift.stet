@@ -113,6 +113,7 @@ export fn Library.borrow(edit self, borrower: BorrowerId, id: CopyId) fails Refu
   claim succeeds == (@has_borrower(borrower) and (old self).book(id)?.place is some(:shelf(_)))
   claim if fails { identical(self, old self) } else { @book(id)?.place == :loan(borrower) }
   claim if (old self).book(id)?.hold is not none { fails }
+  claim if succeeds { not @titles[@listings[Int(id)].title].has_reader(borrower) }
 
   @check_borrower(borrower)
   Listing { title, slot } = @listing(id)
@@ -193,6 +194,8 @@ export fn Library.collect(edit self, borrower: BorrowerId, title: TitleId) -> Co
   claim if succeeds {
     (old self).book(result)?.hold?.borrower == borrower and @book(result)?.place == :loan(borrower)
   }
+
+  claim if succeeds { not @titles[Int(title)].has_reader(borrower) }
 
   @check_request(borrower, title)
   collected = @titles[Int(title)].collect(borrower, @today)

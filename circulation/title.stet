@@ -63,6 +63,14 @@ pub type Title {
     @books.size == old @books.size
       and every slot, book in @books { book.id == (old @books)[slot].id }
   }
+  // However a reader gets a copy, they're then out of the line.
+  claim every method except [add_book] {
+    every slot, book in @books {
+      if book.place is :loan(borrower) and book.place != (old @books)[slot].place {
+        not @has_reader(borrower)
+      }
+    }
+  }
   // Only a caller can bring in a branch that the title doesn't name already.
   claim every method except [add_book, reserve, take_back, load] {
     every branch_count: Size {

@@ -12,11 +12,13 @@ None.
 6. A van never takes more crates than it has, nor a crate more copies than fit.
 7. Surplus copies never take a reserved copy's room in the van, and only go to a branch that has room for them that evening.
 8. The end of a day never changes the order of those who stay in a line.
+9. Just after I borrow a title, I have no reservation for it.
 
 ## Other rules
 - Each evening the vans are unloaded, uncollected copies expire, the search fills reservations, and then crates are packed. So an expired copy catches that evening's van to its next reader.
 - Shelves are only searched in the evening. Until then anyone may borrow a shelved copy, even of a title that was reserved earlier that day.
 - A reader can have one open reservation for a title, and none for a title that has no copies.
+- Borrowing a title from the open shelves cancels one's own reservation for it, paused or not. That counts as canceled at its pickup branch, and adds no wait. One may still reserve a title that one has on loan.
 - If a reader pauses after a copy was set aside for them, it goes to the next in line. One who resumes gets the next free copy, and takes nobody else's.
 - There's no limit on pausing. A reader who pauses and resumes gets fresh hold days, and the days that they left the copy on the hold shelf count as waiting.
 - A copy that's freed by a pause, a cancellation or an expiry is treated as a returned one. If it's in a van, it finishes that trip first.
@@ -31,7 +33,7 @@ None.
 - Shelf space never turns a copy away. Copies on the hold shelf or the dock don't count toward it.
 - A wait runs from placing a reservation until the collected copy reached the hold shelf, less the days paused. A median or a percentile is the fewest days that were enough for that share of readers.
 - A filled reservation is on the way while its copy is on a dock or in a van. Its wait so far runs from when it was placed, less the days paused.
-- A made-up borrower takes at most one copy on a visit: the title that they came for, or else any copy unless they reserve that title. If they've already reserved it, they take any copy.
+- A made-up borrower takes at most one copy on a visit: the title that they came for, or else any copy unless they reserve that title. If they've already reserved it, they take any copy. That may be one that an earlier visitor's loan freed that day.
 - Made-up borrowers also collect and return what the caller reserved or borrowed for them. While out of town they do nothing but pause, and on coming back they resume all their reservations.
 - Each day, made-up borrowers pause, resume and collect, then return what's due, and then make their visits in a random order.
 - A seed gives the same trips, visits and wanted titles under every policy.

@@ -23,7 +23,7 @@ fn Library.act_out_day(edit self) fails Refusal {
   var stocks = take_stock(@titles, @branches.size)
   for visit in visits {
     branch = @crowd.borrowers[Int(visit.borrower)].branch
-    if not @seek_wanted(visit, branch) { @browse(visit.borrower, edit stocks[Int(branch)].shelf) }
+    if not @seek_wanted(visit, branch) { @browse(visit.borrower, branch, edit stocks) }
   }
 }
 
@@ -77,13 +77,21 @@ fn Library.seek_wanted(edit self, visit: Visit, branch: BranchId) -> Bool fails 
   visit.would_reserve
 }
 
-// Borrows any copy from the shelf, unless it's bare.
-fn Library.browse(edit self, borrower: BorrowerId, edit shelf: List<Shelved>) fails Refusal {
-  while not shelf.is_empty() {
+// Borrows any copy from a branch's shelves, unless they're bare.
+fn Library.browse(edit self, borrower: BorrowerId, branch: BranchId, edit stocks: [Stock])
+    fails Refusal {
+  while not stocks[Int(branch)].shelf.is_empty() {
+    edit shelf = stocks[Int(branch)].shelf
     id = shelf.swap_remove(@whims.below(shelf.size)).id
+    title = @listing(id).title
+    set_aside = @titles[title].slot_for(borrower)
 
     // The list was made this morning, and someone may have come for this very title since.
     @borrow(borrower, id) catch :not_on_shelf { continue }
+
+    // The loan frees any copy that was set aside for them, and a later visitor may find it.
+    freed = @titles[title].books[set_aside else return]
+    if freed.place is :shelf(at) { stocks[Int(at)].shelf.push(Shelved(freed)) }
     return
   }
 }

@@ -108,7 +108,7 @@ export fn Library.new(city: City, policy: Policy, seed: u64 = 0) -> Library fail
 
 export fn describe_problem(problem: CityProblem) -> Text { "{problem}" }
 
-// Lends a copy from the open shelves.
+// Lends a copy from the open shelves, which cancels the borrower's own reservation for its title.
 export fn Library.borrow(edit self, borrower: BorrowerId, id: CopyId) fails Refusal {
   claim succeeds == (@has_borrower(borrower) and (old self).book(id)?.place is some(:shelf(_)))
   claim if fails { identical(self, old self) } else { @book(id)?.place == :loan(borrower) }
@@ -117,7 +117,9 @@ export fn Library.borrow(edit self, borrower: BorrowerId, id: CopyId) fails Refu
 
   @check_borrower(borrower)
   Listing { title, slot } = @listing(id)
-  @titles[title].lend(slot, borrower, @today)
+  if @titles[title].lend(slot, borrower, @today) is some(hold) {
+    @records[Int(hold.pickup)].outcomes.canceled += 1
+  }
 }
 
 // Takes back a copy at any branch. It goes to the oldest active reservation that lacks one.

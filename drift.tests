@@ -464,6 +464,21 @@ test "a browser looks past the copies that were taken earlier that day" (seed: u
   expect library.places().all(place => place is :loan(_))
 }
 
+test "a browser who picks a title that they've reserved frees its copy for later visitors" (
+  seed: u64,
+) {
+  browser = Borrower { ..commuter, collect_chance: 0.0 }
+  city = City { ..town(List.filled(3, (atlas, north))), borrowers: [browser, browser] }
+  var library = Library(city, floating, seed)
+  for borrower in [ann, bo] { library.reserve(borrower, atlas, north) }
+  library.end_day()
+
+  // Whoever comes first takes the only copy that was on the open shelves this morning.
+  library.simulate(1)
+  expect library.places().has(:loan(ann)) and library.places().has(:loan(bo))
+  expect library.waits(north).canceled == 2
+}
+
 test "a borrower who leaves town gives up a copy that was set aside, and keeps their place" {
   traveler = Borrower { ..commuter, visit_chance: 0.0, trip_chance: 1.0, trip_days: 2 }
   homebody = Borrower { ..commuter, visit_chance: 0.0, collect_chance: 0.0 }
@@ -548,10 +563,35 @@ fn Library.reservations_of(self, borrower: BorrowerId) -> List<(Size, Status)> {
 
 // How many copies someone has borrowed today from these shelves.
 fn Library.taken_today(self, borrower: BorrowerId, from: fn(Place) -> Bool) -> Int {
-  @titles.sum(title => title.books.count(book => {
-    [.., before, now] = book.travels() else return false
-    now == Step { day: @today, place: :loan(borrower) } and from(before.place)
-  }))
+  @titles.sum(
+    title => title.books.count(book => @taken_from(book, borrower) is some(place) and from(place))
+  )
+}
+
+fn Library.took_off_shelf(self, borrower: BorrowerId, title: Size) -> Bool {
+  @titles[title].books.any(book => @taken_from(book, borrower) is some(:shelf(_)))
+}
+
+// It's none unless they borrowed this copy today.
+fn Library.taken_from(self, book: Book, borrower: BorrowerId) -> Place? {
+  [.., before, now] = book.travels() else return none
+  if now == Step { day: @today, place: :loan(borrower) } { before.place } else { none }
+}
+
+// Whether their branch's shelves have nothing but copies that later visitors' loans have freed.
+fn Library.was_bare_for(self, borrower: BorrowerId, visits: [Visit], morning: Library) -> Bool {
+  turn = visits.find_where(visit => visit.borrower == borrower) else return false
+  for at, title in @titles {
+    left = title.books.filter(book => book.place == :shelf(@crowd.borrowers[Int(borrower)].branch))
+    freed = visits[turn + 1..].count(visit => {
+      morning.titles[at].position_of(visit.borrower) is not none
+        and @took_off_shelf(visit.borrower, at)
+    })
+
+    if left.size > freed or left.any(book => book.since < @today) { return false }
+  }
+
+  true
 }
 
 test "each day, every borrower does just what their habits and plans allow" (
@@ -571,11 +611,16 @@ test "each day, every borrower does just what their habits and plans allow" (
 
       // A visit brings one copy or one reservation, unless the shelves are bare.
       collected = library.taken_today(borrower, place => place is :hold_shelf(_))
-      reserved = has.size - (had.size - collected)
+      ended = had.count(((title, _)) => {
+        library.titles[title].books.any(book => library.taken_from(book, borrower) is not none)
+      })
+
+      reserved = has.size - (had.size - ended)
+      expect not has.any(((title, _)) => library.took_off_shelf(borrower, title))
       borrowed = library.taken_today(borrower, place => place is :shelf(_))
       visit_count = visits.count(visit => visit.borrower == borrower)
-      is_bare = library.shelf_counts()[Int(habits.branch)] == 0
-      expect borrowed + reserved == visit_count or (is_bare and borrowed + reserved == 0)
+      expect borrowed + reserved == visit_count
+        or (borrowed + reserved == 0 and library.was_bare_for(borrower, visits, morning))
       expect borrowed == library.taken_today(borrower, place => place == :shelf(habits.branch))
       expect not is_away or collected == 0
 

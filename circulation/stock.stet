@@ -8,6 +8,10 @@ import ./van { Parcel }
 
 pub data Shelved { id: CopyId, home: BranchId, since: Day }
 
+pub fn Shelved.new(book: Book) -> Shelved {
+  Shelved { id: book.id, home: book.home, since: book.since }
+}
+
 // The lists are in order of title, and then of copy.
 pub data Stock { shelf: List<Shelved> = [], dock: List<Parcel> = [], on_hold_shelf: Int = 0 }
 
@@ -33,13 +37,7 @@ pub fn take_stock(titles: [Title], branch_count: Size) -> List<Stock> {
   for title in titles {
     for book in title.books {
       match book.place {
-        :shelf(branch) => {
-          stocks[Int(branch)].shelf.push(Shelved {
-            id: book.id,
-            home: book.home,
-            since: book.since,
-          })
-        }
+        :shelf(branch) => stocks[Int(branch)].shelf.push(Shelved(book))
         :dock(leg) => {
           is_reserved = book.hold is not none
           parcel = Parcel { id: book.id, to: leg.to, is_reserved, since: book.since }

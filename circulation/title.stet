@@ -97,6 +97,11 @@ pub fn Title.position_of(self, borrower: BorrowerId) -> Size? {
   @line.partition_point(reservation => reservation.ticket < ticket)
 }
 
+// Finds the copy that's set aside for a reader.
+pub fn Title.slot_for(self, borrower: BorrowerId) -> Slot? {
+  if @line[try @position_of(borrower)].status is :filled(slot) { slot } else { none }
+}
+
 pub fn Title.reserve(edit self, hold: Hold, today: Day) fails Refusal {
   claim fails == (old @books.is_empty() or (old self).position_of(hold.borrower) is not none)
   claim if fails { self == old self }
@@ -114,16 +119,22 @@ pub fn Title.reserve(edit self, hold: Hold, today: Day) fails Refusal {
   @line.push(Reservation { hold, ticket, waiting_since: today })
 }
 
-// Lends a copy from the open shelves.
-pub fn Title.lend(edit self, slot: Slot, borrower: BorrowerId, today: Day) fails Refusal {
+// Lends a copy from the open shelves. That cancels the borrower's own reservation, if they have
+// one, and returns what it was.
+pub fn Title.lend(edit self, slot: Slot, borrower: BorrowerId, today: Day) -> Hold? fails Refusal {
   require slot < @books.size
   claim succeeds == ((old @books)[slot].place is :shelf(_))
   claim if (old @books)[slot].hold is not none { fails }
   claim if fails { self == old self } else { @books[slot].place == :loan(borrower) }
-  claim respects_holds(old @books, @books, none, today)
+  claim respects_holds(old @books, @books, borrower, today)
+  claim if succeeds { passes_on(old self, self, borrower) }
+  claim if succeeds {
+    if result is none { @line == old @line } else { only_leaves(borrower, old @line, @line) }
+  }
 
   if @books[slot].place is not :shelf(_) { fail :not_on_shelf }
   @books[slot].lend(borrower, today)
+  @withdraw(try @position_of(borrower), today)
 }
 
 pub fn Title.take_back(edit self, slot: Slot, branch: BranchId, today: Day) fails Refusal {

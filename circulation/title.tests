@@ -16,7 +16,7 @@ fn shelved_at(homes: [BranchId]) -> Title {
 // Both copies are out, and Ann, Bo and Cy have reserved the title in that order, on day 1.
 fn in_demand() -> Title {
   var title = shelved_at([north, north])
-  for slot in 0..2 { title.lend(slot, walk_in, 0) }
+  for slot in 0..2 { _ = title.lend(slot, walk_in, 0) }
   for borrower in [ann, bo, cy] { title.reserve(Hold { borrower, pickup: north }, 1) }
   title
 }
@@ -92,7 +92,7 @@ test "only an active reservation can be paused, and only a paused one resumed" {
 test "a reservation takes a copy at its own branch, or else the one that has sat the longest" {
   var title = shelved_at([north, north, south])
   for (slot, branch) in [(0, north), (2, south)] {
-    title.lend(slot, walk_in, 1)
+    _ = title.lend(slot, walk_in, 1)
     title.take_back(slot, branch, 2)
   }
 

@@ -49,6 +49,8 @@ pub fn Model.borrow(edit self, borrower: BorrowerId, id: Int) fails Refusal {
   if @city.copies.get(id) is none { fail :unknown_copy }
   if @now(id).place is not :shelf(_) { fail :not_on_shelf }
   @go(id, :loan(borrower))
+  title = @city.copies[id].title
+  if @find(borrower, title) is not none { @cancel(borrower, title) }
 }
 
 pub fn Model.return_copy(edit self, id: Int, branch: BranchId) fails Refusal {

@@ -8,6 +8,7 @@ const south = BranchId(1)
 const east = BranchId(2)
 const ann = BorrowerId(0)
 const bo = BorrowerId(1)
+const cy = BorrowerId(2)
 const atlas = TitleId(0)
 const novel = TitleId(1)
 const floating = Policy { routing: :float, hold_days: 2, crate_size: 2, fill_percent: 100 }
@@ -316,6 +317,60 @@ test "a loan ends a paused reservation too, and a refused one ends nothing" {
 
   // She may still reserve what she has on loan.
   library.reserve(ann, atlas, south)
+}
+
+fn Library.copies_sent(self) -> Int { @crowding().sum(branch => branch.copies_sent) }
+
+test "no van fetches a title that's on the pickup branch's shelf" {
+  var library = two_atlases()
+  library.borrow(bo, CopyId(1))
+  library.reserve(ann, atlas, north)
+  library.return_copy(CopyId(1), south)
+  expect library.places()[1] == :dock(Leg { from: south, to: north })
+  library.end_day()
+  expect library.travels(CopyId(0)).last() == Step { day: 0, place: :hold_shelf(north) }
+  expect library.places()[1] == :shelf(south) and library.copies_sent() == 0
+  expect library.collect(ann, atlas) == CopyId(0)
+  expect library.waits(none).days?.longest == 0 and library.waits(none).canceled == 0
+}
+
+test "a copy that has left in a van isn't exchanged" {
+  var library = two_atlases()
+  library.borrow(bo, CopyId(0))
+  library.reserve(ann, atlas, north)
+  library.end_day()
+  expect library.places()[1] == :van(Leg { from: south, to: north })
+  library.return_copy(CopyId(0), north)
+  library.end_day()
+  expect library.travels(CopyId(1)).last() == Step { day: 1, place: :hold_shelf(north) }
+  expect library.places()[0] == :shelf(north)
+}
+
+test "a copy that one reader gives up can save an earlier reader's trip" {
+  var library = with_small_vans([(atlas, north), (atlas, south), (atlas, east)])
+  for id in 1..=2 { library.borrow(cy, CopyId(id)) }
+  library.reserve(ann, atlas, south)
+  library.reserve(bo, atlas, north)
+  library.return_copy(CopyId(2), east)
+  library.return_copy(CopyId(1), south)
+  library.end_day()
+  expect library.collect(bo, atlas) == CopyId(0)
+  expect library.collect(ann, atlas) == CopyId(1)
+  expect library.places()[2] == :shelf(east) and library.copies_sent() == 0
+}
+
+test "an exchange doesn't go ahead of an older reservation that lacks a copy" {
+  var library = two_atlases()
+  library.borrow(cy, CopyId(1))
+  library.reserve(ann, atlas, north)
+  library.pause(ann, atlas)
+  library.reserve(bo, atlas, north)
+  library.return_copy(CopyId(1), south)
+  library.resume(ann, atlas)
+  library.end_day()
+  expect library.collect(ann, atlas) == CopyId(0)
+  expect library.places()[1] == :van(Leg { from: south, to: north })
+  expect library.titles[0].slot_for(bo) == 1
 }
 
 fn Library.simulate(edit self, days: Size) {

@@ -9,6 +9,7 @@ export fn Library.end_day(edit self) {
   claim keeps_hold_days(old @titles, @titles, @policy.hold_days, old @today)
   claim every at, was in old @titles { keeps_order(was, @titles[at]) }
   claim every title in @titles { leaves_no_copy_idle(title) }
+  claim every title in @titles { makes_no_needless_trip(title) }
   claim vans_fit(@titles, @branches, @policy.crate_size)
   claim reserved_go_first(@titles, @branches, @policy.crate_size)
 
@@ -36,7 +37,7 @@ export fn Library.day(self) -> Day { @today }
 // Does the part of the evening's work that concerns one title alone.
 fn settle(edit title: Title, edit records: [Records], hold_days: HoldDays, today: Day) {
   claim expires_on_time(old title, title, hold_days, today) and leaves_no_copy_idle(title)
-  claim keeps_order(old title, title)
+  claim keeps_order(old title, title) and makes_no_needless_trip(title)
   claim every book in title.books { book.place is not :van(_) }
   claim if (old title).is_within(records.size) { title.is_within(records.size) }
   claim every slot, book in title.books { book.id == (old title).books[slot].id }

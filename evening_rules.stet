@@ -54,6 +54,24 @@ spec fn leaves_no_copy_idle(title: Title) -> Bool {
     or every book in title.books { book.hold is not none or book.place is :loan(_) | :van(_) }
 }
 
+// No copy is in a van or on a dock for a reader whose pickup branch had one to spare this evening.
+spec fn makes_no_needless_trip(title: Title) -> Bool {
+  every book in title.books {
+    if book.hold is some(hold) and book.place is :dock(_) | :van(_) {
+      every other in title.books { not was_spare_at(other, hold.pickup) }
+    }
+  }
+}
+
+// It counts even if it has just left, as surplus or to go home.
+spec fn was_spare_at(book: Book, branch: BranchId) -> Bool {
+  book.hold is none and match book.place {
+    :shelf(here) => here == branch
+    :dock(leg) | :van(leg) => leg.from == branch
+    :hold_shelf(_) | :loan(_) => false
+  }
+}
+
 // No branch has sent more than its crates can hold.
 spec fn vans_fit(titles: [Title], branches: [Branch], crate_size: CrateSize) -> Bool {
   every from, branch in branches {

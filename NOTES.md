@@ -13,6 +13,7 @@ None.
 7. Surplus copies never take a reserved copy's room in the van, and only go to a branch that has room for them that evening.
 8. The end of a day never changes the order of those who stay in a line.
 9. Just after I borrow a title, I have no reservation for it.
+10. No copy leaves in a van for me, or stays overnight on a dock for me, if that evening's search left an unreserved copy of the title at my pickup branch.
 
 ## Other rules
 - Each evening the vans are unloaded, uncollected copies expire, the search fills reservations, and then crates are packed. So an expired copy catches that evening's van to its next reader.
@@ -21,8 +22,9 @@ None.
 - Borrowing a title from the open shelves cancels one's own reservation for it, paused or not. That counts as canceled at its pickup branch, and adds no wait. One may still reserve a title that one has on loan.
 - If a reader pauses after a copy was set aside for them, it goes to the next in line. One who resumes gets the next free copy, and takes nobody else's.
 - There's no limit on pausing. A reader who pauses and resumes gets fresh hold days, and the days that they left the copy on the hold shelf count as waiting.
-- A copy that's freed by a pause, a cancellation or an expiry is treated as a returned one. If it's in a van, it finishes that trip first.
+- A copy that's freed by a pause, a cancellation, an expiry or an exchange is treated as a returned one. If it's in a van, it finishes that trip first.
 - A reservation is filled from its pickup branch if possible, and otherwise with the unreserved copy that has been longest on its shelf or dock.
+- The evening's search also exchanges a reservation's copy that's on a dock for an unreserved one on the open shelves or the dock of its pickup branch. It always serves the oldest reservation that it can, of either kind, until it can serve none. A copy that's in a van or on a hold shelf is never exchanged.
 - A copy that reaches the hold shelf on day 10, with 3 hold days, can be collected through day 13. An expired reservation is over, and doesn't rejoin the line.
 - Each branch has its own van, which takes a set number of crates each evening. A crate goes straight to one branch, and is unloaded the next evening. There's no depot, and no closed day.
 - A van takes reserved copies, then copies that are going home, each by time on the dock, and then surplus. A copy that would need another crate is passed over for ones that fit an open crate. If reservations always fill the van, the others never leave.

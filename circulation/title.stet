@@ -247,24 +247,88 @@ pub fn Title.expire_one(edit self, hold_days: Int, today: Day) -> Hold? {
   @withdraw(position, today)
 }
 
-// Gives the waiting reservations, oldest first, the copies that nobody else has.
+// The evening's search. It keeps serving the oldest reservation that it can: one that lacks a copy,
+// or one whose copy is on a dock while another is free at its pickup branch.
 pub fn Title.fill(edit self, today: Day) {
-  claim same_order(old @line, @line) and filled_in_turn(old @line, @line)
-  claim respects_holds(old @books, @books, none, today)
-  claim every slot, was in old @books { @books[slot] == was or @books[slot].place is not :van(_) }
+  claim same_order(old @line, @line) and filled_in_turn(old self, self)
+  claim only_rearranges(old @books, @books, today)
 
-  // No copy is left idle while a reader waits for it.
-  claim nobody_waits(@line)
-    or every book in @books { book.hold is not none or book.place is :loan(_) | :van(_) }
+  // No copy is left idle while a reader waits for it, or for a van to bring them another.
+  claim every reservation in @line { not can_serve(reservation, @books) }
 
-  for position in 0..@line.size {
-    invariant every i in 0..position { @line[i].status is not :waiting }
+  if @line.is_empty() { return }
+
+  // This has every branch with a free copy, and perhaps some that have run out. It saves a search
+  // of the copies, each night, for each reader in a backlog.
+  var stocked = branches_with_free_copy(@books), next: Size = 0
+  while next < @line.size {
+    invariant same_order(old @line, @line) and filled_in_turn(old self, self)
+    invariant only_rearranges(old @books, @books, today)
+    invariant next <= @line.size
+      and every i in 0..next { not may_be_served(@line[i], @books, stocked) }
+    invariant has_every_free_copy(stocked, @books)
+
+    position = next
+    next += 1
+    if not may_be_served(@line[position], @books, stocked) { continue }
 
     Reservation { hold, status, .. } = @line[position]
-    if status is not :waiting { continue }
     slot = best_free_copy(@books, hold.pickup) else return
-    @line[position].status = :filled(slot)
-    @books[slot].reassign(hold, today)
+    if @books[slot].place.branch() != hold.pickup {
+      stocked.swap_remove(hold.pickup)
+      if status is not :waiting { continue }
+    }
+
+    dock = dock_of(status, @books)
+    @serve(position, slot, today)
+
+    // The copy that it gave up may be just where an older reservation needs one. This can't go on
+    // forever, since each exchange leaves one more copy on a hold shelf.
+    if dock is some(branch) and stocked.add(branch) { next = 0 }
+  }
+}
+
+// Gives a free copy to a reservation. Any that it had goes to the next in line.
+fn Title.serve(edit self, position: Size, slot: Slot, today: Day) {
+  proved require position < @line.size and slot < @books.size
+  proved require can_have(@line[position], @books[slot], @books)
+
+  // Nobody who is further ahead could be served.
+  proved require every i in 0..position { not can_serve(@line[i], @books) }
+  claim passes_on(old self, self, @line[position].hold.borrower)
+
+  Reservation { hold, status, .. } = @line[position]
+  @line[position].status = :filled(slot)
+  @books[slot].reassign(hold, today)
+  if status is :filled(given_up) {
+    @books[given_up].reassign(offer(edit @line, given_up), today)
+  }
+}
+
+fn may_be_served(reservation: Reservation, books: [Book], stocked: Set<BranchId>) -> Bool {
+  reservation.status is :waiting
+    or (dock_of(reservation.status, books) is not none and stocked.has(reservation.hold.pickup))
+}
+
+// Returns the branch where a reservation's copy is waiting for a van, if it is.
+fn dock_of(status: Status, books: [Book]) -> BranchId? {
+  if status is :filled(slot) and books[slot].place is :dock(leg) { leg.from } else { none }
+}
+
+fn branches_with_free_copy(books: [Book]) -> Set<BranchId> {
+  claim has_every_free_copy(result, books)
+
+  var branches = Set<BranchId>()
+  for book in books {
+    if book.is_free() and book.place.branch() is some(branch) { branches.add(branch) }
+  }
+
+  branches
+}
+
+spec fn has_every_free_copy(branches: Set<BranchId>, books: [Book]) -> Bool {
+  every book in books {
+    if book.is_free() and book.place.branch() is some(branch) { branches.has(branch) }
   }
 }
 
@@ -341,13 +405,44 @@ spec fn only_leaves(borrower: BorrowerId, before: [Reservation], after: [Reserva
     and same_order(before[..at] + before[at + 1..], after)
 }
 
-// Only waiting reservations were given a copy, and none went ahead of one that still waits.
-spec fn filled_in_turn(before: [Reservation], after: [Reservation]) -> Bool {
-  after.size == before.size and every i, was in before {
-    after[i] == was
-      or (was.status is :waiting
-        and after[i].status is :filled(_)
-        and every j in 0..i { after[j].status is not :waiting })
+spec fn can_serve(reservation: Reservation, books: [Book]) -> Bool {
+  any book in books { can_have(reservation, book, books) }
+}
+
+// Whether the evening's search may give this copy to this reservation.
+spec fn can_have(reservation: Reservation, book: Book, books: [Book]) -> Bool {
+  book.hold is none and book.place is :shelf(_) | :dock(_) and match reservation.status {
+    :waiting => true
+    :paused(_) => false
+    :filled(slot) =>
+      books.get(slot)?.place is some(:dock(_)) and book.place.branch() == reservation.hold.pickup
+  }
+}
+
+// A reservation was only given a copy if none ahead of it still waits. If it had one already, the
+// new one is on its hold shelf.
+spec fn filled_in_turn(before: Title, after: Title) -> Bool {
+  after.line.size == before.line.size and every i, was in before.line {
+    after.line[i] == was
+      or (after.line[i].status is :filled(slot)
+        and after.line[i] == Reservation { ..was, status: :filled(slot) }
+        and (every j in 0..i { after.line[j].status is not :waiting })
+        and match was.status {
+          :waiting => true
+          :paused(_) => false
+          :filled(_) => after.books.get(slot)?.place is some(:hold_shelf(_))
+        })
+  }
+}
+
+// Only copies on the open shelves or a dock have moved, and none has left its branch. One that has
+// come to a hold shelf has all its days ahead.
+spec fn only_rearranges(before: [Book], after: [Book], today: Day) -> Bool {
+  after.size == before.size and every slot, was in before {
+    after[slot] == was
+      or (was.place is :shelf(_) | :dock(_)
+        and after[slot].place.branch() == was.place.branch()
+        and (after[slot].place is not :hold_shelf(_) or after[slot].since == today))
   }
 }
 

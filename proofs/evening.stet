@@ -87,7 +87,8 @@ spec fn only_loads(before: [Title], after: [Title]) -> Bool {
         book = after[at].books[slot]
         book == was
           or (was.place is :shelf(_) | :dock(_)
-            and book.place is :van(_)
+            and book.place is :van(leg)
+            and was.place.branch() == leg.from
             and book.hold == was.hold
             and book.id == was.id)
       }

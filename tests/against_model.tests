@@ -113,3 +113,52 @@ test "the library and the plain model give the same answers, reports and travels
 
   for id, travels in model.travels { expect library.travels(CopyId(id)) == travels }
 }
+
+// The calls above seldom leave several copies of a title on docks, where one exchange leads to
+// another.
+test "the library and the plain model untangle crowded docks in the same order" (
+  seed: u32,
+  routing: Routing,
+) {
+  var rng = random.new(seed), city = small_city(edit rng)
+  title = TitleId(0)
+  for edit each_copy in city.copies { each_copy.title = title }
+  city.borrowers = List.filled(city.copies.size, city.borrowers[0])
+  policy = Policy { routing, hold_days: 1, crate_size: 1, fill_percent: 100 }
+  var library = Library(city, policy), model = Model(city, policy)
+
+  // Most readers are given a copy that's returned somewhere. The others are paused meanwhile.
+  var paused = List<BorrowerId>()
+  for id in 0..city.copies.size {
+    reader = BorrowerId(id)
+    (pickup, branch) = (BranchId(rng.below(branch_count)), BranchId(rng.below(branch_count)))
+    library.borrow(reader, CopyId(id))
+    model.borrow(reader, id)
+    library.reserve(reader, title, pickup)
+    model.reserve(reader, title, pickup)
+    if rng.chance(0.3) {
+      paused.push(reader)
+      library.pause(reader, title)
+      model.pause(reader, title)
+    }
+
+    library.return_copy(CopyId(id), branch)
+    model.return_copy(id, branch)
+  }
+
+  for reader in paused {
+    if rng.chance(0.5) { continue }
+    library.resume(reader, title)
+    model.resume(reader, title)
+  }
+
+  for _ in 0..4 {
+    library.end_day()
+    model.end_day()
+    reader = BorrowerId(rng.below(city.borrowers.size))
+    expect loan(() => library.collect(reader, title)) == loan(() => model.collect(reader, title))
+    expect library.waits(none) == model.waits(none)
+  }
+
+  for id, travels in model.travels { expect library.travels(CopyId(id)) == travels }
+}

@@ -111,7 +111,7 @@ pub fn Model.end_day(edit self) {
     }
   }
 
-  for at in 0..@line.size { @fill(at) }
+  while @line.find_where(request => @copy_for(request) is not none) is some(at) { @serve(at) }
   for branch in @branches() { @pack_dock(branch) }
   for branch in @branches().sorted_by(branch => -@fullness(branch)) { @pack_surplus(branch) }
   for branch in @branches() { @record_night(branch) }
@@ -185,16 +185,25 @@ fn Model.end_request(edit self, at: Int, ending: Ending) -> Request {
   @line.remove(at)
 }
 
-fn Model.fill(edit self, at: Int) {
-  request = @line[at]
-  if request.is_paused or request.claimed is not none { return }
+// The copy that the evening's search would give this request now.
+fn Model.copy_for(self, request: Request) -> Int? {
+  if request.is_paused { return none }
   free = @oldest_first().filter(id => {
     @city.copies[id].title == request.title and @claimant(id) is none and @building(id) is not none
   })
 
-  id = free.first_where(id => @building(id) == request.pickup) else free.first() else return
-  @line[at].claimed = id
+  near = free.filter(id => @building(id) == request.pickup)
+  match request.claimed {
+    none => (near + free).first()
+    some(id) => if @now(id).place is :dock(_) { near.first() } else { none }
+  }
+}
+
+fn Model.serve(edit self, at: Int) {
+  id = @copy_for(@line[at]) else panic("it can be served")
+  given_up = replace(edit @line[at].claimed, id)
   @put_away(id, @building(id) else panic("a free copy is at a branch"))
+  if given_up is some(other) { @release(other) }
 }
 
 fn Model.pack_dock(edit self, from: BranchId) {

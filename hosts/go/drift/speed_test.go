@@ -82,3 +82,23 @@ func TestNoCallSearchesALineForItsReader(t *testing.T) {
 		})
 	}
 }
+
+func TestABacklogOnADockDoesNotSlowEachEvening(t *testing.T) {
+	const backlog = 4_000
+	expectLongLineIsNoSlower(t, func(titles int) time.Duration {
+		// There are copies to spare, but none in the south.
+		city := eagerTown(titles)
+		city.Copies = slices.Repeat(city.Copies, 2*backlog/titles)
+		library := open(t, city, Policy{Routing: Float, HoldDays: 100, CrateSize: 1})
+		for reader := range backlog {
+			must(t, library.Reserve(BorrowerID(reader), TitleID(reader%titles), south))
+		}
+		must(t, library.EndDay())
+
+		start := cpuTime(t)
+		for range 50 {
+			must(t, library.EndDay())
+		}
+		return cpuTime(t) - start
+	})
+}

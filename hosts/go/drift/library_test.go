@@ -74,6 +74,27 @@ func TestABadSetupSaysWhatIsWrong(t *testing.T) {
 	}
 }
 
+func TestABadSettingSaysWhoseItIs(t *testing.T) {
+	for _, each := range []struct {
+		want  string
+		spoil func(*City, *Policy)
+	}{
+		{"borrower 2: VisitChance must be from 0 to 1", func(c *City, _ *Policy) { c.Borrowers[2].VisitChance = 1.5 }},
+		{"borrower 2: VisitChance must be from 0 to 1", func(c *City, _ *Policy) { c.Borrowers[2].VisitChance = math.NaN() }},
+		{"branch 1: VanCrates must be at least 1", func(c *City, _ *Policy) { c.Branches[1].VanCrates = 0 }},
+		{
+			"policy: FillPercent must be at least 1 with a surplus routing",
+			func(_ *City, p *Policy) { p.Routing, p.FillPercent = FloatSurplusHome, 0 },
+		},
+	} {
+		city, policy := town(), floating
+		each.spoil(&city, &policy)
+		if _, err := New(city, policy, 1); err == nil || err.Error() != "drift: "+each.want {
+			t.Errorf("got %v, want %q", err, each.want)
+		}
+	}
+}
+
 func TestAClosedLibraryRefusesCalls(t *testing.T) {
 	library := open(t, town(), floating)
 	library.Close()

@@ -39,3 +39,4 @@ None.
 - Made-up borrowers also collect and return what the caller reserved or borrowed for them. While out of town they do nothing but pause, and on coming back they resume all their reservations.
 - Each day, made-up borrowers pause, resume and collect, then return what's due, and then make their visits in a random order.
 - A seed gives the same trips, visits and wanted titles under every policy.
+- A bad setting's error says whose it is, its name in Go and what's allowed, as in "borrower 2: VisitChance must be from 0 to 1". If several are bad, it names one.

@@ -8,6 +8,7 @@ import random { Rng }
 import ./circulation/book { Book, Hold, Leg, Step }
 import ./circulation/city { Branch, City, CityProblem, CrateSize, HoldDays, Policy }
 import ./circulation/crowd { Crowd, Visit }
+import ./circulation/given { GivenCity, GivenPolicy }
 import ./circulation/ids { BorrowerId, BranchId, CopyId, Day, TitleId, is_branch }
 import ./circulation/refusal { Refusal }
 import ./circulation/stock { Shelved, Stock, lists_docks, take_stock }
@@ -68,7 +69,7 @@ spec fn lists_each_copy_once(listings: [Listing], titles: [Title]) -> Bool {
 
 // Starts on day 0, with each copy on the shelf at its home branch. The same arguments, followed by
 // the same calls, always give the same results.
-export fn Library.new(city: City, policy: Policy, seed: u64 = 0) -> Library fails CityProblem {
+pub fn Library.new(city: City, policy: Policy, seed: u64 = 0) -> Library fails CityProblem {
   claim if succeeds { result.policy == policy and result.branches == city.branches }
   claim if succeeds {
     result.listings.size == city.copies.size
@@ -104,6 +105,12 @@ export fn Library.new(city: City, policy: Policy, seed: u64 = 0) -> Library fail
     crowd: Crowd.new(city.borrowers, city.popularity, random.stream(seed, 0)),
     whims: random.stream(seed, 1),
   }
+}
+
+// Does as `new` does, with settings that may be out of range.
+export fn Library.from_given(city: GivenCity, policy: GivenPolicy, seed: u64) -> Library
+    fails CityProblem {
+  Library(city.checked(), policy.checked(), seed)
 }
 
 export fn describe_problem(problem: CityProblem) -> Text { "{problem}" }

@@ -47,9 +47,19 @@ test "a city can't name a title or a branch that it doesn't have" {
   expect Library(town([(atlas, BranchId(each(-1, 3)))]), floating) fails :unknown_home(0)
 
   var city = town([])
-  (city.borrowers[3].branch, city.borrowers[3].other_branch) =
-    each((BranchId(3), east), (east, BranchId(-1)))
-  expect Library(city, floating) fails :unknown_branch(3)
+  (name, branch, other_branch) =
+    each(("Branch", BranchId(3), east), ("OtherBranch", east, BranchId(-1)))
+  city.borrowers[3] = Borrower { ..city.borrowers[3], branch, other_branch }
+  expect problem_with(city) == "borrower 3 uses an unknown branch: {name} must be from 0 to 2"
+
+  city.branches = []
+  expect problem_with(city)
+    .ends_with(": Branch must be one of the city's branches, and it has none")
+}
+
+fn problem_with(city: City) -> Text {
+  _ = Library(city, floating) catch problem { return describe_problem(problem) }
+  "none"
 }
 
 test "an unknown id is refused at the desk" {

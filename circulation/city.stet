@@ -2,8 +2,7 @@
 
 import ./ids { BranchId, TitleId }
 
-// A caller who passes a number that's out of range is told its type's name, so each setting has its
-// own.
+// given.stet puts these ranges into words, so change the two together.
 pub type ShelfSpace = Int where it >= 1
 
 // With no van, a copy reserved for another branch would never leave.
@@ -75,15 +74,36 @@ pub data City {
   borrowers: List<Borrower>,
 }
 
-// Each case holds the position of the copy or the borrower that's at fault.
-pub type CityProblem = unknown_title(Int) | unknown_home(Int) | unknown_branch(Int)
+// Whose a setting is.
+pub type Owner = branch(Int) | borrower(Int) | policy
+
+Owner is Shown {
+  fn text(self) -> Text {
+    match self {
+      :branch(id) => "branch {id}"
+      :borrower(id) => "borrower {id}"
+      :policy => "policy"
+    }
+  }
+}
+
+// The name is as a Go caller writes it.
+pub data BadSetting { owner: Owner, name: Text, allowed: Text }
+
+// The first two hold the position of the copy that's at fault.
+pub type CityProblem =
+  | unknown_title(Int)
+  | unknown_home(Int)
+  | unknown_branch(BadSetting)
+  | out_of_range(BadSetting)
 
 CityProblem is Shown {
   fn text(self) -> Text {
     match self {
       :unknown_title(id) => "copy {id} has an unknown title"
       :unknown_home(id) => "copy {id} has an unknown home branch"
-      :unknown_branch(id) => "borrower {id} uses an unknown branch"
+      :unknown_branch(bad) => "{bad.owner} uses an unknown branch: {bad.name} must be {bad.allowed}"
+      :out_of_range(bad) => "{bad.owner}: {bad.name} must be {bad.allowed}"
     }
   }
 }
@@ -95,10 +115,19 @@ pub fn City.validate(self) fails CityProblem {
   }
 
   for id, borrower in @borrowers {
-    if not @has_branch(borrower.branch) or not @has_branch(borrower.other_branch) {
-      fail :unknown_branch(id)
-    }
+    if not @has_branch(borrower.branch) { fail @bad_branch(id, "Branch") }
+    if not @has_branch(borrower.other_branch) { fail @bad_branch(id, "OtherBranch") }
   }
 }
 
 fn City.has_branch(self, branch: BranchId) -> Bool { 0 <= Int(branch) < @branches.size }
+
+fn City.bad_branch(self, borrower: Int, name: Str) -> CityProblem {
+  allowed: Text = if @branches.is_empty() {
+    "one of the city's branches, and it has none"
+  } else {
+    "from 0 to {@branches.size - 1}"
+  }
+
+  :unknown_branch(BadSetting { owner: :borrower(borrower), name, allowed })
+}

@@ -69,8 +69,8 @@ type Policy struct {
 	FillPercent int // A branch's copies beyond this share of its shelf space are surplus. Only surplus routings need it.
 }
 
-func (p Policy) toC() C.drift_Policy {
-	return C.drift_Policy{
+func (p Policy) toC() C.drift_GivenPolicy {
+	return C.drift_GivenPolicy{
 		routing:      C.drift_Routing(p.Routing),
 		hold_days:    C.int64_t(p.HoldDays),
 		crate_size:   C.int64_t(p.CrateSize),
@@ -79,7 +79,7 @@ func (p Policy) toC() C.drift_Policy {
 }
 
 // The result points into Go's memory, and can only be passed to C until pins is unpinned.
-func (c City) toC(pins *runtime.Pinner) (city C.drift_City) {
+func (c City) toC(pins *runtime.Pinner) (city C.drift_GivenCity) {
 	city.branches.data, city.branches.size = pinned(pins, c.Branches, Branch.toC)
 	city.copies.data, city.copies.size = pinned(pins, c.Copies, Copy.toC)
 	city.borrowers.data, city.borrowers.size = pinned(pins, c.Borrowers, Borrower.toC)
@@ -88,16 +88,16 @@ func (c City) toC(pins *runtime.Pinner) (city C.drift_City) {
 	return city
 }
 
-func (b Branch) toC() C.drift_Branch {
-	return C.drift_Branch{shelf_space: C.int64_t(b.ShelfSpace), van_crates: C.int64_t(b.VanCrates)}
+func (b Branch) toC() C.drift_GivenBranch {
+	return C.drift_GivenBranch{shelf_space: C.int64_t(b.ShelfSpace), van_crates: C.int64_t(b.VanCrates)}
 }
 
 func (c Copy) toC() C.drift_NewCopy {
 	return C.drift_NewCopy{title: C.int64_t(c.Title), home: C.int64_t(c.Home)}
 }
 
-func (b Borrower) toC() C.drift_Borrower {
-	return C.drift_Borrower{
+func (b Borrower) toC() C.drift_GivenBorrower {
+	return C.drift_GivenBorrower{
 		branch:              C.int64_t(b.Branch),
 		other_branch:        C.int64_t(b.OtherBranch),
 		other_branch_chance: C.double(b.OtherBranchChance),

@@ -36,7 +36,7 @@ type Library struct {
 // by the same calls, always give the same results.
 func New(city City, policy Policy, seed uint64) (*Library, error) {
 	if policy.Routing > FloatSurplusToEmptiest {
-		return nil, fmt.Errorf("drift: %d isn't a Routing", policy.Routing)
+		return nil, errors.New("drift: policy: Routing must be ReturnHome, Float, FloatSurplusHome or FloatSurplusToEmptiest")
 	}
 	var pins runtime.Pinner
 	defer pins.Unpin()
@@ -48,7 +48,7 @@ func New(city City, policy Policy, seed uint64) (*Library, error) {
 	}
 	err := l.use(func() error {
 		var result C.drift_LibraryOrCityProblem
-		status := C.drift_try_Library_new(l.heap, &cCity, &cPolicy, C.uint64_t(seed), &result)
+		status := C.drift_try_Library_from_given(l.heap, &cCity, &cPolicy, C.uint64_t(seed), &result)
 		if err := l.check(status); err != nil {
 			return err
 		}

@@ -63,7 +63,7 @@ func TestABadSetupSaysWhatIsWrong(t *testing.T) {
 		"LoanDays":                          func(c *City, _ *Policy) { c.Borrowers[1].LoanDays = 0 },
 		"HoldDays":                          func(_ *City, p *Policy) { p.HoldDays = 0 },
 		"CrateSize":                         func(_ *City, p *Policy) { p.CrateSize = 0 },
-		"fill_percent":                      func(_ *City, p *Policy) { p.Routing, p.FillPercent = FloatSurplusHome, 0 },
+		"FillPercent":                       func(_ *City, p *Policy) { p.Routing, p.FillPercent = FloatSurplusHome, 0 },
 		"Routing":                           func(_ *City, p *Policy) { p.Routing = 4 },
 	} {
 		city, policy := town(Copy{atlas, north}), floating

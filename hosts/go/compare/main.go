@@ -127,7 +127,7 @@ func printWaits(out io.Writer, library *drift.Library) error {
 	}
 	fmt.Fprintf(out, "  Reservations: %d collected, %d expired, %d still lacking a copy.\n",
 		waits.Collected, waits.Expired, waits.LackingACopy)
-	fmt.Fprintf(out, "  Reserved copies on the way: %d, longest wait so far %d days.\n",
+	fmt.Fprintf(out, "  Reserved copies on the way: %d. Most days waited for one so far: %d.\n",
 		waits.OnTheWay, waits.LongestOnTheWay)
 	if days := waits.Days; days != nil {
 		fmt.Fprintf(out, "  Days waited: mean %.1f, 90th percentile %d, longest %d.\n",

@@ -73,7 +73,7 @@ func TestEachPolicyShowsTheCopiesOnTheWay(t *testing.T) {
 	for _, each := range routings {
 		var out strings.Builder
 		err := simulate(&out, city, each.routing, options{days: 3})
-		if err != nil || !strings.Contains(out.String(), "on the way: 50, longest wait so far 3 days.") {
+		if err != nil || !strings.Contains(out.String(), "on the way: 50. Most days waited for one so far: 3.") {
 			t.Errorf("%s: got %v and:\n%s", each.heading, err, &out)
 		}
 	}

@@ -12,9 +12,10 @@ That runs an invented city for a year under each policy. `-copy 5` adds one copy
 
     Books stay where they're returned
       Central    ▆▆▆▆▆▆▆▆▆▆▆▆▆▆▆▆▆▆▆▆▆▆▆▆▆▆▆▆▆▆▆▆▆▆▆▆  88% full, overfull on 0 nights
-      Station    ▇▆▆▇▇███████████████████████████████ 208% full, overfull on 315 nights
-      Far Meadow ▆▆▆▆▆▅▅▅▅▅▅▅▅▅▄▄▄▄▄▄▄▄▄▄▃▃▃▃▃▃▃▃▃▃▃▃  26% full, overfull on 0 nights
-      Vans carried 5781 copies in 4564 crates.
+      Station    ▇▆▆▇████████████████████████████████ 216% full, overfull on 316 nights
+      Far Meadow ▆▆▆▆▆▅▅▅▅▅▅▅▅▅▄▄▄▄▄▄▄▄▄▃▃▃▃▃▃▃▃▃▃▃▃▃  27% full, overfull on 0 nights
+      Vans carried 5768 copies in 4536 crates.
+      Reserved copies on the way: 13. Most days waited for one so far: 1.
 
 ## Call it from Go
 The package is hosts/go/drift, in the module `bookdrift`.
@@ -73,26 +74,30 @@ Always:
 
 At the desk:
 - A returned copy goes to the oldest active reservation that lacks one.
+- Just after someone borrows or collects a title, they have no reservation for it.
 - Pausing and resuming change nobody's place in line.
 - A call is only refused for a bad id, or when the copy or reservation isn't in the right state for it. A refused call changes nothing.
 
 After a day's end:
 - A copy that has hold days left is still on its hold shelf. The reservations whose days are up have ended, and no others have.
 - No unreserved copy is left on a shelf or a dock while an active reservation for its title lacks one.
+- No copy is in a van or on a dock for a reader if an unreserved copy of the title is at their pickup branch, or left it in that evening's van.
+- Those who are still in a line are in the same order as before.
 - The copies that have left a branch fit in that branch's crates, at the policy's crate size.
 - A reserved copy is only left on a dock if it wouldn't fit in the van even with every unreserved copy taken off. So surplus never takes its room.
 
 These proofs stop at one step, and it's only tested that the rest of the library uses the step rightly:
-- Within a title, someone's leaving the line keeps its order, and a copy that's freed by a pause, a cancellation or an expiry goes to the oldest active reservation that lacks one. Filling reservations goes oldest first.
+- Within a title, someone's leaving the line keeps its order, and a copy that's freed by a pause, a cancellation, a loan, an expiry or an exchange goes to the oldest active reservation that lacks one.
+- Within a title, the evening's search only serves a reservation if it can serve no older one, and never exchanges a copy that's in a van or on a hold shelf.
 - Within a title, no call at the desk moves a copy that's set aside for someone else, and a copy's hold days start when it reaches the hold shelf for its reader.
 - The step that packs surplus never fills a branch beyond its shelf space or the policy's fill percent, by the counts that it's given.
 - The borrowers' plans (their trips, visits and wanted titles) depend only on their habits, the titles' popularity, the seed and the number of days simulated. No policy or call at the desk changes them.
 
 ## What's only tested
-- A slow, plain model runs the same random calls on small random cities, and has to give the same refusals, collected copies, waits, crowding and travels. That covers which free copy is chosen, the order in which the dock is packed, and whether, which and where surplus is sent.
+- A slow, plain model runs the same random calls on small random cities, and has to give the same refusals, collected copies, waits, crowding and travels. That covers the reports' numbers, what counts as canceled, which free copy is chosen, the order in which the dock is packed, and whether, which and where surplus is sent.
 - In random runs, each evening's surplus has to fit on the shelves that it's going to.
 - The made-up borrowers' plans and actions have examples, counts over many runs, and a check of each borrower on each day of random runs.
-- The Go package's tests follow each setting in and each reported number out, and call it from several goroutines at once. They also check that a reader is found as quickly in a long line as in a short one.
+- The Go package's tests follow each setting in and each reported number out, and call it from several goroutines at once. They try each setting at and just past its limits, and check the error's words. They also check that finding a reader, and ending a day with a backlog on a dock, are about as quick with one long line as with many short ones.
 
 ## What's checked at run time
 Settings and ids are checked as they come in. Indexes and overflow are checked too, and so is that a packed copy really is at the van's branch, and that no made-up borrower is refused. A failure of one of those would close that `Library` and return an error.
@@ -103,6 +108,6 @@ Settings and ids are checked as they come in. Indexes and overflow are checked t
 | drift.stet, evening.stet, borrowers.stet, reports.stet | What Go calls |
 | evening_rules.stet | What's claimed of a day's end |
 | proofs/ | The lemmas for that, and saved searches |
-| circulation/ | The rules for copies, titles, vans and surplus, with their claims |
+| circulation/ | The rules for settings, copies, titles, vans and surplus, with their claims |
 | tests/ | The plain model, and the comparison with it |
 | hosts/go/ | The Go package and the `compare` program, whose tests test/hosts.sh runs |

@@ -231,6 +231,7 @@ test "crowding shows each night's shelves, and what the van took" {
     nights_overfull: 1,
     copies_sent: 4,
     crates_sent: 2,
+    van_trips: 2,
   }
 }
 

@@ -123,6 +123,7 @@ fn Library.send(edit self, van: Van, from: Size, on_shelf: Size) {
   records.nightly.push(left_on_shelf)
   records.copies_sent += van.copy_count()
   records.crates_sent += van.crates.size
+  if not van.crates.is_empty() { records.van_trips += 1 }
 }
 
 // Returns how many of its copies came off the shelves.

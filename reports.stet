@@ -8,6 +8,7 @@ type Records {
   nightly: List<Int> = [],
   copies_sent: Int = 0,
   crates_sent: Int = 0,
+  van_trips: Int = 0,
 }
 
 pub data Crowding {
@@ -22,6 +23,8 @@ pub data Crowding {
   // What the branch's van has taken away since day 0.
   copies_sent: Int,
   crates_sent: Int,
+  // The evenings on which it left with at least one copy.
+  van_trips: Int,
 }
 
 // Reports on each branch, in order.
@@ -39,6 +42,7 @@ export fn Library.crowding(self) -> List<Crowding> {
       nights_overfull: records.nightly.count(copies => copies > shelf_space),
       copies_sent: records.copies_sent,
       crates_sent: records.crates_sent,
+      van_trips: records.van_trips,
     }
   })
 }

@@ -166,6 +166,7 @@ pub fn Model.crowding(self) -> List<Crowding> {
       nights_overfull: nights.count(night => night.on_shelf > shelf_space),
       copies_sent: nights.sum(night => night.copies_sent),
       crates_sent: nights.sum(night => night.crates_sent),
+      van_trips: nights.count(night => night.copies_sent > 0),
     }
   })
 }

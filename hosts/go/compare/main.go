@@ -95,14 +95,16 @@ func printShelves(out io.Writer, library *drift.Library) error {
 	if err != nil {
 		return err
 	}
-	copies, crates := 0, 0
+	copies, crates, trips := 0, 0, 0
 	for id, branch := range crowding {
 		fmt.Fprintf(out, "  %-10s %s %3d%% full, overfull on %d nights\n", branches[id].name,
 			sparkline(branch), branch.OnShelf*100/branch.ShelfSpace, branch.NightsOverfull)
 		copies += branch.CopiesSent
 		crates += branch.CratesSent
+		trips += branch.VanTrips
 	}
 	fmt.Fprintf(out, "  Vans carried %d copies in %d crates.\n", copies, crates)
+	fmt.Fprintf(out, "  Van trips: %d.\n", trips)
 	return nil
 }
 

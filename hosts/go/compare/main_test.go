@@ -1,6 +1,7 @@
 package main
 
 import (
+	"fmt"
 	"io"
 	"slices"
 	"strings"
@@ -75,6 +76,21 @@ func TestEachPolicyShowsTheCopiesOnTheWay(t *testing.T) {
 		err := simulate(&out, city, each.routing, options{days: 3})
 		if err != nil || !strings.Contains(out.String(), "on the way: 50. Most days waited for one so far: 3.") {
 			t.Errorf("%s: got %v and:\n%s", each.heading, err, &out)
+		}
+	}
+}
+
+func TestEachPolicyShowsTheTripsOfAllItsVans(t *testing.T) {
+	for _, each := range routings {
+		crowding, _ := afterAYear(t, each.routing)
+		trips := 0
+		for _, branch := range crowding {
+			trips += branch.VanTrips
+		}
+		var out strings.Builder
+		err := simulate(&out, inventCity(1, 1), each.routing, options{days: 365, seed: 1})
+		if err != nil || !strings.Contains(out.String(), fmt.Sprintf("Van trips: %d.", trips)) {
+			t.Errorf("%s: want %d trips, and got %v and:\n%s", each.heading, trips, err, &out)
 		}
 	}
 }

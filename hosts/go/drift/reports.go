@@ -78,6 +78,7 @@ type Crowding struct {
 	Nightly                      []int // Copies on the open shelves each night, after the van left.
 	NightsOverfull               int
 	CopiesSent, CratesSent       int // By its van, since day 0.
+	VanTrips                     int // The evenings on which its van left with at least one copy.
 }
 
 // Crowding reports on each branch, in order.
@@ -104,6 +105,7 @@ func crowdingFromC(c C.drift_Crowding) Crowding {
 		NightsOverfull: int(c.nights_overfull),
 		CopiesSent:     int(c.copies_sent),
 		CratesSent:     int(c.crates_sent),
+		VanTrips:       int(c.van_trips),
 	}
 }
 

@@ -36,7 +36,7 @@ func TestCrowdingFollowsSurplusOutOfABranch(t *testing.T) {
 
 	branches, err := library.Crowding()
 	expect(t, branches, err, []Crowding{
-		{ShelfSpace: 4, OnShelf: 4, OnHoldShelf: 1, Nightly: []int{6, 4}, NightsOverfull: 1, CopiesSent: 5, CratesSent: 2},
+		{ShelfSpace: 4, OnShelf: 4, OnHoldShelf: 1, Nightly: []int{6, 4}, NightsOverfull: 1, CopiesSent: 5, CratesSent: 2, VanTrips: 2},
 		{ShelfSpace: 4, OnShelf: 3, Nightly: []int{0, 3}},
 		{ShelfSpace: 4, Nightly: []int{0, 0}},
 	})
@@ -132,5 +132,5 @@ func TestCrowdingShowsWhatTheVanLeftOnTheDock(t *testing.T) {
 
 	branches, err := library.Crowding()
 	must(t, err)
-	expect(t, branches[north], nil, Crowding{ShelfSpace: 4, OnDock: 3, Nightly: []int{0}, CopiesSent: 6, CratesSent: 2})
+	expect(t, branches[north], nil, Crowding{ShelfSpace: 4, OnDock: 3, Nightly: []int{0}, CopiesSent: 6, CratesSent: 2, VanTrips: 1})
 }

@@ -1,6 +1,7 @@
 // What the caller supplies to start a simulation.
 
 import ./ids { BranchId, TitleId }
+import ./timetable { Timetable }
 
 // given.stet puts these ranges into words, so change the two together.
 pub type ShelfSpace = Int where it >= 1
@@ -17,8 +18,9 @@ pub type Chance = F64 where 0.0 <= it <= 1.0
 pub data Branch {
   // How many copies fit on its open shelves. It can hold more, and is then overfull.
   shelf_space: ShelfSpace,
-  // How many crates its van can take away each evening.
+  // How many crates its van can take away on each evening that it runs.
   van_crates: VanCrates,
+  timetable: Timetable = Timetable {},
 }
 
 pub data NewCopy { title: TitleId, home: BranchId }

@@ -6,6 +6,7 @@ import ./city {
   LoanDays, NewCopy, Owner, Policy, Routing, ShelfSpace, TripDays, VanCrates,
 }
 import ./ids { BranchId }
+import ./timetable { ClosedDays, Timetable, Weekdays, weekdays_of }
 
 pub data GivenCity {
   branches: List<GivenBranch>,
@@ -21,12 +22,22 @@ pub fn GivenCity.checked(self) -> City fails CityProblem {
   city
 }
 
-pub data GivenBranch { shelf_space: Int, van_crates: Int }
+pub data GivenBranch {
+  shelf_space: Int,
+  van_crates: Int,
+  closed_days: List<Int>,
+  no_van_days: List<Int>,
+}
 
 fn GivenBranch.checked(self, owner: Owner) -> Branch fails CityProblem {
   Branch {
     shelf_space: ShelfSpace.of(@shelf_space) else fail bad(owner, "ShelfSpace", "at least 1"),
     van_crates: VanCrates.of(@van_crates) else fail bad(owner, "VanCrates", "at least 1"),
+    timetable: Timetable {
+      closed: ClosedDays.of(weekdays(@closed_days, owner, "ClosedDays"))
+        else fail bad(owner, "ClosedDays", "fewer than all seven weekdays"),
+      no_van: weekdays(@no_van_days, owner, "NoVanDays"),
+    },
   }
 }
 
@@ -73,6 +84,10 @@ pub fn GivenPolicy.checked(self) -> Policy fails CityProblem {
 
 fn chance(value: F64, owner: Owner, name: Str) -> Chance fails CityProblem {
   Chance.of(value) else fail bad(owner, name, "from 0 to 1")
+}
+
+fn weekdays(numbers: [Int], owner: Owner, name: Str) -> Weekdays fails CityProblem {
+  weekdays_of(numbers) else fail bad(owner, name, "from 0 to 6")
 }
 
 fn bad(owner: Owner, name: Str, allowed: Str) -> CityProblem {

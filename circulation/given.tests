@@ -1,3 +1,5 @@
+fn listed(days: Weekdays) -> List<Int> { List.filled_by(7, day => day).filter(day => days[day]) }
+
 test "any settings that are in range come through their check unchanged" (
   city: City,
   policy: Policy,
@@ -9,6 +11,8 @@ test "any settings that are in range come through their check unchanged" (
     branches: city.branches.map(branch => GivenBranch {
       shelf_space: branch.shelf_space,
       van_crates: branch.van_crates,
+      closed_days: listed(branch.timetable.closed),
+      no_van_days: listed(branch.timetable.no_van),
     }),
     popularity: city.popularity,
     copies: city.copies,

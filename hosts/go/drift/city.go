@@ -27,7 +27,11 @@ type City struct {
 
 type Branch struct {
 	ShelfSpace int // How many copies fit on its open shelves, at least 1.
-	VanCrates  int // How many crates its van can take away each evening, at least 1.
+	VanCrates  int // How many crates its van can take away on each evening that it runs, at least 1.
+
+	// These are weekdays from 0 to 6, in any order. A day's weekday is its number modulo 7.
+	ClosedDays []int // It lends nothing, and no van leaves it or is unloaded there. It can't be all seven.
+	NoVanDays  []int // Its own van doesn't leave.
 }
 
 type Copy struct {
@@ -80,7 +84,8 @@ func (p Policy) toC() C.drift_GivenPolicy {
 
 // The result points into Go's memory, and can only be passed to C until pins is unpinned.
 func (c City) toC(pins *runtime.Pinner) (city C.drift_GivenCity) {
-	city.branches.data, city.branches.size = pinned(pins, c.Branches, Branch.toC)
+	city.branches.data, city.branches.size = pinned(pins, c.Branches,
+		func(branch Branch) C.drift_GivenBranch { return branch.toC(pins) })
 	city.copies.data, city.copies.size = pinned(pins, c.Copies, Copy.toC)
 	city.borrowers.data, city.borrowers.size = pinned(pins, c.Borrowers, Borrower.toC)
 	city.popularity.data, city.popularity.size = pinned(pins, c.Popularity,
@@ -88,8 +93,12 @@ func (c City) toC(pins *runtime.Pinner) (city C.drift_GivenCity) {
 	return city
 }
 
-func (b Branch) toC() C.drift_GivenBranch {
-	return C.drift_GivenBranch{shelf_space: C.int64_t(b.ShelfSpace), van_crates: C.int64_t(b.VanCrates)}
+func (b Branch) toC(pins *runtime.Pinner) C.drift_GivenBranch {
+	branch := C.drift_GivenBranch{shelf_space: C.int64_t(b.ShelfSpace), van_crates: C.int64_t(b.VanCrates)}
+	weekdayToC := func(weekday int) C.int64_t { return C.int64_t(weekday) }
+	branch.closed_days.data, branch.closed_days.size = pinned(pins, b.ClosedDays, weekdayToC)
+	branch.no_van_days.data, branch.no_van_days.size = pinned(pins, b.NoVanDays, weekdayToC)
+	return branch
 }
 
 func (c Copy) toC() C.drift_NewCopy {

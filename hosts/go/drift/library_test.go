@@ -82,6 +82,12 @@ func TestABadSettingSaysWhoseItIs(t *testing.T) {
 		{"borrower 2: VisitChance must be from 0 to 1", func(c *City, _ *Policy) { c.Borrowers[2].VisitChance = 1.5 }},
 		{"borrower 2: VisitChance must be from 0 to 1", func(c *City, _ *Policy) { c.Borrowers[2].VisitChance = math.NaN() }},
 		{"branch 1: VanCrates must be at least 1", func(c *City, _ *Policy) { c.Branches[1].VanCrates = 0 }},
+		{"branch 1: NoVanDays must be from 0 to 6", func(c *City, _ *Policy) { c.Branches[1].NoVanDays = []int{7, 2} }},
+		{"branch 1: NoVanDays must be from 0 to 6", func(c *City, _ *Policy) { c.Branches[1].NoVanDays = []int{2, -1} }},
+		{
+			"branch 1: ClosedDays must be fewer than all seven weekdays",
+			func(c *City, _ *Policy) { c.Branches[1].ClosedDays = []int{6, 5, 4, 3, 2, 1, 0, 3} },
+		},
 		{
 			"policy: FillPercent must be at least 1 with a surplus routing",
 			func(_ *City, p *Policy) { p.Routing, p.FillPercent = FloatSurplusHome, 0 },

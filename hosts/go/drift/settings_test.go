@@ -28,6 +28,8 @@ func allowedInTown(t *testing.T, setting string, routing Routing) allowed {
 		return allowed{0, 1, "from 0 to 1"}
 	case "Branch", "OtherBranch":
 		return allowed{0, 2, "from 0 to 2"}
+	case "ClosedDays", "NoVanDays":
+		return allowed{0, 6, "from 0 to 6"}
 	case "Routing":
 		return allowed{0, 3, "ReturnHome, Float, FloatSurplusHome or FloatSurplusToEmptiest"}
 	}
@@ -35,9 +37,17 @@ func allowedInTown(t *testing.T, setting string, routing Routing) allowed {
 	return allowed{}
 }
 
-// Sets a field to each value that's at or just past some limit, and then puts it back.
+// Sets a field to each value that's at or just past some limit, and then puts it back. A list gets
+// each value as its last item.
 func tryValues(field reflect.Value, try func(value float64)) {
-	values := []any{0, 1, 2, 3, 4, 255}
+	if field.Kind() == reflect.Slice {
+		defer field.Set(reflect.ValueOf(field.Interface()))
+		field.Set(reflect.MakeSlice(field.Type(), 2, 2))
+		tryValues(field.Index(1), try)
+		return
+	}
+
+	values := []any{0, 1, 2, 3, 4, 6, 7, 255}
 	if !field.CanUint() {
 		values = append(values, -1, math.MinInt, math.MaxInt)
 	}

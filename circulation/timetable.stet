@@ -1,0 +1,23 @@
+// A branch's week: when it's open, and when its van runs.
+
+pub type Weekday = Int where 0 <= it <= 6
+
+// Whether each weekday is one of them.
+pub type Weekdays = [Bool; 7]
+
+// At a branch that never opened, a copy would stay on the hold shelf forever.
+pub type ClosedDays = Weekdays where it.has(false)
+
+pub data Timetable { closed: ClosedDays = [false; 7], no_van: Weekdays = [false; 7] }
+
+// Returns none if one of the numbers isn't a weekday.
+pub fn weekdays_of(numbers: [Int]) -> Weekdays? {
+  claim (result is not none) == numbers.all(number => 0 <= number <= 6)
+  claim if result is some(days) {
+    every weekday in 0..7 { days[weekday] == numbers.has(weekday) }
+  }
+
+  var days = [false; 7]
+  for number in numbers { days[try Weekday.of(number)] = true }
+  days
+}

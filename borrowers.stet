@@ -23,6 +23,7 @@ fn Library.act_out_day(edit self) fails Refusal {
   var stocks = take_stock(@titles, @branches.size)
   for visit in visits {
     branch = @crowd.borrowers[Int(visit.borrower)].branch
+    if not @is_open(branch) { continue }
     if not @seek_wanted(visit, branch) { @browse(visit.borrower, branch, edit stocks) }
   }
 }
@@ -34,7 +35,11 @@ fn Library.tend_reservations(edit self, title: Size) fails Refusal {
       (:away(_), :waiting | :filled(_)) => @pause(borrower, TitleId(title))
       (:just_back, :paused(_)) => @resume(borrower, TitleId(title))
       (_, :filled(slot)) if @titles[title].books[slot].place is :hold_shelf(_) => {
-        if @whims.chance(@crowd.borrowers[Int(borrower)].collect_chance) {
+        habits = @crowd.borrowers[Int(borrower)]
+
+        // The caller may have reserved for them at a branch that isn't their own.
+        can_come = @is_open(habits.branch) and @is_open(reservation.hold.pickup)
+        if can_come and @whims.chance(habits.collect_chance) {
           _ = @collect(borrower, TitleId(title))
         }
       }

@@ -13,6 +13,7 @@ import ./circulation/ids { BorrowerId, BranchId, CopyId, Day, TitleId, is_branch
 import ./circulation/refusal { Refusal }
 import ./circulation/stock { Shelved, Stock, lists_docks, take_stock }
 import ./circulation/surplus { pack_surplus }
+import ./circulation/timetable_rules { is_open_on }
 import ./circulation/title { Reservation, Slot, Status, Title, same_order }
 import ./circulation/van {
   Crate, Parcel, Van, copies_fit, copies_for, crates_by_branch, crates_for,
@@ -117,13 +118,17 @@ export fn describe_problem(problem: CityProblem) -> Text { "{problem}" }
 
 // Lends a copy from the open shelves, which cancels the borrower's own reservation for its title.
 export fn Library.borrow(edit self, borrower: BorrowerId, id: CopyId) fails Refusal {
-  claim succeeds == (@has_borrower(borrower) and (old self).book(id)?.place is some(:shelf(_)))
+  claim succeeds
+    == (@has_borrower(borrower)
+      and (old self).book(id)?.place is some(:shelf(at))
+      and is_open_on(@branches, at, @today))
   claim if fails { identical(self, old self) } else { @book(id)?.place == :loan(borrower) }
   claim if (old self).book(id)?.hold is not none { fails }
   claim if succeeds { not @titles[@listings[Int(id)].title].has_reader(borrower) }
 
   @check_borrower(borrower)
   Listing { title, slot } = @listing(id)
+  if @titles[title].books[slot].place is :shelf(at) { @check_open(at) }
   if @titles[title].lend(slot, borrower, @today) is some(hold) {
     @records[Int(hold.pickup)].outcomes.canceled += 1
   }
@@ -198,7 +203,8 @@ export fn Library.cancel(edit self, borrower: BorrowerId, title: TitleId) fails 
 export fn Library.collect(edit self, borrower: BorrowerId, title: TitleId) -> CopyId fails Refusal {
   claim succeeds
     == ((old self).status(borrower, title) is some(:filled(slot))
-      and (old @titles)[Int(title)].books[slot].place is :hold_shelf(_))
+      and (old @titles)[Int(title)].books[slot].place is :hold_shelf(at)
+      and is_open_on(@branches, at, @today))
   claim if fails { identical(self, old self) }
   claim if succeeds {
     (old self).book(result)?.hold?.borrower == borrower and @book(result)?.place == :loan(borrower)
@@ -207,6 +213,10 @@ export fn Library.collect(edit self, borrower: BorrowerId, title: TitleId) -> Co
   claim if succeeds { not @titles[Int(title)].has_reader(borrower) }
 
   @check_request(borrower, title)
+  if @titles[Int(title)].slot_for(borrower) is some(slot) {
+    if @titles[Int(title)].books[slot].place is :hold_shelf(at) { @check_open(at) }
+  }
+
   collected = @titles[Int(title)].collect(borrower, @today)
   @records[Int(collected.pickup)].outcomes.count_collected(collected.days_waited)
   collected.id
@@ -233,6 +243,14 @@ fn Library.listing(self, id: CopyId) -> Listing fails Refusal {
 
 fn Library.check_branch(self, branch: BranchId) fails Refusal {
   if not 0 <= Int(branch) < @branches.size { fail :unknown_branch }
+}
+
+fn Library.is_open(self, branch: BranchId) -> Bool {
+  @branches[Int(branch)].timetable.is_open(@today)
+}
+
+fn Library.check_open(self, branch: BranchId) fails Refusal {
+  if not @is_open(branch) { fail :branch_closed }
 }
 
 fn Library.check_borrower(self, borrower: BorrowerId) fails Refusal {

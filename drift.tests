@@ -2,6 +2,7 @@ import ./circulation/book { Place }
 import ./circulation/city { Borrower, NewCopy, Routing }
 import ./circulation/crowd { Whereabouts }
 import ./circulation/waits { DaysWaited }
+import ./tests/random_weeks { draw_timetables }
 
 const north = BranchId(0)
 const south = BranchId(1)
@@ -475,6 +476,12 @@ fn busy_town() -> City {
   }
 }
 
+fn busy_town_with_timetables(seed: u64) -> City {
+  var city = busy_town(), rng = random.new(seed)
+  draw_timetables(edit city, edit rng)
+  city
+}
+
 // Who is about to be out of town today, and who is about to visit.
 fn Library.plans(self) -> (List<Whereabouts>, List<Visit>) {
   var crowd = copy @crowd
@@ -482,11 +489,11 @@ fn Library.plans(self) -> (List<Whereabouts>, List<Visit>) {
   (crowd.whereabouts, visits)
 }
 
-test "a seed gives the same trips, visits and wanted titles under every policy" (
+test "a seed gives the same trips, visits and wanted titles under every policy and timetable" (
   seed: u64,
   policy: Policy,
 ) {
-  var library = Library(busy_town(), policy, seed)
+  var library = Library(each(busy_town(), busy_town_with_timetables(seed)), policy, seed)
   var other = Library(busy_town(), Policy { ..floating, routing: each(Routing.all) }, seed)
 
   // Nor does what the caller does at the desk change them.
@@ -664,7 +671,8 @@ test "each day, every borrower does just what their habits and plans allow" (
   seed: u64,
   routing: Routing,
 ) {
-  var library = Library(busy_town(), Policy { ..floating, routing }, seed)
+  city = each(busy_town(), busy_town_with_timetables(seed))
+  var library = Library(city, Policy { ..floating, routing }, seed)
   for _ in 0..40 {
     morning = copy library
     (whereabouts, visits) = library.plans()
@@ -672,10 +680,11 @@ test "each day, every borrower does just what their habits and plans allow" (
     for id, habits in library.crowd.borrowers {
       borrower = BorrowerId(id)
       is_away = whereabouts[id] is :away(_)
+      is_closed = city.branches[Int(habits.branch)].timetable.closed[morning.today % 7]
       (had, has) = (morning.reservations_of(borrower), library.reservations_of(borrower))
       expect has.all(((_, status)) => (status is :paused(_)) == is_away)
 
-      // A visit brings one copy or one reservation, unless the shelves are bare.
+      // A visit to an open branch brings one copy or one reservation, unless the shelves are bare.
       collected = library.taken_today(borrower, place => place is :hold_shelf(_))
       ended = had.count(((title, _)) => {
         library.titles[title].books.any(book => library.taken_from(book, borrower) is not none)
@@ -684,11 +693,11 @@ test "each day, every borrower does just what their habits and plans allow" (
       reserved = has.size - (had.size - ended)
       expect not has.any(((title, _)) => library.took_off_shelf(borrower, title))
       borrowed = library.taken_today(borrower, place => place is :shelf(_))
-      visit_count = visits.count(visit => visit.borrower == borrower)
+      visit_count = visits.count(visit => visit.borrower == borrower and not is_closed)
       expect borrowed + reserved == visit_count
         or (borrowed + reserved == 0 and library.was_bare_for(borrower, visits, morning))
       expect borrowed == library.taken_today(borrower, place => place == :shelf(habits.branch))
-      expect not is_away or collected == 0
+      expect not (is_away or is_closed) or collected == 0
 
       // A copy comes back on the first day that it's due and its borrower is in town.
       for at, title in morning.titles {

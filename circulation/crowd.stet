@@ -1,5 +1,6 @@
 // The made-up borrowers' plans: who is out of town, who visits a branch, and what they come for.
-// This module can't see the library, so a seed gives the same plans under every policy.
+// This module can't see the library, so a seed gives the same plans under every policy and
+// timetable.
 
 import random { Rng }
 import ./city { Borrower, TripDays }

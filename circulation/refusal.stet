@@ -12,3 +12,4 @@ pub type Refusal =
   | not_ready
   | not_on_shelf
   | not_on_loan
+  | branch_closed

@@ -1,5 +1,7 @@
 // A branch's week: when it's open, and when its van runs.
 
+import ./ids { Day }
+
 pub type Weekday = Int where 0 <= it <= 6
 
 // Whether each weekday is one of them.
@@ -21,3 +23,7 @@ pub fn weekdays_of(numbers: [Int]) -> Weekdays? {
   for number in numbers { days[try Weekday.of(number)] = true }
   days
 }
+
+fn weekday_of(day: Day) -> Weekday { day.floor_mod(7) }
+
+pub fn Timetable.is_open(self, day: Day) -> Bool { not @closed[weekday_of(day)] }

@@ -4,13 +4,14 @@ import /circulation/ids { BorrowerId, BranchId, CopyId, TitleId }
 import /circulation/refusal { Refusal }
 import /drift { Library }
 import ./model { Model }
+import ./random_weeks { draw_timetables }
 
 const branch_count = 4
 const title_count = 3
 const borrower_count = 5
 
 // It's small, so that readers compete for copies, and copies for crates and shelves.
-fn small_city(edit rng: Rng) -> City {
+fn small_city(edit rng: Rng, has_timetables: Bool) -> City {
   branches = List.filled_by(branch_count, _ => {
     Branch { shelf_space: rng.between(1, 5), van_crates: rng.between(1, 2) }
   })
@@ -21,12 +22,15 @@ fn small_city(edit rng: Rng) -> City {
 
   // Their habits don't matter, since the test acts for them.
   borrower = Borrower { branch: BranchId(0), other_branch: BranchId(0), loan_days: 1 }
-  City {
+  var city = City {
     branches,
     popularity: List.filled(title_count, u32(1)),
     copies,
     borrowers: List.filled(borrower_count, borrower),
   }
+
+  if has_timetables { draw_timetables(edit city, edit rng) }
+  city
 }
 
 type Answer = done | lent(CopyId) | refused(Refusal)
@@ -93,7 +97,7 @@ test "the library and the plain model give the same answers, reports and travels
   routing: Routing,
 ) {
   var rng = random.new(seed)
-  city = small_city(edit rng)
+  city = small_city(edit rng, has_timetables: each(false, true))
   policy = Policy {
     routing,
     hold_days: rng.between(1, 3),
@@ -120,10 +124,13 @@ test "the library and the plain model untangle crowded docks in the same order" 
   seed: u32,
   routing: Routing,
 ) {
-  var rng = random.new(seed), city = small_city(edit rng)
+  var rng = random.new(seed), city = small_city(edit rng, has_timetables: each(false, true))
   title = TitleId(0)
   for edit each_copy in city.copies { each_copy.title = title }
   city.borrowers = List.filled(city.copies.size, city.borrowers[0])
+
+  // Every copy is lent on day 0.
+  for edit branch in city.branches { branch.timetable.closed[0] = false }
   policy = Policy { routing, hold_days: 1, crate_size: 1, fill_percent: 100 }
   var library = Library(city, policy), model = Model(city, policy)
 
@@ -152,7 +159,7 @@ test "the library and the plain model untangle crowded docks in the same order" 
     model.resume(reader, title)
   }
 
-  for _ in 0..4 {
+  for _ in 0..10 {
     library.end_day()
     model.end_day()
     reader = BorrowerId(rng.below(city.borrowers.size))

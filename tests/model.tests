@@ -47,7 +47,8 @@ pub fn Model.new(city: City, policy: Policy) -> Model {
 pub fn Model.borrow(edit self, borrower: BorrowerId, id: Int) fails Refusal {
   if @city.borrowers.get(Int(borrower)) is none { fail :unknown_borrower }
   if @city.copies.get(id) is none { fail :unknown_copy }
-  if @now(id).place is not :shelf(_) { fail :not_on_shelf }
+  :shelf(branch) = @now(id).place else fail :not_on_shelf
+  if @is_closed(branch, @today) { fail :branch_closed }
   @go(id, :loan(borrower))
   title = @city.copies[id].title
   if @find(borrower, title) is not none { @cancel(borrower, title) }
@@ -92,6 +93,7 @@ pub fn Model.collect(edit self, borrower: BorrowerId, title: TitleId) -> CopyId 
   at = @find(borrower, title) else fail :not_reserved
   id = @line[at].claimed else fail :not_ready
   if @now(id).place is not :hold_shelf(_) { fail :not_ready }
+  if @is_closed(@line[at].pickup, @today) { fail :branch_closed }
   nights_on_hold_shelf = @today - @now(id).day
   _ = @end_request(at, :collected_after(@line[at].active_nights - nights_on_hold_shelf))
   @go(id, :loan(borrower))
@@ -236,6 +238,10 @@ fn Model.pack_surplus(edit self, from: BranchId) {
     @go(id, :van(Leg { from, to }))
     filling = to
   }
+}
+
+fn Model.is_closed(self, branch: BranchId, day: Int) -> Bool {
+  @city.branches[Int(branch)].timetable.closed[day % 7]
 }
 
 fn Model.fits(self, leg: Leg) -> Bool {

@@ -19,6 +19,7 @@ const (
 	ErrNotReady        Refusal = C.drift_Refusal_not_ready
 	ErrNotOnShelf      Refusal = C.drift_Refusal_not_on_shelf
 	ErrNotOnLoan       Refusal = C.drift_Refusal_not_on_loan
+	ErrBranchClosed    Refusal = C.drift_Refusal_branch_closed
 )
 
 var refusalMessages = map[Refusal]string{
@@ -34,11 +35,13 @@ var refusalMessages = map[Refusal]string{
 	ErrNotReady:        "no copy is on the hold shelf for the reservation",
 	ErrNotOnShelf:      "the copy isn't on the open shelves",
 	ErrNotOnLoan:       "the copy isn't on loan",
+	ErrBranchClosed:    "the branch is closed",
 }
 
 func (r Refusal) Error() string { return "drift: " + refusalMessages[r] }
 
 // Borrow lends a copy from the open shelves, which cancels the borrower's own reservation for its title.
+// The branch has to be open.
 func (l *Library) Borrow(borrower BorrowerID, id CopyID) error {
 	return l.atDesk(func(result *C.drift_NothingOrRefusal) C.drift_TryStatus {
 		return C.drift_try_Library_borrow(l.heap, l.state, C.int64_t(borrower), C.int64_t(id), result)
@@ -82,6 +85,7 @@ func (l *Library) Cancel(borrower BorrowerID, title TitleID) error {
 }
 
 // Collect lends a reader the copy that's on the hold shelf for them, and says which it is.
+// The branch has to be open.
 func (l *Library) Collect(borrower BorrowerID, title TitleID) (id CopyID, err error) {
 	err = l.use(func() error {
 		var result C.drift_IntOrRefusal

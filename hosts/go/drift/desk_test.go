@@ -53,6 +53,18 @@ func TestEachRefusalReachesGo(t *testing.T) {
 	must(t, library.Cancel(ann, atlas))
 }
 
+func TestAClosedBranchLendsNothing(t *testing.T) {
+	city := town(Copy{atlas, south}, Copy{novel, south})
+	city.Branches[south].ClosedDays = []int{6, 1, 1}
+	library := open(t, city, floating)
+	must(t, library.Reserve(ann, atlas, south), library.EndDay())
+
+	_, err := library.Collect(ann, atlas)
+	expect(t, []error{err, library.Borrow(bo, 1)}, nil, []error{ErrBranchClosed, ErrBranchClosed})
+	expect(t, err.Error(), nil, "drift: the branch is closed")
+	must(t, library.EndDay(), library.Borrow(bo, 1))
+}
+
 func TestReadersRacingForCopiesGetEachOnce(t *testing.T) {
 	copies := make([]Copy, 500)
 	library := open(t, town(copies...), floating)

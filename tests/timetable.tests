@@ -1,0 +1,106 @@
+// Examples of closed days and no-van days, as a caller sees them.
+
+import /circulation/book { Step }
+import /circulation/city { Borrower, Branch, City, NewCopy, Policy }
+import /circulation/ids { BorrowerId, BranchId, CopyId, TitleId }
+import /drift { Library }
+
+const north = BranchId(0)
+const south = BranchId(1)
+const ann = BorrowerId(0)
+const bo = BorrowerId(1)
+const atlas = TitleId(0)
+const floating = Policy { routing: :float, hold_days: 2, crate_size: 1, fill_percent: 100 }
+const idle = Borrower { branch: north, other_branch: north, loan_days: 1 }
+
+// Three branches that are always open, and an atlas at each of these homes.
+fn town(homes: [BranchId]) -> City {
+  City {
+    branches: List.filled(3, Branch { shelf_space: 10, van_crates: 1 }),
+    popularity: [1],
+    copies: homes.map(home => NewCopy { title: atlas, home }),
+    borrowers: [idle, idle],
+  }
+}
+
+fn close(edit city: City, branch: BranchId, weekdays: [Int]) {
+  for weekday in weekdays { city.branches[Int(branch)].timetable.closed[weekday] = true }
+}
+
+fn end_days(edit library: Library, days: Size) {
+  for _ in 0..days { library.end_day() }
+}
+
+fn simulate_days(edit library: Library, days: Size) {
+  for _ in 0..days { library.simulate_day() }
+}
+
+// A copy's travels, after the shelf that it started on.
+fn moves(library: Library, id: Int) -> List<Step> { library.travels(CopyId(id))[1..] }
+
+test "a closed branch lends nothing, gives any other refusal first, and takes returns" {
+  var city = town([north, north])
+  close(edit city, north, [1])
+  var library = Library(city, floating)
+  library.borrow(ann, CopyId(0))
+  library.end_day()
+
+  library.reserve(bo, atlas, north)
+  expect library.borrow(bo, CopyId(1)) fails :branch_closed
+  expect library.borrow(bo, CopyId(0)) fails :not_on_shelf
+  expect library.collect(bo, atlas) fails :not_ready
+  library.return_copy(CopyId(0), north)
+  expect moves(library, 0).last() == Step { day: 1, place: :hold_shelf(north) }
+  expect library.collect(bo, atlas) fails :branch_closed
+  end_days(edit library, 1)
+
+  expect library.collect(bo, atlas) == CopyId(0)
+  expect library.waits(none).days?.longest == 0 and library.waits(none).canceled == 0
+}
+
+test "a made-up borrower loses their visits to a closed branch, but still returns copies" {
+  var city = town([north])
+  city.borrowers = [Borrower { ..idle, visit_chance: 1.0, reserve_chance: 1.0 }]
+  close(edit city, north, [1, 2])
+  var library = Library(city, floating)
+  simulate_days(edit library, 4)
+  expect moves(library, 0) == [
+    Step { day: 0, place: :loan(ann) },
+    Step { day: 1, place: :shelf(north) },
+    Step { day: 3, place: :loan(ann) },
+  ]
+
+  expect library.waits(none) == Library(city, floating).waits(none)
+}
+
+test "a made-up borrower reserves nothing while their own branch is closed" {
+  var city = town([south])
+  city.borrowers = [Borrower { ..idle, visit_chance: 1.0, reserve_chance: 1.0 }]
+  close(edit city, north, [0, 1])
+  var library = Library(city, floating)
+  simulate_days(edit library, 3)
+  expect moves(library, 0).first()?.day == 2
+}
+
+test "a made-up borrower only collects when their own branch and the pickup branch are both open" {
+  var city = town([south])
+  city.borrowers = [Borrower { ..idle, collect_chance: 1.0 }]
+  close(edit city, each(north, south), [1])
+  var library = Library(city, floating)
+  library.reserve(ann, atlas, south)
+  simulate_days(edit library, 3)
+  expect moves(library, 0)
+    == [Step { day: 0, place: :hold_shelf(south) }, Step { day: 2, place: :loan(ann) }]
+}
+
+test "a made-up borrower pauses and resumes while their branch is closed" {
+  var city = town([north])
+  city.borrowers = [Borrower { ..idle, trip_chance: 1.0, trip_days: 1 }]
+  close(edit city, north, [0, 1])
+  var library = Library(city, floating)
+  library.reserve(ann, atlas, north)
+  library.simulate_day()
+  expect library.waits(none).paused == 1
+  library.simulate_day()
+  expect moves(library, 0) == [Step { day: 1, place: :hold_shelf(north) }]
+}

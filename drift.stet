@@ -13,7 +13,7 @@ import ./circulation/ids { BorrowerId, BranchId, CopyId, Day, TitleId, is_branch
 import ./circulation/refusal { Refusal }
 import ./circulation/stock { Shelved, Stock, lists_docks, take_stock }
 import ./circulation/surplus { pack_surplus }
-import ./circulation/timetable_rules { is_open_on }
+import ./circulation/timetable_rules { hold_days_used, is_open_on }
 import ./circulation/title { Reservation, Slot, Status, Title, same_order }
 import ./circulation/van {
   Crate, Parcel, Van, copies_fit, copies_for, crates_by_branch, crates_for,
@@ -44,7 +44,9 @@ pub type Library {
   // No copy is on a hold shelf after its last day.
   claim every title in @titles {
     every book in title.books {
-      if book.place is :hold_shelf(_) { @today - book.since <= @policy.hold_days }
+      if book.place is :hold_shelf(_) {
+        hold_days_used(book, @branches, @today - 1) < @policy.hold_days
+      }
     }
   }
   // No copy is added or lost, and the caller's settings stay as they were given.

@@ -6,14 +6,16 @@ part of drift
 // vans. It's then the next day.
 export fn Library.end_day(edit self) {
   claim @today == old @today + 1
-  claim keeps_hold_days(old @titles, @titles, @policy.hold_days, old @today)
+  claim keeps_hold_days(old @titles, @titles, @branches, @policy.hold_days, old @today)
   claim every at, was in old @titles { keeps_order(was, @titles[at]) }
   claim every title in @titles { leaves_no_copy_idle(title) }
   claim every title in @titles { makes_no_needless_trip(title) }
   claim vans_fit(@titles, @branches, @policy.crate_size)
   claim reserved_go_first(@titles, @branches, @policy.crate_size)
 
-  for edit title in @titles { settle(edit title, edit @records, @policy.hold_days, @today) }
+  for edit title in @titles {
+    settle(edit title, edit @records, @branches, @policy.hold_days, @today)
+  }
 
   spec settled = @titles
   proof vans_are_empty(settled)
@@ -35,15 +37,21 @@ export fn Library.end_day(edit self) {
 export fn Library.day(self) -> Day { @today }
 
 // Does the part of the evening's work that concerns one title alone.
-fn settle(edit title: Title, edit records: [Records], hold_days: HoldDays, today: Day) {
-  claim expires_on_time(old title, title, hold_days, today) and leaves_no_copy_idle(title)
+fn settle(
+  edit title: Title,
+  edit records: [Records],
+  branches: [Branch],
+  hold_days: HoldDays,
+  today: Day,
+) {
+  claim expires_on_time(old title, title, branches, hold_days, today) and leaves_no_copy_idle(title)
   claim keeps_order(old title, title) and makes_no_needless_trip(title)
   claim every book in title.books { book.place is not :van(_) }
   claim if (old title).is_within(records.size) { title.is_within(records.size) }
   claim every slot, book in title.books { book.id == (old title).books[slot].id }
 
   title.unload_vans(today)
-  while title.expire_one(hold_days, today) is some(hold) {
+  while title.expire_one(branches, hold_days, today) is some(hold) {
     invariant if (old title).is_within(records.size) { title.is_within(records.size) }
     invariant keeps_order(old title, title)
     invariant title.books.size == (old title).books.size
@@ -53,7 +61,7 @@ fn settle(edit title: Title, edit records: [Records], hold_days: HoldDays, today
         and book.place is not :van(_)
         and (book == was or book.since == today or book.place is not :hold_shelf(_))
         and if was.place is :hold_shelf(_) and was.hold is some(held) {
-          if today - was.since < hold_days {
+          if hold_days_used(was, branches, today) < hold_days {
             book == was
           } else {
             book == was or not title.has_reader(held.borrower)
@@ -62,7 +70,7 @@ fn settle(edit title: Title, edit records: [Records], hold_days: HoldDays, today
     }
 
     invariant every reservation in (old title).line {
-      is_overdue(old title, reservation, hold_days, today)
+      is_overdue(old title, reservation, branches, hold_days, today)
         or title.has_reader(reservation.hold.borrower)
     }
 

@@ -3,36 +3,57 @@
 
 part of drift
 
-spec fn keeps_hold_days(before: [Title], after: [Title], hold_days: Int, today: Int) -> Bool {
+spec fn keeps_hold_days(
+  before: [Title],
+  after: [Title],
+  branches: [Branch],
+  hold_days: Int,
+  today: Int,
+) -> Bool {
   after.size == before.size
-    and every at, was in before { expires_on_time(was, after[at], hold_days, today) }
+    and every at, was in before { expires_on_time(was, after[at], branches, hold_days, today) }
 }
 
 // What one evening does to a title's hold shelves.
-spec fn expires_on_time(before: Title, after: Title, hold_days: Int, today: Int) -> Bool {
+spec fn expires_on_time(
+  before: Title,
+  after: Title,
+  branches: [Branch],
+  hold_days: Int,
+  today: Int,
+) -> Bool {
   after.books.size == before.books.size
     // A copy that has days left stays just as it is.
     and (every slot, was in before.books {
-      if was.place is :hold_shelf(_) and today - was.since < hold_days { after.books[slot] == was }
+      if was.place is :hold_shelf(_) and hold_days_used(was, branches, today) < hold_days {
+        after.books[slot] == was
+      }
     })
     // Any other that's there now has just come, and has all its days ahead.
     and (every slot, book in after.books {
       if book.place is :hold_shelf(_) {
-        book.since == today or (book == before.books[slot] and today - book.since < hold_days)
+        book.since == today
+          or (book == before.books[slot] and hold_days_used(book, branches, today) < hold_days)
       }
     })
     // A reservation ends if its days are up, and not otherwise.
     and every reservation in before.line {
       after.has_reader(reservation.hold.borrower)
-        == not is_overdue(before, reservation, hold_days, today)
+        == not is_overdue(before, reservation, branches, hold_days, today)
     }
 }
 
-spec fn is_overdue(title: Title, reservation: Reservation, hold_days: Int, today: Int) -> Bool {
+spec fn is_overdue(
+  title: Title,
+  reservation: Reservation,
+  branches: [Branch],
+  hold_days: Int,
+  today: Int,
+) -> Bool {
   reservation.status is :filled(slot)
     and title.books.get(slot) is some(book)
     and book.place is :hold_shelf(_)
-    and today - book.since >= hold_days
+    and hold_days_used(book, branches, today) >= hold_days
 }
 
 // Whoever is ahead of someone in line now was ahead of them before.

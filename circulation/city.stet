@@ -60,7 +60,8 @@ pub table Routing           | floats: Bool | surplus: SurplusRule? {
 
 pub data Policy {
   routing: Routing,
-  // How many whole days a reader has to collect a copy, after the day that it's ready.
+  // How many whole days a reader has to collect a copy, after the day that it's ready. Only the
+  // days on which the pickup branch is open count.
   hold_days: HoldDays,
   // How many copies fit in a crate.
   crate_size: CrateSize,

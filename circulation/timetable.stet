@@ -27,3 +27,15 @@ pub fn weekdays_of(numbers: [Int]) -> Weekdays? {
 fn weekday_of(day: Day) -> Weekday { day.floor_mod(7) }
 
 pub fn Timetable.is_open(self, day: Day) -> Bool { not @closed[weekday_of(day)] }
+
+// Counts the open days after `since`, up to and including today.
+pub fn Timetable.open_days_after(self, since: Day, today: Day) -> Int {
+  @open_days_through(today) - @open_days_through(since)
+}
+
+// Counts from day 0 by whole weeks, so that a long stay on a hold shelf costs no more to check.
+fn Timetable.open_days_through(self, day: Day) -> Int {
+  each_week = @closed.count(is_closed => not is_closed)
+  this_week = @closed[..weekday_of(day) + 1].count(is_closed => not is_closed)
+  day.floor_div(7) * each_week + this_week
+}

@@ -1,9 +1,17 @@
 // What a city's timetables mean. Only claims use these, so they share nothing with the code that
 // they judge.
 
+import ./book { Book }
 import ./city { Branch }
 import ./ids { BranchId }
 
 pub spec fn is_open_on(branches: [Branch], at: BranchId, day: Int) -> Bool {
   branches.get(Int(at)) is some(branch) and not branch.timetable.closed[day.floor_mod(7)]
+}
+
+// How many days a copy has had on a hold shelf by the end of this one. Only the days on which its
+// branch was open count, and not the one on which it came.
+pub spec fn hold_days_used(book: Book, branches: [Branch], today: Int) -> Int {
+  :hold_shelf(at) = book.place else return 0
+  range_list(book.since + 1, today + 1).count(day => is_open_on(branches, at, day))
 }

@@ -2,8 +2,10 @@
 // reservation, so every rule about who gets which copy is in this module.
 
 import ./book { Book, Hold, Leg }
+import ./city { Branch, HoldDays }
 import ./ids { BorrowerId, BranchId, CopyId, Day, is_branch }
 import ./refusal { Refusal }
+import ./timetable_rules { hold_days_used }
 
 // A copy's position among its title's books.
 pub type Slot = Size
@@ -224,13 +226,15 @@ pub fn Title.cancel(edit self, borrower: BorrowerId, today: Day) -> Hold fails R
 }
 
 // Ends the oldest reservation whose copy has had all its days on the hold shelf, if there is one.
-pub fn Title.expire_one(edit self, hold_days: Int, today: Day) -> Hold? {
+pub fn Title.expire_one(edit self, branches: [Branch], hold_days: HoldDays, today: Day) -> Hold? {
   claim match result {
     some(hold) => any book in old @books {
-      book.hold == hold and book.place is :hold_shelf(_) and today - book.since >= hold_days
+      book.hold == hold
+        and book.place is :hold_shelf(_)
+        and hold_days_used(book, branches, today) >= hold_days
     }
     none => self == old self and every book in @books {
-      if book.place is :hold_shelf(_) { today - book.since < hold_days }
+      if book.place is :hold_shelf(_) { hold_days_used(book, branches, today) < hold_days }
     }
   }
 
@@ -241,7 +245,8 @@ pub fn Title.expire_one(edit self, hold_days: Int, today: Day) -> Hold? {
 
   position = try @line.find_where(reservation => {
     :filled(slot) = reservation.status else return false
-    @books[slot].place is :hold_shelf(_) and today - @books[slot].since >= hold_days
+    @books[slot].place is :hold_shelf(at)
+      and branches[Int(at)].timetable.open_days_after(@books[slot].since, today) >= hold_days
   })
 
   @withdraw(position, today)

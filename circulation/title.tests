@@ -6,6 +6,7 @@ const ann = BorrowerId(0)
 const bo = BorrowerId(1)
 const cy = BorrowerId(2)
 const walk_in = BorrowerId(9)
+const always_open = [Branch { shelf_space: 4, van_crates: 1 }; 2]
 
 fn shelved_at(homes: [BranchId]) -> Title {
   var title = Title.new()
@@ -113,12 +114,12 @@ test "a copy's days on the hold shelf start when its van arrives" {
   var title = in_demand()
   title.take_back(0, south, 2)
   title.load(0, Leg { from: south, to: north }, 9)
-  expect title.expire_one(3, 9) is none
+  expect title.expire_one(always_open, 3, 9) is none
   title.unload_vans(10)
-  expect title.expire_one(3, 12) is none
-  expect title.expire_one(3, 13) == Hold { borrower: ann, pickup: north }
+  expect title.expire_one(always_open, 3, 12) is none
+  expect title.expire_one(always_open, 3, 13) == Hold { borrower: ann, pickup: north }
 
   // Bo is next, and gets three days too.
   expect title.statuses() == [:filled(0), :waiting]
-  expect title.expire_one(3, 15) is none
+  expect title.expire_one(always_open, 3, 15) is none
 }

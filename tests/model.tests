@@ -107,7 +107,7 @@ pub fn Model.end_day(edit self) {
 
   for request in copy @line {
     id = request.claimed else continue
-    if @now(id).place is :hold_shelf(_) and @today == @now(id).day + @policy.hold_days {
+    if @now(id).place is :hold_shelf(_) and @today == @last_hold_day(request.pickup, @now(id).day) {
       _ = @end_request(@line.find(request) else panic("it's still in line"), :expired)
       @release(id)
     }
@@ -242,6 +242,16 @@ fn Model.pack_surplus(edit self, from: BranchId) {
 
 fn Model.is_closed(self, branch: BranchId, day: Int) -> Bool {
   @city.branches[Int(branch)].timetable.closed[day % 7]
+}
+
+fn Model.last_hold_day(self, pickup: BranchId, arrival: Int) -> Int {
+  var day = arrival
+  for _ in 0..@policy.hold_days {
+    day += 1
+    while @is_closed(pickup, day) { day += 1 }
+  }
+
+  day
 }
 
 fn Model.fits(self, leg: Leg) -> Bool {

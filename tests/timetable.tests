@@ -104,3 +104,30 @@ test "a made-up borrower pauses and resumes while their branch is closed" {
   library.simulate_day()
   expect moves(library, 0) == [Step { day: 1, place: :hold_shelf(north) }]
 }
+
+test "only open days count as hold days, and a reservation expires on the evening of the last" {
+  (closed, last_day): (List<Int>, Size) = each(([1, 2, 4], 5), ([1, 2, 3, 4, 5, 6], 14))
+  var city = town([north])
+  close(edit city, north, closed)
+  var library = Library(city, floating)
+  library.reserve(ann, atlas, north)
+  end_days(edit library, last_day)
+  expect moves(library, 0) == [Step { day: 0, place: :hold_shelf(north) }]
+  library.end_day()
+  expect moves(library, 0).last() == Step { day: last_day, place: :shelf(north) }
+  expect library.waits(none).expired == 1
+}
+
+test "a copy can be collected on each of its hold days, and on no other day" {
+  var city = town([north])
+  close(edit city, north, [1, 2, 4])
+  var library = Library(city, floating)
+  library.reserve(ann, atlas, north)
+  day = each(1..10)
+  end_days(edit library, day)
+  match day {
+    3 | 5 => expect library.collect(ann, atlas) == CopyId(0)
+    1 | 2 | 4 => expect library.collect(ann, atlas) fails :branch_closed
+    else => expect library.collect(ann, atlas) fails :not_reserved
+  }
+}

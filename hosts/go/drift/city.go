@@ -68,7 +68,7 @@ const (
 
 type Policy struct {
 	Routing     Routing
-	HoldDays    int // How many whole days a reader has to collect a copy, at least 1.
+	HoldDays    int // How many whole days a reader has to collect a copy, at least 1. Closed days don't count.
 	CrateSize   int // How many copies fit in a crate, at least 1.
 	FillPercent int // A branch's copies beyond this share of its shelf space are surplus. Only surplus routings need it.
 }

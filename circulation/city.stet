@@ -1,5 +1,6 @@
 // What the caller supplies to start a simulation.
 
+import ./book { Leg }
 import ./ids { BranchId, TitleId }
 import ./timetable { Timetable }
 
@@ -99,6 +100,7 @@ pub type CityProblem =
   | unknown_home(Int)
   | unknown_branch(BadSetting)
   | out_of_range(BadSetting)
+  | no_run(Leg)
 
 CityProblem is Shown {
   fn text(self) -> Text {
@@ -107,6 +109,7 @@ CityProblem is Shown {
       :unknown_home(id) => "copy {id} has an unknown home branch"
       :unknown_branch(bad) => "{bad.owner} uses an unknown branch: {bad.name} must be {bad.allowed}"
       :out_of_range(bad) => "{bad.owner}: {bad.name} must be {bad.allowed}"
+      :no_run(leg) => "branch {Int(leg.from)} never has a van run to branch {Int(leg.to)}"
     }
   }
 }
@@ -121,6 +124,35 @@ pub fn City.validate(self) fails CityProblem {
     if not @has_branch(borrower.branch) { fail @bad_branch(id, "Branch") }
     if not @has_branch(borrower.other_branch) { fail @bad_branch(id, "OtherBranch") }
   }
+
+  // This comes last, since it's only given if nothing else is wrong.
+  if leg_with_no_run(@branches) is some(leg) { fail :no_run(leg) }
+}
+
+// Finds two branches between which a copy would be stranded.
+fn leg_with_no_run(branches: [Branch]) -> Leg? {
+  destinations = sample_destinations(branches)
+  for from, branch in branches {
+    for to in destinations {
+      if from != to and branch.timetable.days_until_run_to(branches[to].timetable, 0) is none {
+        return Leg { from: BranchId(from), to: BranchId(to) }
+      }
+    }
+  }
+
+  none
+}
+
+// A city may have too many branches to try every pair, but those with the same closed days get the
+// same runs. This picks two of each kind, since a branch needs no run to itself.
+fn sample_destinations(branches: [Branch]) -> List<Size> {
+  var samples = List<Size>()
+  for at, branch in branches {
+    alike = samples.count(other => branches[other].timetable.closed == branch.timetable.closed)
+    if alike < 2 { samples.push(at) }
+  }
+
+  samples
 }
 
 fn City.has_branch(self, branch: BranchId) -> Bool { 0 <= Int(branch) < @branches.size }

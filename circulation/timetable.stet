@@ -28,6 +28,20 @@ fn weekday_of(day: Day) -> Weekday { day.floor_mod(7) }
 
 pub fn Timetable.is_open(self, day: Day) -> Bool { not @closed[weekday_of(day)] }
 
+// Whether this branch's van can go to the other on that evening, to be unloaded the next day.
+pub fn Timetable.has_run_to(self, other: Timetable, day: Day) -> Bool {
+  @is_open(day) and not @no_van[weekday_of(day)] and other.is_open(day + 1)
+}
+
+// It's 0 if there's a run tonight, and none if there never is one.
+pub fn Timetable.days_until_run_to(self, other: Timetable, today: Day) -> Int? {
+  for days in 0..7 {
+    if @has_run_to(other, today + days) { return days }
+  }
+
+  none
+}
+
 // Counts the open days after `since`, up to and including today.
 pub fn Timetable.open_days_after(self, since: Day, today: Day) -> Int {
   @open_days_through(today) - @open_days_through(since)

@@ -1,9 +1,11 @@
 // Examples of closed days and no-van days, as a caller sees them.
 
+import random
 import /circulation/book { Step }
 import /circulation/city { Borrower, Branch, City, NewCopy, Policy }
 import /circulation/ids { BorrowerId, BranchId, CopyId, TitleId }
 import /drift { Library }
+import ./random_weeks { random_timetable, stranded_pairs }
 
 const north = BranchId(0)
 const south = BranchId(1)
@@ -129,5 +131,25 @@ test "a copy can be collected on each of its hold days, and on no other day" {
     3 | 5 => expect library.collect(ann, atlas) == CopyId(0)
     1 | 2 | 4 => expect library.collect(ann, atlas) fails :branch_closed
     else => expect library.collect(ann, atlas) fails :not_reserved
+  }
+}
+
+test "a city is refused just when a branch has no run to another, and those two are named" (
+  seed: u64,
+) {
+  var rng = random.new(seed), city = town([])
+  for _ in 0..50 {
+    // Branches often share a timetable.
+    timetables = List.filled_by(3, _ => random_timetable(edit rng))
+    city.branches = List.filled_by(rng.between(1, 6), _ => {
+      Branch { shelf_space: 1, van_crates: 1, timetable: timetables[rng.below(3)] }
+    })
+
+    _ = Library(city, floating) catch :no_run(leg) {
+      expect stranded_pairs(city).has((Int(leg.from), Int(leg.to)))
+      continue
+    }
+
+    expect stranded_pairs(city).is_empty()
   }
 }

@@ -2,6 +2,7 @@ package drift
 
 import (
 	"errors"
+	"fmt"
 	"math"
 	"strings"
 	"testing"
@@ -71,6 +72,11 @@ func TestABadSetupSaysWhatIsWrong(t *testing.T) {
 		if _, err := New(city, policy, 1); err == nil || !strings.Contains(err.Error(), want) {
 			t.Errorf("got %v, want %q", err, want)
 		}
+
+		strand(&city)
+		if _, err := New(city, policy, 1); err == nil || !strings.Contains(err.Error(), want) {
+			t.Errorf("with a missing run too, got %v, want %q", err, want)
+		}
 	}
 }
 
@@ -99,6 +105,26 @@ func TestABadSettingSaysWhoseItIs(t *testing.T) {
 			t.Errorf("got %v, want %q", err, each.want)
 		}
 	}
+}
+
+func TestACityThatWouldStrandCopiesIsRefused(t *testing.T) {
+	city := town(Copy{atlas, north})
+	strand(&city)
+	_, err := New(city, floating, 1)
+	expect(t, fmt.Sprint(err), nil, "drift: branch 0 never has a van run to branch 2")
+
+	city.Branches[east].ClosedDays = []int{6, 1, 1}
+	open(t, city, floating)
+
+	// A branch needs no run to itself.
+	city.Branches = []Branch{{ShelfSpace: 4, VanCrates: 1, NoVanDays: []int{0, 1, 2, 3, 4, 5, 6}}}
+	open(t, city, floating)
+}
+
+// North's van only leaves on the evening before East's closed day.
+func strand(city *City) {
+	city.Branches[north].NoVanDays = []int{0, 1, 2, 3, 4, 5}
+	city.Branches[east].ClosedDays = []int{0}
 }
 
 func TestAClosedLibraryRefusesCalls(t *testing.T) {

@@ -102,3 +102,20 @@ func TestABacklogOnADockDoesNotSlowEachEvening(t *testing.T) {
 		return cpuTime(t) - start
 	})
 }
+
+func TestNothingTriesEveryPairOfBranches(t *testing.T) {
+	// Either way, there are 40,000 branches in all.
+	timeWith := func(cities int) time.Duration {
+		branch := Branch{ShelfSpace: 1, VanCrates: 1, ClosedDays: []int{6}}
+		city := City{Branches: slices.Repeat([]Branch{branch}, 40_000/cities)}
+		start := cpuTime(t)
+		for range cities {
+			must(t, open(t, city, floating).EndDay())
+		}
+		return cpuTime(t) - start
+	}
+	best := func(cities int) time.Duration { return min(timeWith(cities), timeWith(cities), timeWith(cities)) }
+	if small, large := best(200), best(1); large > 5*small {
+		t.Errorf("took %v with one large city, and %v with small ones", large, small)
+	}
+}

@@ -11,9 +11,9 @@ import ./circulation/crowd { Crowd, Visit }
 import ./circulation/given { GivenCity, GivenPolicy }
 import ./circulation/ids { BorrowerId, BranchId, CopyId, Day, TitleId, is_branch }
 import ./circulation/refusal { Refusal }
-import ./circulation/stock { Shelved, Stock, lists_docks, take_stock }
+import ./circulation/stock { Shelved, Stock, lists_docks, stock_for_vans, take_stock }
 import ./circulation/surplus { pack_surplus }
-import ./circulation/timetable_rules { hold_days_used, is_open_on }
+import ./circulation/timetable_rules { hold_days_used, is_open_on, is_run }
 import ./circulation/title { Reservation, Slot, Status, Title, same_order }
 import ./circulation/van {
   Crate, Parcel, Van, copies_fit, copies_for, crates_by_branch, crates_for,

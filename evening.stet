@@ -11,7 +11,7 @@ export fn Library.end_day(edit self) {
   claim every title in @titles { leaves_no_copy_idle(title) }
   claim every title in @titles { makes_no_needless_trip(title) }
   claim vans_fit(@titles, @branches, @policy.crate_size)
-  claim reserved_go_first(@titles, @branches, @policy.crate_size)
+  claim reserved_go_first(@titles, @branches, @policy.crate_size, old @today)
 
   for edit title in @titles {
     settle(edit title, edit @records, @branches, @policy.hold_days, @today)
@@ -19,8 +19,8 @@ export fn Library.end_day(edit self) {
 
   spec settled = @titles
   proof vans_are_empty(settled)
-  stocks = take_stock(@titles, @branches.size)
-  vans = pack_vans(stocks, @branches, @policy)
+  stocks = stock_for_vans(@titles, @branches, @today)
+  vans = pack_vans(stocks, @branches, @policy, @today)
   for from, van in vans {
     // Loading can't undo what was settled above.
     invariant only_loads(settled, @titles)
@@ -30,7 +30,9 @@ export fn Library.end_day(edit self) {
     @send(van, from, on_shelf: stocks[from].shelf.size)
   }
 
-  proof loaded_vans_keep_rules(settled, @titles, stocks, vans, @branches, @policy.crate_size)
+  proof loaded_vans_keep_rules(
+    settled, @titles, stocks, vans, @branches, @policy.crate_size, @today,
+  )
   @today += 1
 }
 
@@ -81,7 +83,7 @@ fn settle(
 }
 
 // Decides what each branch's van takes tonight.
-fn pack_vans(stocks: [Stock], branches: [Branch], policy: Policy) -> List<Van> {
+fn pack_vans(stocks: [Stock], branches: [Branch], policy: Policy, today: Day) -> List<Van> {
   proved require stocks.size == branches.size
   proved require every stock in stocks {
     every parcel in stock.dock { is_branch(parcel.to, branches.size) }
@@ -106,7 +108,7 @@ fn pack_vans(stocks: [Stock], branches: [Branch], policy: Policy) -> List<Van> {
   // Surplus is packed last, so that it only gets room that nothing else could use.
   if policy.routing.surplus is some(rule) {
     spec before = vans
-    pack_surplus(edit vans, stocks, branches, rule, policy.fill_percent)
+    pack_surplus(edit vans, stocks, branches, rule, policy.fill_percent, today)
     prove every from, van in vans { van.serves_reserved_first(stocks[from].dock) } by {
       extending_displaces_nothing(before[from], van, stocks[from].dock)
     }

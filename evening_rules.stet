@@ -118,12 +118,19 @@ spec fn crates_to_hold(copies: Int, crate_size: CrateSize) -> Int {
   (copies + crate_size - 1) / crate_size
 }
 
-// A reserved copy is only left on a dock if it wouldn't fit in the van even with every unreserved
-// copy taken off.
-spec fn reserved_go_first(titles: [Title], branches: [Branch], crate_size: CrateSize) -> Bool {
+// A reserved copy that has a run is only left on a dock if it wouldn't fit in the van even with
+// every unreserved copy taken off.
+spec fn reserved_go_first(
+  titles: [Title],
+  branches: [Branch],
+  crate_size: CrateSize,
+  today: Int,
+) -> Bool {
   every title in titles {
     every book in title.books {
-      if book.hold is not none and book.place is :dock(leg) {
+      if book.hold is not none
+          and book.place is :dock(leg)
+          and is_run(branches, leg.from, leg.to, today) {
         has_no_room(titles, leg, branches, crate_size)
       }
     }

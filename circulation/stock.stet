@@ -2,6 +2,7 @@
 // needed, so there's no second record of where a copy is.
 
 import ./book { Book }
+import ./city { Branch }
 import ./ids { BranchId, CopyId, Day }
 import ./title { Title }
 import ./van { Parcel }
@@ -47,6 +48,18 @@ pub fn take_stock(titles: [Title], branch_count: Size) -> List<Stock> {
         :van(_) | :loan(_) => {}
       }
     }
+  }
+
+  stocks
+}
+
+// Leaves out the docked copies that have no run tonight, so that they hold up nothing.
+pub fn stock_for_vans(titles: [Title], branches: [Branch], today: Day) -> List<Stock> {
+  var stocks = take_stock(titles, branches.size)
+  for from, branch in branches {
+    stocks[from].dock.retain(parcel => {
+      branch.timetable.has_run_to(branches[Int(parcel.to)].timetable, today)
+    })
   }
 
   stocks

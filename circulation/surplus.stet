@@ -1,8 +1,8 @@
-// Sends copies from crowded shelves to branches that have room, in whatever space the vans have
-// left.
+// Sends copies from crowded shelves to branches that have room, in whatever space is left on
+// tonight's runs.
 
 import ./city { Branch, FillPercent, ShelfSpace, SurplusRule }
-import ./ids { BranchId }
+import ./ids { BranchId, Day }
 import ./stock { Shelved, Stock }
 import ./van { Van, copies_for }
 
@@ -20,6 +20,13 @@ fn Load.has_room(self) -> Bool { @copies < @shelf_space and not @would_be_crowde
 
 fn Load.fullness(self) -> F64 { F64(@copies) / F64(@shelf_space) }
 
+// Where one branch's van can go tonight.
+data Runs { branches: [Branch], from: Size, today: Day }
+
+fn Runs.reach(self, to: Size) -> Bool {
+  @branches[@from].timetable.has_run_to(@branches[to].timetable, @today)
+}
+
 // The most crowded branch has the first pick, and sends the copies that have sat the longest.
 pub fn pack_surplus(
   edit vans: [Van],
@@ -27,6 +34,7 @@ pub fn pack_surplus(
   branches: [Branch],
   rule: SurplusRule,
   fill_percent: FillPercent,
+  today: Day,
 ) {
   claim every at, van in vans { tops_up((old vans)[at], van, branches.size) }
 
@@ -56,48 +64,49 @@ pub fn pack_surplus(
 
     var shelf = copy stocks[from].shelf
     shelf.sort_by_int(book => book.since)
+    runs = Runs { branches, from, today }
     match rule {
-      :send_home => pack_for_home(edit vans[from], edit loads, from, shelf)
-      :send_to_emptiest => pack_for_emptiest(edit vans[from], edit loads, from, shelf)
+      :send_home => pack_for_home(edit vans[from], edit loads, runs, shelf)
+      :send_to_emptiest => pack_for_emptiest(edit vans[from], edit loads, runs, shelf)
     }
   }
 }
 
-fn pack_for_home(edit van: Van, edit loads: [Load], from: Size, shelf: [Shelved]) {
+fn pack_for_home(edit van: Van, edit loads: [Load], runs: Runs, shelf: [Shelved]) {
   claim tops_up(old van, van, loads.size) and evens_out(old van, van, old loads, loads)
 
   for book in shelf {
-    if not loads[from].has_surplus() { return }
+    if not loads[runs.from].has_surplus() { return }
     home = Int(book.home)
-    if can_send(van, loads, home) { send(edit van, edit loads, book, from, home) }
+    if can_send(van, loads, runs, home) { send(edit van, edit loads, book, runs.from, home) }
   }
 }
 
-fn pack_for_emptiest(edit van: Van, edit loads: [Load], from: Size, shelf: [Shelved]) {
+fn pack_for_emptiest(edit van: Van, edit loads: [Load], runs: Runs, shelf: [Shelved]) {
   claim tops_up(old van, van, loads.size) and evens_out(old van, van, old loads, loads)
 
   var previous: Size? = none
   for book in shelf {
     invariant evens_out(old van, van, old loads, loads)
 
-    if not loads[from].has_surplus() { return }
+    if not loads[runs.from].has_surplus() { return }
 
     // Filling a crate before choosing again keeps branches that tie from getting a crate for each
     // copy.
     to = match previous {
       some(at) if loads[at].has_room() and van.open_crate(BranchId(at)) is not none => at
-      else => emptiest_in_reach(van, loads) else return
+      else => emptiest_in_reach(van, loads, runs) else return
     }
 
-    send(edit van, edit loads, book, from, to)
+    send(edit van, edit loads, book, runs.from, to)
     previous = to
   }
 }
 
-fn emptiest_in_reach(van: Van, loads: [Load]) -> Size? {
+fn emptiest_in_reach(van: Van, loads: [Load], runs: Runs) -> Size? {
   var best: Size? = none
   for to, load in loads {
-    if not can_send(van, loads, to) { continue }
+    if not can_send(van, loads, runs, to) { continue }
     if best is some(at) and loads[at].fullness() <= load.fullness() { continue }
     best = to
   }
@@ -105,8 +114,8 @@ fn emptiest_in_reach(van: Van, loads: [Load]) -> Size? {
   best
 }
 
-fn can_send(van: Van, loads: [Load], to: Size) -> Bool {
-  loads[to].has_room() and van.has_room_for(BranchId(to))
+fn can_send(van: Van, loads: [Load], runs: Runs, to: Size) -> Bool {
+  loads[to].has_room() and runs.reach(to) and van.has_room_for(BranchId(to))
 }
 
 fn send(edit van: Van, edit loads: [Load], book: Shelved, from: Size, to: Size) {

@@ -9,6 +9,12 @@ pub spec fn is_open_on(branches: [Branch], at: BranchId, day: Int) -> Bool {
   branches.get(Int(at)) is some(branch) and not branch.timetable.closed[day.floor_mod(7)]
 }
 
+pub spec fn is_run(branches: [Branch], from: BranchId, to: BranchId, day: Int) -> Bool {
+  is_open_on(branches, from, day)
+    and not branches[Int(from)].timetable.no_van[day.floor_mod(7)]
+    and is_open_on(branches, to, day + 1)
+}
+
 // How many days a copy has had on a hold shelf by the end of this one. Only the days on which its
 // branch was open count, and not the one on which it came.
 pub spec fn hold_days_used(book: Book, branches: [Branch], today: Int) -> Int {

@@ -37,11 +37,13 @@ proof fn loaded_vans_keep_rules(
   vans: [Van],
   branches: [Branch],
   crate_size: CrateSize,
+  today: Day,
 ) {
   require lists_docks(stocks, before) and are_well_packed(vans, stocks, branches, crate_size)
   require only_loads(before, after) and have_left(after, vans, stocks, vans.size)
   require branches.size <= 1 << 48 and every title in after { title.is_within(branches.size) }
-  claim vans_fit(after, branches, crate_size) and reserved_go_first(after, branches, crate_size)
+  claim vans_fit(after, branches, crate_size)
+    and reserved_go_first(after, branches, crate_size, today)
 
   prove every from, van in vans {
     crates_needed(after, from, vans.size, van.crate_size) <= van.max_crates
@@ -51,7 +53,9 @@ proof fn loaded_vans_keep_rules(
 
   prove every title in after {
     every book in title.books {
-      if book.hold is not none and book.place is :dock(leg) {
+      if book.hold is not none
+          and book.place is :dock(leg)
+          and is_run(branches, leg.from, leg.to, today) {
         has_no_room(after, leg, branches, crate_size)
       }
     }

@@ -254,7 +254,13 @@ fn Model.last_hold_day(self, pickup: BranchId, arrival: Int) -> Int {
   day
 }
 
+fn Model.has_run(self, leg: Leg, day: Int) -> Bool {
+  if @is_closed(leg.from, day) or @is_closed(leg.to, day + 1) { return false }
+  not @city.branches[Int(leg.from)].timetable.no_van[day % 7]
+}
+
 fn Model.fits(self, leg: Leg) -> Bool {
+  if not @has_run(leg, @today) { return false }
   crates = @branches().sum(to => {
     (@aboard(Leg { from: leg.from, to }) + Int(to == leg.to)).ceil_div(@policy.crate_size)
   })

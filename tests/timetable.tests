@@ -1,7 +1,7 @@
 // Examples of closed days and no-van days, as a caller sees them.
 
 import random
-import /circulation/book { Step }
+import /circulation/book { Leg, Step }
 import /circulation/city { Borrower, Branch, City, NewCopy, Policy }
 import /circulation/ids { BorrowerId, BranchId, CopyId, TitleId }
 import /drift { Library }
@@ -9,6 +9,9 @@ import ./random_weeks { random_timetable, stranded_pairs }
 
 const north = BranchId(0)
 const south = BranchId(1)
+const east = BranchId(2)
+const southward = Leg { from: north, to: south }
+const eastward = Leg { from: north, to: east }
 const ann = BorrowerId(0)
 const bo = BorrowerId(1)
 const atlas = TitleId(0)
@@ -27,6 +30,10 @@ fn town(homes: [BranchId]) -> City {
 
 fn close(edit city: City, branch: BranchId, weekdays: [Int]) {
   for weekday in weekdays { city.branches[Int(branch)].timetable.closed[weekday] = true }
+}
+
+fn park_van(edit city: City, branch: BranchId, weekdays: [Int]) {
+  for weekday in weekdays { city.branches[Int(branch)].timetable.no_van[weekday] = true }
 }
 
 fn end_days(edit library: Library, days: Size) {
@@ -152,4 +159,54 @@ test "a city is refused just when a branch has no run to another, and those two 
 
     expect stranded_pairs(city).is_empty()
   }
+}
+
+test "a copy waits on the dock until its van runs and the other branch will be open" {
+  var city = town([north])
+  park_van(edit city, north, [0, 1])
+  close(edit city, south, [3])
+  var library = Library(city, floating)
+  library.reserve(ann, atlas, south)
+  end_days(edit library, 5)
+  expect moves(library, 0) == [
+    Step { day: 0, place: :dock(southward) },
+    Step { day: 3, place: :van(southward) },
+    Step { day: 4, place: :hold_shelf(south) },
+  ]
+
+  expect library.collect(ann, atlas) == CopyId(0)
+  expect library.waits(none).days?.longest == 4
+  expect library.crowding().map(branch => branch.van_trips) == [1, 0, 0]
+}
+
+test "a reserved copy with no run leaves its room to an unreserved one" {
+  var city = town([north])
+  city.popularity.push(1)
+  city.copies.push(NewCopy { title: TitleId(1), home: east })
+  close(edit city, south, [1])
+  var library = Library(city, Policy { ..floating, routing: :return_home })
+  library.borrow(bo, CopyId(1))
+  library.return_copy(CopyId(1), north)
+  library.reserve(ann, atlas, south)
+  end_days(edit library, 2)
+  expect moves(library, 1).has(Step { day: 0, place: :van(eastward) })
+  expect moves(library, 0)
+    == [Step { day: 0, place: :dock(southward) }, Step { day: 1, place: :van(southward) }]
+  expect library.crowding()[0].van_trips == 2
+}
+
+test "surplus goes to the emptiest branch that there's a run to, or stays on the shelf" {
+  var city = town(List.filled(5, north) + [east])
+  park_van(edit city, north, [1])
+  close(edit city, south, [1])
+  policy = Policy { ..floating, routing: :float_surplus_to_emptiest, fill_percent: 20 }
+  var library = Library(city, policy)
+  end_days(edit library, 5)
+  for id, (day, leg) in [(0, eastward), (2, southward), (3, southward)] {
+    expect moves(library, id)
+      == [Step { day, place: :van(leg) }, Step { day: day + 1, place: :shelf(leg.to) }]
+  }
+
+  for id in 3..6 { expect moves(library, id).is_empty() }
+  expect library.crowding()[0].nightly == [4, 4, 3, 2, 2] and library.crowding()[0].van_trips == 3
 }

@@ -109,6 +109,15 @@ func TestEachRoutingReachesTheLibrary(t *testing.T) {
 	}
 }
 
+func TestEachBranchsTimetableReachesTheLibrary(t *testing.T) {
+	city := town(Copy{atlas, north})
+	city.Branches[north].NoVanDays = []int{1, 0, 1}
+	city.Branches[south].ClosedDays = []int{3}
+	library := open(t, city, floating)
+	must(t, library.Reserve(ann, atlas, south), library.Simulate(5))
+	expect(t, lastStep(t, library, 0), nil, Step{4, HoldShelf{south}})
+}
+
 func TestTheSeedReachesTheLibrary(t *testing.T) {
 	city := town(make([]Copy, 30)...)
 	city.Borrowers = slices.Repeat([]Borrower{{VisitChance: 0.5, LoanDays: 3}}, 10)

@@ -121,7 +121,7 @@ type Place interface{ isPlace() }
 type (
 	Shelf     struct{ Branch BranchID }
 	HoldShelf struct{ Branch BranchID }
-	Dock      struct{ From, To BranchID } // It's waiting at From for room in a van.
+	Dock      struct{ From, To BranchID } // It's waiting at From for a van that has room.
 	Van       struct{ From, To BranchID }
 	Loan      struct{ Borrower BorrowerID }
 )

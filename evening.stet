@@ -79,7 +79,7 @@ fn settle(
     records[Int(hold.pickup)].outcomes.expired += 1
   }
 
-  title.fill(today)
+  title.fill(branches, today)
 }
 
 // Decides what each branch's van takes tonight.

@@ -254,7 +254,7 @@ pub fn Title.expire_one(edit self, branches: [Branch], hold_days: HoldDays, toda
 
 // The evening's search. It keeps serving the oldest reservation that it can: one that lacks a copy,
 // or one whose copy is on a dock while another is free at its pickup branch.
-pub fn Title.fill(edit self, today: Day) {
+pub fn Title.fill(edit self, branches: [Branch], today: Day) {
   claim same_order(old @line, @line) and filled_in_turn(old self, self)
   claim only_rearranges(old @books, @books, today)
 
@@ -278,7 +278,7 @@ pub fn Title.fill(edit self, today: Day) {
     if not may_be_served(@line[position], @books, stocked) { continue }
 
     Reservation { hold, status, .. } = @line[position]
-    slot = best_free_copy(@books, hold.pickup) else return
+    slot = best_free_copy(@books, hold.pickup, branches, today) else return
     if @books[slot].place.branch() != hold.pickup {
       stocked.swap_remove(hold.pickup)
       if status is not :waiting { continue }
@@ -337,16 +337,32 @@ spec fn has_every_free_copy(branches: Set<BranchId>, books: [Book]) -> Bool {
   }
 }
 
-// A copy at the pickup branch needs no van. Otherwise the one that has sat the longest is best.
-fn best_free_copy(books: [Book], pickup: BranchId) -> Slot? {
+// A copy at the pickup branch needs no van. Otherwise the one with the soonest run is best, and
+// then the one that has sat the longest.
+fn best_free_copy(books: [Book], pickup: BranchId, branches: [Branch], today: Day) -> Slot? {
   claim match result {
     some(slot) => slot < books.size and books[slot].is_free()
     none => every book in books { not book.is_free() }
   }
 
-  slot =
-    try books.find_min_by(book => (not book.is_free(), book.place.branch() != pickup, book.since))
-  if books[slot].is_free() { slot } else { none }
+  var best: Slot? = none, best_days = 0
+  for slot, book in books {
+    if not book.is_free() { continue }
+    from = book.place.branch() else continue
+    days = days_to_bring(Leg { from, to: pickup }, branches, today)
+    if best is some(other) and (best_days, books[other].since) <= (days, book.since) { continue }
+    (best, best_days) = (slot, days)
+  }
+
+  best
+}
+
+// How soon a copy could arrive, if the next van had room for it.
+fn days_to_bring(leg: Leg, branches: [Branch], today: Day) -> Int {
+  if leg.from == leg.to { return 0 }
+  on_dock =
+    branches[Int(leg.from)].timetable.days_until_run_to(branches[Int(leg.to)].timetable, today)
+  1 + (on_dock else panic("a city has a run from each branch to each other"))
 }
 
 pub fn Title.load(edit self, slot: Slot, leg: Leg, today: Day) {

@@ -98,7 +98,7 @@ test "a reservation takes a copy at its own branch, or else the one that has sat
   }
 
   for borrower in [ann, bo] { title.reserve(Hold { borrower, pickup: south }, 3) }
-  title.fill(3)
+  title.fill(always_open, 3)
   expect title.statuses() == [:filled(2), :filled(1)]
 }
 
@@ -106,7 +106,7 @@ test "filling skips a paused reader, and stops when the copies run out" {
   var title = shelved_at([north])
   for borrower in [ann, bo, cy] { title.reserve(Hold { borrower, pickup: north }, 0) }
   title.pause(ann, 0)
-  title.fill(0)
+  title.fill(always_open, 0)
   expect title.statuses() == [:paused(0), :filled(0), :waiting]
 }
 

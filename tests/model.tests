@@ -197,9 +197,17 @@ fn Model.copy_for(self, request: Request) -> Int? {
 
   near = free.filter(id => @building(id) == request.pickup)
   match request.claimed {
-    none => (near + free).first()
+    none => near.first() else free.min_by(id => @next_run(id, request.pickup))
     some(id) => if @now(id).place is :dock(_) { near.first() } else { none }
   }
+}
+
+// The day on which a copy could next leave for another branch.
+fn Model.next_run(self, id: Int, to: BranchId) -> Int {
+  from = @building(id) else panic("a free copy is at a branch")
+  var day = @today
+  while not @has_run(Leg { from, to }, day) { day += 1 }
+  day
 }
 
 fn Model.serve(edit self, at: Int) {

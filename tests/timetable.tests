@@ -210,3 +210,40 @@ test "surplus goes to the emptiest branch that there's a run to, or stays on the
   for id in 3..6 { expect moves(library, id).is_empty() }
   expect library.crowding()[0].nightly == [4, 4, 3, 2, 2] and library.crowding()[0].van_trips == 3
 }
+
+// Ann reserves the atlas for East. Returns the first copy to leave in a van, and the day.
+fn first_to_leave(city: City) -> (Int, Int)? {
+  var library = Library(city, floating)
+  library.reserve(ann, atlas, east)
+  for day in 0..7 {
+    library.end_day()
+    for id in 0..city.copies.size {
+      if moves(library, id).last()?.place is some(:van(_)) { return (id, day) }
+    }
+  }
+
+  none
+}
+
+test "a reservation gets the copy with the soonest run to its pickup branch" {
+  var city = town([north, south])
+  park_van(edit city, north, [0])
+  expect first_to_leave(city) == (1, 0)
+  close(edit city, east, [1])
+  expect first_to_leave(city) == (0, 1)
+
+  city = town([north, south])
+  close(edit city, east, [1])
+  park_van(edit city, north, [1, 2, 3])
+  park_van(edit city, south, [0, 1])
+  expect first_to_leave(city) == (1, 2)
+}
+
+test "the soonest run wins even if its van will be full" {
+  var city = town([north, south, south])
+  park_van(edit city, north, [0])
+  var library = Library(city, floating)
+  for reader in [ann, bo] { library.reserve(reader, atlas, east) }
+  library.end_day()
+  expect moves(library, 2) == [Step { day: 0, place: :dock(Leg { from: south, to: east }) }]
+}

@@ -9,3 +9,4 @@ go test -race -count=1 ./...
 
 # A large city, of 555,000 copies, for a week under each policy.
 go run ./compare -scale 50 -days 7 > /dev/null
+go run ./compare -scale 50 -days 7 -weekly > /dev/null

@@ -59,6 +59,14 @@ func inventCity(scale int, seed uint64) drift.City {
 	return city
 }
 
+// setWeeklyTimetable closes the branches on weekday 6, and runs their vans on weekdays 0 and 3.
+func setWeeklyTimetable(all []drift.Branch) {
+	for id := range all {
+		all[id].ClosedDays = []int{6}
+		all[id].NoVanDays = []int{1, 2, 4, 5, 6}
+	}
+}
+
 func inventBorrower(random *rand.Rand, home drift.BranchID, commuters float64) drift.Borrower {
 	borrower := drift.Borrower{
 		Branch:            home,

@@ -29,6 +29,7 @@ func policyFor(routing drift.Routing) drift.Policy {
 type options struct {
 	days, scale int
 	seed        uint64
+	weekly      bool
 	follow      *drift.CopyID
 }
 
@@ -37,6 +38,7 @@ func main() {
 	flag.IntVar(&o.days, "days", 365, "how many days to simulate")
 	flag.IntVar(&o.scale, "scale", 1, "multiplies the city's copies, borrowers, shelves and vans")
 	flag.Uint64Var(&o.seed, "seed", 1, "chooses the city, and what its borrowers do")
+	flag.BoolVar(&o.weekly, "weekly", false, "close every branch on weekday 6, and run the vans only on weekdays 0 and 3")
 	follow := flag.Int("copy", 0, "also show the travels of the copy with this number")
 	flag.Parse()
 	flag.Visit(func(given *flag.Flag) {
@@ -56,6 +58,9 @@ func compare(out io.Writer, o options) error {
 		return errors.New("-days and -scale have to be at least 1")
 	}
 	city := inventCity(o.scale, o.seed)
+	if o.weekly {
+		setWeeklyTimetable(city.Branches)
+	}
 	fmt.Fprintf(out, "%d copies of %d titles, %d borrowers, %d days\n",
 		len(city.Copies), len(city.Popularity), len(city.Borrowers), o.days)
 	fmt.Fprintln(out, "Shelves run from ▁ (bare) to ▇ (full), and █ is overfull.")

@@ -3,6 +3,7 @@ package main
 import (
 	"fmt"
 	"io"
+	"regexp"
 	"slices"
 	"strings"
 	"testing"
@@ -91,6 +92,33 @@ func TestEachPolicyShowsTheTripsOfAllItsVans(t *testing.T) {
 		err := simulate(&out, inventCity(1, 1), each.routing, options{days: 365, seed: 1})
 		if err != nil || !strings.Contains(out.String(), fmt.Sprintf("Van trips: %d.", trips)) {
 			t.Errorf("%s: want %d trips, and got %v and:\n%s", each.heading, trips, err, &out)
+		}
+	}
+}
+
+func TestWeeklyVansRunOnWeekdays0And3(t *testing.T) {
+	before := slices.Repeat([]string{"Van trips: 0"}, len(routings))
+	for day := range 14 {
+		var out strings.Builder
+		if err := compare(&out, options{days: day + 1, scale: 1, seed: 1, weekly: true}); err != nil {
+			t.Fatal(err)
+		}
+		after := regexp.MustCompile(`Van trips: \d+`).FindAllString(out.String(), -1)
+		for at, each := range routings {
+			if ran := after[at] != before[at]; ran != (day%7 == 0 || day%7 == 3) {
+				t.Errorf("%s: day %d went from %q to %q", each.heading, day, before[at], after[at])
+			}
+		}
+		before = after
+	}
+}
+
+func TestWeeklyBranchesCloseOnWeekday6(t *testing.T) {
+	city := inventCity(1, 1)
+	setWeeklyTimetable(city.Branches)
+	for id, branch := range city.Branches {
+		if !slices.Equal(branch.ClosedDays, []int{6}) {
+			t.Errorf("branch %d is closed on %v", id, branch.ClosedDays)
 		}
 	}
 }

@@ -245,7 +245,10 @@ pub fn Title.expire_one(edit self, branches: [Branch], hold_days: HoldDays, toda
 
   position = try @line.find_where(reservation => {
     :filled(slot) = reservation.status else return false
+
+    // Most copies haven't been there for that many days of any kind, which is quicker to tell.
     @books[slot].place is :hold_shelf(at)
+      and today - @books[slot].since >= hold_days
       and branches[Int(at)].timetable.open_days_after(@books[slot].since, today) >= hold_days
   })
 

@@ -4,6 +4,7 @@
 import ./book { Book }
 import ./city { Branch }
 import ./ids { BranchId, CopyId, Day }
+import ./timetable_rules { is_run }
 import ./title { Title }
 import ./van { Parcel }
 
@@ -55,6 +56,15 @@ pub fn take_stock(titles: [Title], branch_count: Size) -> List<Stock> {
 
 // Leaves out the docked copies that have no run tonight, so that they hold up nothing.
 pub fn stock_for_vans(titles: [Title], branches: [Branch], today: Day) -> List<Stock> {
+  claim result.size == branches.size and lists_runs(result, titles, branches, today)
+  claim every from, stock in result {
+    every parcel in stock.dock {
+      is_run(branches, BranchId(from), parcel.to, today) and any title in titles {
+        any book in title.books { describes(parcel, book, from) }
+      }
+    }
+  }
+
   var stocks = take_stock(titles, branches.size)
   for from, branch in branches {
     stocks[from].dock.retain(parcel => {
@@ -74,10 +84,22 @@ spec fn describes(parcel: Parcel, book: Book, from: Int) -> Bool {
 }
 
 // No copy that's on a dock is left out.
-pub spec fn lists_docks(stocks: [Stock], titles: [Title]) -> Bool {
+spec fn lists_docks(stocks: [Stock], titles: [Title]) -> Bool {
   every title in titles {
     every book in title.books {
       if book.place is :dock(leg) {
+        stocks.get(Int(leg.from)) is some(stock)
+          and any parcel in stock.dock { describes(parcel, book, Int(leg.from)) }
+      }
+    }
+  }
+}
+
+// No docked copy that has a run tonight is left out.
+pub spec fn lists_runs(stocks: [Stock], titles: [Title], branches: [Branch], today: Int) -> Bool {
+  every title in titles {
+    every book in title.books {
+      if book.place is :dock(leg) and is_run(branches, leg.from, leg.to, today) {
         stocks.get(Int(leg.from)) is some(stock)
           and any parcel in stock.dock { describes(parcel, book, Int(leg.from)) }
       }

@@ -35,7 +35,16 @@ pub fn Timetable.has_run_to(self, other: Timetable, day: Day) -> Bool {
 
 // It's 0 if there's a run tonight, and none if there never is one.
 pub fn Timetable.days_until_run_to(self, other: Timetable, today: Day) -> Int? {
+  claim match result {
+    some(days) => 0 <= days < 7
+      and runs_on(self, other, today + days)
+      and every day in today..today + days { not runs_on(self, other, day) }
+    none => every day in today..today + 7 { not runs_on(self, other, day) }
+  }
+
   for days in 0..7 {
+    invariant every day in today..today + days { not runs_on(self, other, day) }
+
     if @has_run_to(other, today + days) { return days }
   }
 
@@ -44,12 +53,53 @@ pub fn Timetable.days_until_run_to(self, other: Timetable, today: Day) -> Int? {
 
 // Counts the open days after `since`, up to and including today.
 pub fn Timetable.open_days_after(self, since: Day, today: Day) -> Int {
+  claim if since <= today { result == open_days_in(self, since + 1, today + 1) }
+  claim if since > today { result <= 0 }
+
+  proof weeks_add_up(self, min(since, today), max(since, today))
   @open_days_through(today) - @open_days_through(since)
 }
 
 // Counts from day 0 by whole weeks, so that a long stay on a hold shelf costs no more to check.
 fn Timetable.open_days_through(self, day: Day) -> Int {
+  claim result == by_weeks(self, day)
+
   each_week = @closed.count(is_closed => not is_closed)
   this_week = @closed[..weekday_of(day) + 1].count(is_closed => not is_closed)
   day.floor_div(7) * each_week + this_week
+}
+
+pub spec fn runs_on(from: Timetable, to: Timetable, day: Int) -> Bool {
+  not (from.closed[day.floor_mod(7)]
+    or from.no_van[day.floor_mod(7)]
+    or to.closed[(day + 1).floor_mod(7)])
+}
+
+// The open days from one day until just before another, taken a day at a time.
+pub spec fn open_days_in(timetable: Timetable, from: Int, until: Int) -> Int {
+  opaque
+
+  claim 0 <= result <= max(until - from, 0)
+
+  range_list(from, until).count(day => not timetable.closed[day.floor_mod(7)])
+}
+
+spec fn by_weeks(timetable: Timetable, day: Int) -> Int {
+  day.floor_div(7) * timetable.closed.count(is_closed => not is_closed)
+    + timetable.closed[..day.floor_mod(7) + 1].count(is_closed => not is_closed)
+}
+
+proof fn weeks_add_up(timetable: Timetable, since: Int, today: Int) {
+  require since <= today
+  decreases today - since
+  claim by_weeks(timetable, today) - by_weeks(timetable, since)
+    == open_days_in(timetable, since + 1, today + 1)
+
+  if since < today {
+    weeks_add_up(timetable, since, today - 1)
+    prove by_weeks(timetable, today) - by_weeks(timetable, today - 1)
+        == Int(not timetable.closed[today.floor_mod(7)]) by {
+      cases today.floor_mod(7) == 0
+    }
+  }
 }

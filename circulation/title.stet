@@ -5,7 +5,7 @@ import ./book { Book, Hold, Leg }
 import ./city { Branch, HoldDays }
 import ./ids { BorrowerId, BranchId, CopyId, Day, is_branch }
 import ./refusal { Refusal }
-import ./timetable_rules { hold_days_used }
+import ./timetable_rules { can_arrive, hold_days_used }
 
 // A copy's position among its title's books.
 pub type Slot = Size
@@ -70,6 +70,14 @@ pub type Title {
     every slot, book in @books {
       if book.place is :loan(borrower) and book.place != (old @books)[slot].place {
         not @has_reader(borrower)
+      }
+    }
+  }
+  // Loading is the only way into a van.
+  claim every method except [add_book, load] {
+    every slot, book in @books {
+      if book.place is :van(_) {
+        book.place == (old @books)[slot].place and book.since == (old @books)[slot].since
       }
     }
   }
@@ -348,8 +356,22 @@ fn best_free_copy(books: [Book], pickup: BranchId, branches: [Branch], today: Da
     none => every book in books { not book.is_free() }
   }
 
+  claim if result is some(slot) { is_soonest(books[slot], books, pickup, branches, today) }
+
   var best: Slot? = none, best_days = 0
   for slot, book in books {
+    invariant match best {
+      some(at) => at < slot
+        and books[at].is_free()
+        and is_soonest(books[at], books[..slot], pickup, branches, today)
+        and 0 <= best_days <= 7
+        and books[at].place.branch() is some(here)
+        and every days: Size {
+          (best_days <= days) == can_arrive(branches, here, pickup, today, days)
+        }
+      none => every earlier in books[..slot] { not earlier.is_free() }
+    }
+
     if not book.is_free() { continue }
     from = book.place.branch() else continue
     days = days_to_bring(Leg { from, to: pickup }, branches, today)
@@ -362,6 +384,10 @@ fn best_free_copy(books: [Book], pickup: BranchId, branches: [Branch], today: Da
 
 // How soon a copy could arrive, if the next van had room for it.
 fn days_to_bring(leg: Leg, branches: [Branch], today: Day) -> Int {
+  claim 0 <= result <= 7 and every days: Size {
+    (result <= days) == can_arrive(branches, leg.from, leg.to, today, days)
+  }
+
   if leg.from == leg.to { return 0 }
   on_dock =
     branches[Int(leg.from)].timetable.days_until_run_to(branches[Int(leg.to)].timetable, today)
@@ -440,6 +466,25 @@ spec fn can_have(reservation: Reservation, book: Book, books: [Book]) -> Bool {
     :paused(_) => false
     :filled(slot) =>
       books.get(slot)?.place is some(:dock(_)) and book.place.branch() == reservation.hold.pickup
+  }
+}
+
+// No free copy could be at the pickup branch before this one.
+spec fn is_soonest(
+  chosen: Book,
+  books: [Book],
+  pickup: BranchId,
+  branches: [Branch],
+  today: Day,
+) -> Bool {
+  chosen.place.branch() is some(here) and every book in books {
+    if book.hold is none and book.place.branch() is some(there) {
+      every days: Size {
+        if can_arrive(branches, there, pickup, today, days) {
+          can_arrive(branches, here, pickup, today, days)
+        }
+      }
+    }
   }
 }
 

@@ -39,7 +39,8 @@ proof fn loaded_vans_keep_rules(
   crate_size: CrateSize,
   today: Day,
 ) {
-  require lists_docks(stocks, before) and are_well_packed(vans, stocks, branches, crate_size)
+  require lists_runs(stocks, before, branches, today)
+    and are_well_packed(vans, stocks, branches, crate_size)
   require only_loads(before, after) and have_left(after, vans, stocks, vans.size)
   require branches.size <= 1 << 48 and every title in after { title.is_within(branches.size) }
   claim vans_fit(after, branches, crate_size)

@@ -49,6 +49,13 @@ pub type Library {
       }
     }
   }
+  // Between calls, whatever is in a van left on last night's run, so its branch is open to unload
+  // it.
+  claim every pub method {
+    if left_on_runs(old @titles, @branches, old @today - 1) {
+      left_on_runs(@titles, @branches, @today - 1)
+    }
+  }
   // No copy is added or lost, and the caller's settings stay as they were given.
   claim every method {
     @listings == old @listings and @policy == old @policy and @branches == old @branches
@@ -77,6 +84,10 @@ pub fn Library.new(city: City, policy: Policy, seed: u64 = 0) -> Library fails C
   claim if succeeds {
     result.listings.size == city.copies.size
       and every id, new_copy in city.copies { result.listings[id].title == Int(new_copy.title) }
+  }
+
+  claim if succeeds {
+    left_on_runs(result.titles, result.branches, result.today - 1)
   }
 
   // The policy has no part in the borrowers' plans.

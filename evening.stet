@@ -7,12 +7,15 @@ part of drift
 export fn Library.end_day(edit self) {
   claim @today == old @today + 1
   claim keeps_hold_days(old @titles, @titles, @branches, @policy.hold_days, old @today)
+  claim last_days_are_open(old @titles, @branches, @policy.hold_days, old @today)
   claim every at, was in old @titles { keeps_order(was, @titles[at]) }
   claim every title in @titles { leaves_no_copy_idle(title) }
   claim every title in @titles { makes_no_needless_trip(title) }
+  claim left_on_runs(@titles, @branches, old @today)
   claim vans_fit(@titles, @branches, @policy.crate_size)
   claim reserved_go_first(@titles, @branches, @policy.crate_size, old @today)
 
+  proof hold_days_pass_singly(@titles, @branches, @policy.hold_days, @today)
   for edit title in @titles {
     settle(edit title, edit @records, @branches, @policy.hold_days, @today)
   }
@@ -25,6 +28,7 @@ export fn Library.end_day(edit self) {
     // Loading can't undo what was settled above.
     invariant only_loads(settled, @titles)
     invariant every stock in stocks { is_right_about_holds(stock.dock, @titles) }
+    invariant left_on_runs(@titles, @branches, @today)
     invariant have_left(@titles, vans, stocks, from)
 
     @send(van, from, on_shelf: stocks[from].shelf.size)
@@ -85,16 +89,18 @@ fn settle(
 // Decides what each branch's van takes tonight.
 fn pack_vans(stocks: [Stock], branches: [Branch], policy: Policy, today: Day) -> List<Van> {
   proved require stocks.size == branches.size
-  proved require every stock in stocks {
-    every parcel in stock.dock { is_branch(parcel.to, branches.size) }
+  proved require every from, stock in stocks {
+    every parcel in stock.dock { is_run(branches, BranchId(from), parcel.to, today) }
   }
 
   claim are_well_packed(result, stocks, branches, policy.crate_size)
+  claim every from, van in result { van.keeps_to_runs(branches, BranchId(from), today) }
 
   var vans = branches.map(branch => Van.new(branch.van_crates, policy.crate_size))
   for from, stock in stocks {
     invariant every at, van in vans {
       van.is_within(branches.size)
+        and van.keeps_to_runs(branches, BranchId(at), today)
         and if at < from {
           van.serves_reserved_first(stocks[at].dock)
         } else {
@@ -120,11 +126,15 @@ fn pack_vans(stocks: [Stock], branches: [Branch], policy: Policy, today: Day) ->
 // Moves the packed copies into a branch's van, and records how that leaves its shelves.
 fn Library.send(edit self, van: Van, from: Size, on_shelf: Size) {
   proved require from < @branches.size and van.is_within(@branches.size)
+  proved require van.keeps_to_runs(@branches, BranchId(from), @today)
+  proved require left_on_runs(@titles, @branches, @today)
+  claim left_on_runs(@titles, @branches, @today)
   claim @today == old @today and loads_van(old @titles, @titles, from, van.crates)
 
   var left_on_shelf: Int = on_shelf
   for done, crate in van.crates {
     invariant @today == old @today and loads_van(old @titles, @titles, from, van.crates[..done])
+    invariant left_on_runs(@titles, @branches, @today)
 
     left_on_shelf -= @load_crate(crate, from)
   }
@@ -138,13 +148,15 @@ fn Library.send(edit self, van: Van, from: Size, on_shelf: Size) {
 
 // Returns how many of its copies came off the shelves.
 fn Library.load_crate(edit self, crate: Crate, from: Size) -> Size {
-  proved require from < @branches.size and is_branch(crate.to, @branches.size)
-  claim @today == old @today
+  proved require is_run(@branches, BranchId(from), crate.to, @today)
+  proved require left_on_runs(@titles, @branches, @today)
+  claim @today == old @today and left_on_runs(@titles, @branches, @today)
   claim loads_copies(old @titles, @titles, from, Int(crate.to), crate.copies)
 
   var off_shelf: Size = 0
   for done, id in crate.copies {
     invariant loads_copies(old @titles, @titles, from, Int(crate.to), crate.copies[..done])
+    invariant left_on_runs(@titles, @branches, @today)
 
     Listing { title, slot } = @listings[Int(id)]
     if @titles[title].books[slot].place is :shelf(_) { off_shelf += 1 }

@@ -56,6 +56,22 @@ spec fn is_overdue(
     and hold_days_used(book, branches, today) >= hold_days
 }
 
+// A copy's time only runs out on a day when it could be collected, and after just its hold days.
+spec fn last_days_are_open(
+  titles: [Title],
+  branches: [Branch],
+  hold_days: Int,
+  today: Int,
+) -> Bool {
+  every title in titles {
+    every book in title.books {
+      if book.place is :hold_shelf(at) and hold_days_used(book, branches, today) >= hold_days {
+        is_open_on(branches, at, today) and hold_days_used(book, branches, today) == hold_days
+      }
+    }
+  }
+}
+
 // Whoever is ahead of someone in line now was ahead of them before.
 spec fn keeps_order(before: Title, after: Title) -> Bool {
   every j, behind in after.line {
@@ -90,6 +106,17 @@ spec fn was_spare_at(book: Book, branch: BranchId) -> Bool {
     :shelf(here) => here == branch
     :dock(leg) | :van(leg) => leg.from == branch
     :hold_shelf(_) | :loan(_) => false
+  }
+}
+
+// Each copy that's in a van left on this evening, on a run.
+spec fn left_on_runs(titles: [Title], branches: [Branch], evening: Int) -> Bool {
+  every title in titles {
+    every book in title.books {
+      if book.place is :van(leg) {
+        book.since == evening and is_run(branches, leg.from, leg.to, evening)
+      }
+    }
   }
 }
 

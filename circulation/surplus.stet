@@ -27,6 +27,8 @@ fn Runs.reach(self, to: Size) -> Bool {
   @branches[@from].timetable.has_run_to(@branches[to].timetable, @today)
 }
 
+spec fn Runs.cover(self, van: Van) -> Bool { van.keeps_to_runs(@branches, BranchId(@from), @today) }
+
 // The most crowded branch has the first pick, and sends the copies that have sat the longest.
 pub fn pack_surplus(
   edit vans: [Van],
@@ -37,6 +39,11 @@ pub fn pack_surplus(
   today: Day,
 ) {
   claim every at, van in vans { tops_up((old vans)[at], van, branches.size) }
+  claim every at, van in vans {
+    if (old vans)[at].keeps_to_runs(branches, BranchId(at), today) {
+      van.keeps_to_runs(branches, BranchId(at), today)
+    }
+  }
 
   // All the surplus that's sent to a branch, from all the vans together, fits on its shelves.
   claim every to, branch in branches {
@@ -74,6 +81,7 @@ pub fn pack_surplus(
 
 fn pack_for_home(edit van: Van, edit loads: [Load], runs: Runs, shelf: [Shelved]) {
   claim tops_up(old van, van, loads.size) and evens_out(old van, van, old loads, loads)
+  claim if runs.cover(old van) { runs.cover(van) }
 
   for book in shelf {
     if not loads[runs.from].has_surplus() { return }
@@ -84,10 +92,12 @@ fn pack_for_home(edit van: Van, edit loads: [Load], runs: Runs, shelf: [Shelved]
 
 fn pack_for_emptiest(edit van: Van, edit loads: [Load], runs: Runs, shelf: [Shelved]) {
   claim tops_up(old van, van, loads.size) and evens_out(old van, van, old loads, loads)
+  claim if runs.cover(old van) { runs.cover(van) }
 
   var previous: Size? = none
   for book in shelf {
     invariant evens_out(old van, van, old loads, loads)
+    invariant if runs.cover(old van) { runs.cover(van) }
 
     if not loads[runs.from].has_surplus() { return }
 

@@ -3,8 +3,9 @@
 
 part van_lemmas
 
-import ./city { CrateSize, VanCrates }
+import ./city { Branch, CrateSize, VanCrates }
 import ./ids { BranchId, CopyId, Day, is_branch }
+import ./timetable_rules { is_run }
 
 pub data Crate { to: BranchId, copies: List<CopyId> }
 
@@ -134,6 +135,10 @@ pub spec fn reserved_for(crates: [Crate], to: Int, dock: [Parcel]) -> Int {
 
 pub spec fn Van.is_within(self, branch_count: Int) -> Bool {
   every crate in @crates { is_branch(crate.to, branch_count) }
+}
+
+pub spec fn Van.keeps_to_runs(self, branches: [Branch], from: BranchId, today: Int) -> Bool {
+  every crate in @crates { is_run(branches, from, crate.to, today) }
 }
 
 pub spec fn crates_for(crates: [Crate], to: Int) -> Int {

@@ -12,6 +12,34 @@ proof fn vans_are_empty(titles: [Title]) {
   }
 }
 
+proof fn hold_days_pass_singly(titles: [Title], branches: [Branch], hold_days: Int, today: Int) {
+  require every title in titles {
+    every book in title.books {
+      if book.place is :hold_shelf(_) { hold_days_used(book, branches, today - 1) < hold_days }
+    }
+  }
+
+  claim last_days_are_open(titles, branches, hold_days, today)
+
+  prove every title in titles {
+    every book in title.books {
+      if book.place is :hold_shelf(at) {
+        hold_days_used(book, branches, today)
+          <= hold_days_used(book, branches, today - 1) + Int(is_open_on(branches, at, today))
+      }
+    }
+  } by {
+    one_more_day(book, branches, today)
+  }
+}
+
+proof fn one_more_day(book: Book, branches: [Branch], today: Int) {
+  claim if book.place is :hold_shelf(at) {
+    hold_days_used(book, branches, today)
+      <= hold_days_used(book, branches, today - 1) + Int(is_open_on(branches, at, today))
+  }
+}
+
 spec fn are_well_packed(vans: [Van], stocks: [Stock], branches: [Branch], crate_size: Int) -> Bool {
   vans.size == branches.size and stocks.size == branches.size and every from, van in vans {
     van.max_crates == branches[from].van_crates

@@ -2,7 +2,7 @@
 
 import ./book { Leg }
 import ./ids { BranchId, TitleId }
-import ./timetable { Timetable }
+import ./timetable { Timetable, runs_on }
 
 // given.stet puts these ranges into words, so change the two together.
 pub type ShelfSpace = Int where it >= 1
@@ -131,9 +131,22 @@ pub fn City.validate(self) fails CityProblem {
 
 // Finds two branches between which a copy would be stranded.
 fn leg_with_no_run(branches: [Branch]) -> Leg? {
+  claim match result {
+    some(leg) => is_cut_off(branches, Int(leg.from), Int(leg.to))
+    none => every from in 0..branches.size {
+      every to in 0..branches.size { not is_cut_off(branches, from, to) }
+    }
+  }
+
   destinations = sample_destinations(branches)
   for from, branch in branches {
-    for to in destinations {
+    invariant every start in 0..from {
+      every to in destinations { not is_cut_off(branches, start, to) }
+    }
+
+    for done, to in destinations {
+      invariant every end in destinations[..done] { not is_cut_off(branches, from, end) }
+
       if from != to and branch.timetable.days_until_run_to(branches[to].timetable, 0) is none {
         return Leg { from: BranchId(from), to: BranchId(to) }
       }
@@ -146,9 +159,18 @@ fn leg_with_no_run(branches: [Branch]) -> Leg? {
 // A city may have too many branches to try every pair, but those with the same closed days get the
 // same runs. This picks two of each kind, since a branch needs no run to itself.
 fn sample_destinations(branches: [Branch]) -> List<Size> {
+  claim every at in 0..branches.size { stands_in_for(result, branches, at) }
+
   var samples = List<Size>()
   for at, branch in branches {
+    invariant every j, sample in samples {
+      sample < at and every i in 0..j { samples[i] < sample }
+    }
+
+    invariant every earlier in 0..at { stands_in_for(samples, branches, earlier) }
+
     alike = samples.count(other => branches[other].timetable.closed == branch.timetable.closed)
+    proof two_alike(samples, branches, at)
     if alike < 2 { samples.push(at) }
   }
 
@@ -165,4 +187,36 @@ fn City.bad_branch(self, borrower: Int, name: Str) -> CityProblem {
   }
 
   :unknown_branch(BadSetting { owner: :borrower(borrower), name, allowed })
+}
+
+spec fn is_cut_off(branches: [Branch], from: Int, to: Int) -> Bool {
+  from != to
+    and branches.get(from) is some(start)
+    and branches.get(to) is some(end)
+    and every day in 0..7 { not runs_on(start.timetable, end.timetable, day) }
+}
+
+// The samples have this branch, or two others with its closed days.
+spec fn stands_in_for(samples: [Size], branches: [Branch], at: Int) -> Bool {
+  (any sample in samples { sample == at }) or any first in samples {
+    any second in samples {
+      first != second and close_alike(branches, first, at) and close_alike(branches, second, at)
+    }
+  }
+}
+
+spec fn close_alike(branches: [Branch], a: Int, b: Int) -> Bool {
+  branches.get(a) is some(one)
+    and branches.get(b) is some(other)
+    and one.timetable.closed == other.timetable.closed
+}
+
+proof fn two_alike(samples: [Size], branches: [Branch], at: Int) {
+  require every j, sample in samples {
+    every i in 0..j { samples[i] < sample }
+  }
+
+  claim if samples.count(other => close_alike(branches, other, at)) >= 2 {
+    stands_in_for(samples, branches, at)
+  }
 }

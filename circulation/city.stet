@@ -170,7 +170,6 @@ fn sample_destinations(branches: [Branch]) -> List<Size> {
     invariant every earlier in 0..at { stands_in_for(samples, branches, earlier) }
 
     alike = samples.count(other => branches[other].timetable.closed == branch.timetable.closed)
-    proof two_alike(samples, branches, at)
     if alike < 2 { samples.push(at) }
   }
 
@@ -209,14 +208,4 @@ spec fn close_alike(branches: [Branch], a: Int, b: Int) -> Bool {
   branches.get(a) is some(one)
     and branches.get(b) is some(other)
     and one.timetable.closed == other.timetable.closed
-}
-
-proof fn two_alike(samples: [Size], branches: [Branch], at: Int) {
-  require every j, sample in samples {
-    every i in 0..j { samples[i] < sample }
-  }
-
-  claim if samples.count(other => close_alike(branches, other, at)) >= 2 {
-    stands_in_for(samples, branches, at)
-  }
 }

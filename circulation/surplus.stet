@@ -96,8 +96,9 @@ fn pack_for_emptiest(edit van: Van, edit loads: [Load], runs: Runs, shelf: [Shel
 
   var previous: Size? = none
   for book in shelf {
+    // A crate that's already open is on a run, so topping it up needs no second look at the runs.
     invariant evens_out(old van, van, old loads, loads)
-    invariant if runs.cover(old van) { runs.cover(van) }
+      and if runs.cover(old van) { runs.cover(van) }
 
     if not loads[runs.from].has_surplus() { return }
 

@@ -43,8 +43,6 @@ pub fn Timetable.days_until_run_to(self, other: Timetable, today: Day) -> Int? {
   }
 
   for days in 0..7 {
-    invariant every day in today..today + days { not runs_on(self, other, day) }
-
     if @has_run_to(other, today + days) { return days }
   }
 
@@ -98,8 +96,6 @@ proof fn weeks_add_up(timetable: Timetable, since: Int, today: Int) {
   if since < today {
     weeks_add_up(timetable, since, today - 1)
     prove by_weeks(timetable, today) - by_weeks(timetable, today - 1)
-        == Int(not timetable.closed[today.floor_mod(7)]) by {
-      cases today.floor_mod(7) == 0
-    }
+      == Int(not timetable.closed[today.floor_mod(7)])
   }
 }

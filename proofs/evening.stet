@@ -20,24 +20,6 @@ proof fn hold_days_pass_singly(titles: [Title], branches: [Branch], hold_days: I
   }
 
   claim last_days_are_open(titles, branches, hold_days, today)
-
-  prove every title in titles {
-    every book in title.books {
-      if book.place is :hold_shelf(at) {
-        hold_days_used(book, branches, today)
-          <= hold_days_used(book, branches, today - 1) + Int(is_open_on(branches, at, today))
-      }
-    }
-  } by {
-    one_more_day(book, branches, today)
-  }
-}
-
-proof fn one_more_day(book: Book, branches: [Branch], today: Int) {
-  claim if book.place is :hold_shelf(at) {
-    hold_days_used(book, branches, today)
-      <= hold_days_used(book, branches, today - 1) + Int(is_open_on(branches, at, today))
-  }
 }
 
 spec fn are_well_packed(vans: [Van], stocks: [Stock], branches: [Branch], crate_size: Int) -> Bool {

@@ -1,5 +1,5 @@
 # Books drifting between branches
-A library for Go programs that circulates invented copies through loans, reservations and van runs. You supply branches, copies, made-up borrowers and a routing policy. It reports waiting times, shelf crowding and the travels of any copy. Everything is known only by its number, so the real catalog stays with you.
+A library for Go programs that circulates invented copies through loans, reservations and van runs. You supply branches with their weekly timetables, copies, made-up borrowers and a routing policy. It reports waiting times, shelf crowding and the travels of any copy. Everything is known only by its number, so the real catalog stays with you.
 
 ## Try it
 You need Stet, Go and a C compiler.
@@ -8,13 +8,14 @@ You need Stet, Go and a C compiler.
     cd hosts/go
     go run ./compare
 
-That runs an invented city for a year under each policy. `-copy 5` adds one copy's travels, and there are also `-days`, `-seed` and `-scale`. Here's part of what it prints:
+That runs an invented city for a year under each policy. `-copy 5` adds one copy's travels, `-weekly` closes every branch on weekday 6 and runs the vans only on weekdays 0 and 3, and there are also `-days`, `-seed` and `-scale`. Here's part of what it prints:
 
     Books stay where they're returned
       Central    ▆▆▆▆▆▆▆▆▆▆▆▆▆▆▆▆▆▆▆▆▆▆▆▆▆▆▆▆▆▆▆▆▆▆▆▆  88% full, overfull on 0 nights
       Station    ▇▆▆▇████████████████████████████████ 216% full, overfull on 316 nights
       Far Meadow ▆▆▆▆▆▅▅▅▅▅▅▅▅▅▄▄▄▄▄▄▄▄▄▃▃▃▃▃▃▃▃▃▃▃▃▃  27% full, overfull on 0 nights
       Vans carried 5768 copies in 4536 crates.
+      Van trips: 2073.
       Reserved copies on the way: 13. Most days waited for one so far: 1.
 
 ## Call it from Go
@@ -57,6 +58,7 @@ func main() {
 | To | Use |
 |-|-|
 | Choose where unreserved copies go | `ReturnHome`, `Float`, `FloatSurplusHome` or `FloatSurplusToEmptiest` |
+| Close a branch, or keep its van in, on some weekdays | Its `ClosedDays` and `NoVanDays` |
 | Let the made-up borrowers act | `Simulate` |
 | Act for them yourself, instead or as well | `Borrow`, `Return`, `Reserve`, `Pause`, `Resume`, `Cancel`, `Collect` and `EndDay` |
 | See what happened | `Waits`, `WaitsAt`, `Crowding` and `Travels` |
@@ -70,37 +72,43 @@ Always:
 - No copy is lost or doubled, and each id leads to its own copy. That has one place: at one of the city's branches, in a van between them, or on loan.
 - A copy only gets to another branch in a van or with a borrower, and its travels show an unbroken route to where it is now.
 - A reservation claims at most one copy, no two claim the same one, and only its reader can borrow that copy.
-- No copy is on a hold shelf after its last day. Its days start afresh each time that it's set aside, even for the same reader.
+- A copy that's in a van left last night, when its branch was open and had a van, for a branch that's open today.
+- No copy is on a hold shelf after its last day, counting only the days on which that branch is open. Its days start afresh each time that it's set aside, even for the same reader.
 
 At the desk:
 - A returned copy goes to the oldest active reservation that lacks one.
 - Just after someone borrows or collects a title, they have no reservation for it.
 - Pausing and resuming change nobody's place in line.
-- A call is only refused for a bad id, or when the copy or reservation isn't in the right state for it. A refused call changes nothing.
+- Borrowing or collecting at a closed branch is refused.
+- Otherwise a call is only refused for a bad id, or when the copy or reservation isn't in the right state for it. A refused call changes nothing.
 
 After a day's end:
-- A copy that has hold days left is still on its hold shelf. The reservations whose days are up have ended, and no others have.
+- A copy that has hold days left is still on its hold shelf. The reservations whose days are up have ended, and no others have. Each of those had exactly its hold days, and its pickup branch was open on the last.
+- Last night's vans have all been unloaded, so none is unloaded at a closed branch.
 - No unreserved copy is left on a shelf or a dock while an active reservation for its title lacks one.
 - No copy is in a van or on a dock for a reader if an unreserved copy of the title is at their pickup branch, or left it in that evening's van.
 - Those who are still in a line are in the same order as before.
 - The copies that have left a branch fit in that branch's crates, at the policy's crate size.
-- A reserved copy is only left on a dock if it wouldn't fit in the van even with every unreserved copy taken off. So surplus never takes its room.
+- A reserved copy that has a run that evening is only left on a dock if it wouldn't fit in the van even with every unreserved copy taken off. So surplus never takes its room.
 
 These proofs stop at one step, and it's only tested that the rest of the library uses the step rightly:
 - Within a title, someone's leaving the line keeps its order, and a copy that's freed by a pause, a cancellation, a loan, an expiry or an exchange goes to the oldest active reservation that lacks one.
 - Within a title, the evening's search only serves a reservation if it can serve no older one, and never exchanges a copy that's in a van or on a hold shelf.
 - Within a title, no call at the desk moves a copy that's set aside for someone else, and a copy's hold days start when it reaches the hold shelf for its reader.
+- The step that picks a free copy for a reservation picks one that could reach its pickup branch the soonest.
+- The step that looks for a branch with no run to another finds such a pair if there is one, and names no other.
 - The step that packs surplus never fills a branch beyond its shelf space or the policy's fill percent, by the counts that it's given.
-- The borrowers' plans (their trips, visits and wanted titles) depend only on their habits, the titles' popularity, the seed and the number of days simulated. No policy or call at the desk changes them.
+- The borrowers' plans (their trips, visits and wanted titles) depend only on their habits, the titles' popularity, the seed and the number of days simulated. No policy, timetable or call at the desk changes them.
 
 ## What's only tested
-- A slow, plain model runs the same random calls on small random cities, and has to give the same refusals, collected copies, waits, crowding and travels. That covers the reports' numbers, what counts as canceled, which free copy is chosen, the order in which the dock is packed, and whether, which and where surplus is sent.
+- A slow, plain model runs the same random calls on small random cities, with and without timetables, and has to give the same refusals, collected copies, waits, crowding and travels. That covers which refusal comes first, the reports' numbers, what counts as canceled, which free copy is chosen, the order in which the dock is packed, and whether, which and where surplus is sent.
+- Random cities have to be refused just when trying every pair of branches finds a missing run.
 - In random runs, each evening's surplus has to fit on the shelves that it's going to.
 - The made-up borrowers' plans and actions have examples, counts over many runs, and a check of each borrower on each day of random runs.
-- The Go package's tests follow each setting in and each reported number out, and call it from several goroutines at once. They try each setting at and just past its limits, and check the error's words. They also check that finding a reader, and ending a day with a backlog on a dock, are about as quick with one long line as with many short ones.
+- The Go package's tests follow each setting in and each reported number out, and call it from several goroutines at once. They try each setting at and just past its limits, and check the error's words. They also check that finding a reader, and ending a day with a backlog on a dock, are about as quick with one long line as with many short ones, and that starting a city doesn't try every pair of its branches.
 
 ## What's checked at run time
-Settings and ids are checked as they come in. Indexes and overflow are checked too, and so is that a packed copy really is at the van's branch, and that no made-up borrower is refused. A failure of one of those would close that `Library` and return an error.
+Settings and ids are checked as they come in. Indexes and overflow are checked too, and so is that a packed copy really is at the van's branch, that the search can find a run for each free copy, and that no made-up borrower is refused. A failure of one of those would close that `Library` and return an error.
 
 ## Where things are
 | Path | What it has |
@@ -108,6 +116,6 @@ Settings and ids are checked as they come in. Indexes and overflow are checked t
 | drift.stet, evening.stet, borrowers.stet, reports.stet | What Go calls |
 | evening_rules.stet | What's claimed of a day's end |
 | proofs/ | The lemmas for that, and saved searches |
-| circulation/ | The rules for settings, copies, titles, vans and surplus, with their claims |
-| tests/ | The plain model, and the comparison with it |
+| circulation/ | The rules for settings, timetables, copies, titles, vans and surplus, with their claims |
+| tests/ | The plain model, the comparison with it, and examples of timetables |
 | hosts/go/ | The Go package and the `compare` program, whose tests test/hosts.sh runs |

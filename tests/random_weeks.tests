@@ -1,4 +1,3 @@
-import arrays
 import random { Rng }
 import /circulation/city { City }
 import /circulation/timetable { ClosedDays, Timetable, Weekdays }
@@ -20,7 +19,9 @@ pub fn random_timetable(edit rng: Rng) -> Timetable {
 
 fn random_weekdays(edit rng: Rng) -> Weekdays {
   share = 0.8 * rng.float()
-  arrays.map([share; 7], chance => rng.chance(chance))
+  var days = [false; 7]
+  for edit is_chosen in days { is_chosen = rng.chance(share) }
+  days
 }
 
 // Each pair of branches with no run from the first to the second, found by trying every day.

@@ -1,7 +1,7 @@
 # Notes
 
 ## Open questions about the spec
-None.
+- Should a copy that's on a dock for one reader's reservation be lent to another? The ticket "Lend a copy straight from the dock" makes no exception for it, but rule 2 forbids it, and the ticket doesn't name that rule. So rule 2 stands: anyone else is refused with "the copy isn't on the open shelves", and made-up borrowers pass it over. Lending it would leave its reader waiting for another copy.
 
 ## Rules that must always hold
 1. Each copy is in exactly one place, and only gets to another branch in a van or with a borrower.
@@ -16,15 +16,18 @@ None.
 10. No copy leaves in a van for me, or stays overnight on a dock for me, if that evening's search left an unreserved copy of the title at my pickup branch.
 11. No copy leaves in a van on a day when its branch is closed or has no van, and no van is unloaded at a closed branch.
 12. Nobody borrows or collects a copy at a closed branch.
+13. A copy that I borrow from a dock takes no room in that evening's van, unless it has been returned by then.
+14. The travels of a copy that I borrow from a dock go straight from the dock to my loan, with no shelf between.
 
 ## Other rules
 - A day's weekday is its number modulo 7. Order and repeats don't matter in a branch's ClosedDays and NoVanDays.
 - There's a run from one branch to another on an evening if the first is open that day, it isn't one of its no-van days, and the second is open the next day. Copies only leave on a run.
-- Borrowing or collecting at a closed branch is refused with "the branch is closed", unless another refusal applies. Readers can reserve, pause, resume and cancel on any day, and a copy that's returned at a closed branch is dealt with at once.
+- A copy on a dock can be borrowed there, whether or not the branch that it's bound for is open, unless it's set aside for someone else. It doesn't count as sent, and the copies that stay keep their turns.
+- Borrowing or collecting at a closed branch is refused with "the branch is closed", unless another refusal applies, as one does for a docked copy that's set aside for someone else. Readers can reserve, pause, resume and cancel on any day, and a copy that's returned at a closed branch is dealt with at once.
 - Each evening the vans are unloaded, uncollected copies expire, the search fills reservations, and then crates are packed. So an expired copy catches that evening's van to its next reader.
-- Shelves are only searched in the evening, at open and closed branches alike. Until then anyone may borrow a shelved copy, even of a title that was reserved earlier that day.
+- Shelves are only searched in the evening, at open and closed branches alike. Until then anyone may borrow an unreserved copy from a shelf or a dock, even of a title that was reserved earlier that day.
 - A reader can have one open reservation for a title, and none for a title that has no copies.
-- Borrowing a title from the open shelves cancels one's own reservation for it, paused or not. That counts as canceled at its pickup branch, and adds no wait. One may still reserve a title that one has on loan.
+- Borrowing a title from the open shelves or a dock cancels one's own reservation for it, paused or not, even if that very copy was on the dock for it. That counts as canceled at its pickup branch, and adds no wait. One may still reserve a title that one has on loan.
 - If a reader pauses after a copy was set aside for them, it goes to the next in line. One who resumes gets the next free copy, and takes nobody else's.
 - There's no limit on pausing. A reader who pauses and resumes gets fresh hold days, and the days that they left the copy on the hold shelf count as waiting.
 - A copy that's freed by a pause, a cancellation, an expiry or an exchange is treated as a returned one. If it's in a van, it finishes that trip first.
@@ -43,6 +46,7 @@ None.
 - A filled reservation is on the way while its copy is on a dock or in a van. Its wait so far runs from when it was placed, less the days paused.
 - A branch's van trips are the evenings on which its van left with at least one copy. Its nightly counts cover every night, open or closed.
 - A made-up borrower takes at most one copy on a visit: the title that they came for, or else any copy unless they reserve that title. If they've already reserved it, they take any copy. That may be one that an earlier visitor's loan freed that day.
+- A made-up borrower who finds no copy of the title that they came for on their branch's open shelves takes the lowest-numbered unreserved one on its dock, unless they've already reserved that title. Browsing is only from the open shelves.
 - Made-up borrowers also collect and return what the caller reserved or borrowed for them. While out of town they do nothing but pause, and on coming back they resume all their reservations.
 - On a day when their own branch is closed, made-up borrowers collect nothing anywhere, and lose any visit that they planned, but still return copies, pause and resume. If the caller reserved for them at another branch, they only collect on a day when both are open.
 - Each day, made-up borrowers pause, resume and collect, then return what's due, and then make their visits in a random order.

@@ -129,19 +129,24 @@ export fn Library.from_given(city: GivenCity, policy: GivenPolicy, seed: u64) ->
 
 export fn describe_problem(problem: CityProblem) -> Text { "{problem}" }
 
-// Lends a copy from the open shelves, which cancels the borrower's own reservation for its title.
+// Lends a copy from the open shelves or a dock, unless it's set aside for someone else. That
+// cancels the borrower's own reservation for its title.
 export fn Library.borrow(edit self, borrower: BorrowerId, id: CopyId) fails Refusal {
   claim succeeds
     == (@has_borrower(borrower)
-      and (old self).book(id)?.place is some(:shelf(at))
+      and (old self).book(id) is some(book)
+      and book.place is :shelf(_) | :dock(_)
+      and (book.hold is none or book.hold?.borrower == borrower)
+      and book.place.branch() is some(at)
       and is_open_on(@branches, at, @today))
   claim if fails { identical(self, old self) } else { @book(id)?.place == :loan(borrower) }
-  claim if (old self).book(id)?.hold is not none { fails }
+  claim if (old self).book(id)?.hold is some(hold) and hold.borrower != borrower { fails }
   claim if succeeds { not @titles[@listings[Int(id)].title].has_reader(borrower) }
 
   @check_borrower(borrower)
   Listing { title, slot } = @listing(id)
-  if @titles[title].books[slot].place is :shelf(at) { @check_open(at) }
+  wanted = @titles[title].books[slot]
+  if wanted.is_available_to(borrower) and wanted.place.branch() is some(at) { @check_open(at) }
   if @titles[title].lend(slot, borrower, @today) is some(hold) {
     @records[Int(hold.pickup)].outcomes.canceled += 1
   }

@@ -30,7 +30,7 @@ pub fn Place.branch(self) -> BranchId? {
 // Whether a real book could go straight from one place to the other.
 spec fn can_follow(before: Place, after: Place) -> Bool {
   match after {
-    :loan(_) => before is :shelf(_) | :hold_shelf(_)
+    :loan(_) => before is :shelf(_) | :hold_shelf(_) | :dock(_)
     :van(leg) => before == :shelf(leg.from) or before == :dock(leg)
     :shelf(branch) | :hold_shelf(branch) => can_reach(before, branch)
     :dock(leg) => can_reach(before, leg.from)
@@ -97,11 +97,16 @@ pub spec fn Book.is_within(self, branch_count: Int) -> Bool {
 // Whether a reservation could have this copy tonight.
 pub fn Book.is_free(self) -> Bool { @hold is none and @place is :shelf(_) | :dock(_) }
 
+// Whether this reader could borrow it without collecting it, if its branch is open.
+pub fn Book.is_available_to(self, borrower: BorrowerId) -> Bool {
+  @place is :shelf(_) | :dock(_) and (@hold is none or @hold?.borrower == borrower)
+}
+
 pub fn Book.lend(edit self, borrower: BorrowerId, today: Day) {
   // Nobody borrows a copy that's set aside for someone else.
   proved require match @hold {
-    some(hold) => hold.borrower == borrower and @place is :hold_shelf(_)
-    none => @place is :shelf(_)
+    some(hold) => hold.borrower == borrower and @place is :hold_shelf(_) | :dock(_)
+    none => @place is :shelf(_) | :dock(_)
   }
 
   claim @place == :loan(borrower) and @hold is none

@@ -129,22 +129,26 @@ pub fn Title.reserve(edit self, hold: Hold, today: Day) fails Refusal {
   @line.push(Reservation { hold, ticket, waiting_since: today })
 }
 
-// Lends a copy from the open shelves. That cancels the borrower's own reservation, if they have
-// one, and returns what it was.
+// Lends a copy from the open shelves or a dock. That cancels the borrower's own reservation, if
+// they have one, and returns what it was.
 pub fn Title.lend(edit self, slot: Slot, borrower: BorrowerId, today: Day) -> Hold? fails Refusal {
   require slot < @books.size
-  claim succeeds == ((old @books)[slot].place is :shelf(_))
-  claim if (old @books)[slot].hold is not none { fails }
+  claim succeeds == (old @books)[slot].is_available_to(borrower)
+  claim if (old @books)[slot].hold is some(hold) and hold.borrower != borrower { fails }
   claim if fails { self == old self } else { @books[slot].place == :loan(borrower) }
   claim respects_holds(old @books, @books, borrower, today)
-  claim if succeeds { passes_on(old self, self, borrower) }
+  claim if succeeds and (old @books)[slot].hold is none { passes_on(old self, self, borrower) }
   claim if succeeds {
     if result is none { @line == old @line } else { only_leaves(borrower, old @line, @line) }
   }
 
-  if @books[slot].place is not :shelf(_) { fail :not_on_shelf }
+  if not @books[slot].is_available_to(borrower) { fail :not_on_shelf }
+  position = @position_of(borrower)
+
+  // If this is the very copy that was set aside for them, there's none to pass on.
+  if position is some(at) and @line[at].status == :filled(slot) { @line[at].status = :waiting }
   @books[slot].lend(borrower, today)
-  @withdraw(try @position_of(borrower), today)
+  @withdraw(try position, today)
 }
 
 pub fn Title.take_back(edit self, slot: Slot, branch: BranchId, today: Day) fails Refusal {

@@ -47,11 +47,18 @@ pub fn Model.new(city: City, policy: Policy) -> Model {
 pub fn Model.borrow(edit self, borrower: BorrowerId, id: Int) fails Refusal {
   if @city.borrowers.get(Int(borrower)) is none { fail :unknown_borrower }
   if @city.copies.get(id) is none { fail :unknown_copy }
-  :shelf(branch) = @now(id).place else fail :not_on_shelf
+  branch = match @now(id).place {
+    :shelf(here) => here
+    :dock(leg) => leg.from
+    else => fail :not_on_shelf
+  }
+
+  if @claimant(id) is some(request) and request.borrower != borrower { fail :not_on_shelf }
   if @is_closed(branch, @today) { fail :branch_closed }
   @go(id, :loan(borrower))
   title = @city.copies[id].title
-  if @find(borrower, title) is not none { @cancel(borrower, title) }
+  at = @find(borrower, title) else return
+  if @end_request(at, :canceled).claimed is some(other) and other != id { @release(other) }
 }
 
 pub fn Model.return_copy(edit self, id: Int, branch: BranchId) fails Refusal {

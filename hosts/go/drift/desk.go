@@ -40,8 +40,8 @@ var refusalMessages = map[Refusal]string{
 
 func (r Refusal) Error() string { return "drift: " + refusalMessages[r] }
 
-// Borrow lends a copy from the open shelves, which cancels the borrower's own reservation for its title.
-// The branch has to be open.
+// Borrow lends a copy from the open shelves or a dock, which cancels the borrower's own reservation for its title.
+// The branch that it's at has to be open. A copy that's set aside for someone else gets ErrNotOnShelf.
 func (l *Library) Borrow(borrower BorrowerID, id CopyID) error {
 	return l.atDesk(func(result *C.drift_NothingOrRefusal) C.drift_TryStatus {
 		return C.drift_try_Library_borrow(l.heap, l.state, C.int64_t(borrower), C.int64_t(id), result)

@@ -93,6 +93,40 @@ func TestReadersRacingForCopiesGetEachOnce(t *testing.T) {
 	}
 }
 
+func TestReadersRacingForADockGetEachCopyOnceAndLeaveAReservedOne(t *testing.T) {
+	copies := make([]Copy, 500)
+	library := open(t, town(copies...), Policy{Routing: ReturnHome, HoldDays: 2, CrateSize: 1})
+	for id := range CopyID(len(copies)) {
+		must(t, library.Borrow(ann, id))
+	}
+	must(t, library.Reserve(cy, atlas, east))
+	for id := range CopyID(len(copies)) {
+		must(t, library.Return(id, south))
+	}
+
+	var loans atomic.Int64
+	var readers sync.WaitGroup
+	for _, reader := range []BorrowerID{ann, bo} {
+		readers.Add(1)
+		go func() {
+			defer readers.Done()
+			for id := range CopyID(len(copies)) {
+				if err := library.Borrow(reader, id); err == nil {
+					loans.Add(1)
+				} else if err != ErrNotOnShelf {
+					t.Error(err)
+				}
+			}
+		}()
+	}
+	readers.Wait()
+	expect(t, loans.Load(), nil, 499)
+
+	must(t, library.Borrow(cy, 0))
+	steps, err := library.Travels(0)
+	expect(t, steps, err, []Step{{0, Shelf{north}}, {0, Loan{ann}}, {0, Dock{south, east}}, {0, Loan{cy}}})
+}
+
 func TestABestsellerReachesEveryoneInALongLine(t *testing.T) {
 	const copies, readers = 1_000, 20_000
 	city := town(make([]Copy, copies)...)

@@ -73,13 +73,27 @@ fn Library.seek_wanted(edit self, visit: Visit, branch: BranchId) -> Bool fails 
     return false
   }
 
-  if @titles[title].books.find_where(book => book.place == :shelf(branch)) is some(slot) {
+  if copy_for_visitor(@titles[title].books, branch) is some(slot) {
     @borrow(visit.borrower, @titles[title].books[slot].id)
     return true
   }
 
   if visit.would_reserve { @reserve(visit.borrower, wanted, branch) }
   visit.would_reserve
+}
+
+// Finds the first copy on a branch's open shelves, or else the first unreserved one on its dock.
+fn copy_for_visitor(books: [Book], branch: BranchId) -> Slot? {
+  var docked: Slot? = none
+  for slot, book in books {
+    match book.place {
+      :shelf(at) if at == branch => return slot
+      :dock(leg) if leg.from == branch and book.hold is none and docked is none => docked = slot
+      else => {}
+    }
+  }
+
+  docked
 }
 
 // Borrows any copy from a branch's shelves, unless they're bare.

@@ -634,15 +634,15 @@ fn Library.reservations_of(self, borrower: BorrowerId) -> List<(Size, Status)> {
   })
 }
 
-// How many copies someone has borrowed today from these shelves.
+// How many copies someone has borrowed today from these places.
 fn Library.taken_today(self, borrower: BorrowerId, from: fn(Place) -> Bool) -> Int {
   @titles.sum(
     title => title.books.count(book => @taken_from(book, borrower) is some(place) and from(place))
   )
 }
 
-fn Library.took_off_shelf(self, borrower: BorrowerId, title: Size) -> Bool {
-  @titles[title].books.any(book => @taken_from(book, borrower) is some(:shelf(_)))
+fn Library.took_on_visit(self, borrower: BorrowerId, title: Size) -> Bool {
+  @titles[title].books.any(book => @taken_from(book, borrower) is some(:shelf(_) | :dock(_)))
 }
 
 // It's none unless they borrowed this copy today.
@@ -658,13 +658,20 @@ fn Library.was_bare_for(self, borrower: BorrowerId, visits: [Visit], morning: Li
     left = title.books.filter(book => book.place == :shelf(@crowd.borrowers[Int(borrower)].branch))
     freed = visits[turn + 1..].count(visit => {
       morning.titles[at].position_of(visit.borrower) is not none
-        and @took_off_shelf(visit.borrower, at)
+        and @took_on_visit(visit.borrower, at)
     })
 
     if left.size > freed or left.any(book => book.since < @today) { return false }
   }
 
   true
+}
+
+// Whether an unreserved copy has been on this branch's shelves or dock since the morning.
+fn Library.was_free_all_day(self, title: Size, branch: BranchId, morning: Library) -> Bool {
+  @titles[title].books.any(book => {
+    book.hold is none and book.place.branch() == branch and morning.titles[title].books.has(book)
+  })
 }
 
 test "each day, every borrower does just what their habits and plans allow" (
@@ -691,13 +698,27 @@ test "each day, every borrower does just what their habits and plans allow" (
       })
 
       reserved = has.size - (had.size - ended)
-      expect not has.any(((title, _)) => library.took_off_shelf(borrower, title))
-      borrowed = library.taken_today(borrower, place => place is :shelf(_))
+      expect not has.any(((title, _)) => library.took_on_visit(borrower, title))
+      borrowed = library.taken_today(borrower, place => place is :shelf(_) | :dock(_))
       visit_count = visits.count(visit => visit.borrower == borrower and not is_closed)
       expect borrowed + reserved == visit_count
         or (borrowed + reserved == 0 and library.was_bare_for(borrower, visits, morning))
-      expect borrowed == library.taken_today(borrower, place => place == :shelf(habits.branch))
       expect not (is_away or is_closed) or collected == 0
+
+      // It's from their own branch, and only from the dock if they came for it.
+      wanted = visits.first_where(visit => visit.borrower == borrower)?.wanted
+      for at, title in library.titles {
+        for place in title.books.filter_map(book => library.taken_from(book, borrower)) {
+          expect place is :hold_shelf(_) or place.branch() == habits.branch
+          if place is :dock(_) { expect wanted == TitleId(at) }
+        }
+      }
+
+      // Unless they had reserved it, they don't go without a title that was free there all day.
+      if wanted is some(title) and not is_closed and not had.any(((at, _)) => at == Int(title)) {
+        expect library.took_on_visit(borrower, Int(title))
+          or not library.was_free_all_day(Int(title), habits.branch, morning)
+      }
 
       // A copy comes back on the first day that it's due and its borrower is in town.
       for at, title in morning.titles {

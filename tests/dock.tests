@@ -14,6 +14,7 @@ const ann = BorrowerId(0)
 const bo = BorrowerId(1)
 const cy = BorrowerId(2)
 const atlas = TitleId(0)
+const novel = TitleId(1)
 const going_home = Policy { routing: :return_home, hold_days: 2, crate_size: 1, fill_percent: 100 }
 const idle = Borrower { branch: north, other_branch: north, loan_days: 9 }
 
@@ -157,4 +158,74 @@ test "a reader who borrows another docked copy passes their own to the next in l
   library.reserve(bo, atlas, south)
   library.borrow(cy, CopyId(1))
   expect library.collect(bo, atlas) == CopyId(0)
+}
+
+// Bo belongs to South, plans a visit every day, and always reserves what isn't there.
+fn town_with_visitor(copy_count: Size) -> City {
+  var city = town(copy_count)
+  city.borrowers[1] = Borrower { ..idle, branch: south, visit_chance: 1.0, reserve_chance: 1.0 }
+  city
+}
+
+test "a visitor takes the lowest-numbered copy on the dock, instead of reserving" {
+  var library = with_docked(town_with_visitor(2), [1, 0])
+  never_reserved = library.waits(none)
+  library.simulate_day()
+  expect place_of(library, 0) == :loan(bo) and place_of(library, 1) == :van(homeward)
+  expect library.waits(none) == never_reserved
+}
+
+test "a visitor takes a copy from the dock, instead of browsing" {
+  var city = town_with_visitor(1)
+  city.borrowers[1].reserve_chance = 0.0
+  city.popularity = [1, 0]
+  city.copies.push(NewCopy { title: novel, home: south })
+  var library = with_docked(city, [0])
+  library.simulate_day()
+  expect place_of(library, 0) == :loan(bo) and place_of(library, 1) == :shelf(south)
+}
+
+test "a visitor takes a copy from the open shelves before any on the dock" {
+  var city = town_with_visitor(2)
+  city.copies.push(NewCopy { title: atlas, home: south })
+  var library = with_docked(city, [1, 0])
+  library.simulate_day()
+  expect place_of(library, 2) == :loan(bo)
+  expect place_of(library, 0) == :van(homeward) and place_of(library, 1) == :dock(homeward)
+}
+
+test "nobody browses the dock" {
+  var library = with_docked(City { ..town_with_visitor(1), popularity: [0, 1] }, [0])
+  library.simulate_day()
+  expect library.travels(CopyId(0))[2..].map(step => step.place)
+    == [:dock(homeward), :van(homeward)]
+}
+
+test "a visitor who has already reserved the title leaves it on the dock" {
+  var library = with_docked(town_with_visitor(1), [0])
+  library.reserve(bo, atlas, east)
+  library.simulate_day()
+  expect place_of(library, 0) == :van(eastward) and library.waits(east).on_the_way == 1
+}
+
+test "a visitor passes over a docked copy that's for someone else, and takes the next" {
+  var library = with_docked_for_cy(town_with_visitor(2))
+  library.borrow(ann, CopyId(1))
+  library.return_copy(CopyId(1), south)
+  library.simulate_day()
+  expect place_of(library, 0) == :van(eastward) and place_of(library, 1) == :loan(bo)
+}
+
+test "a visitor reserves a title whose only docked copy is for someone else" {
+  var library = with_docked_for_cy(town_with_visitor(1))
+  library.simulate_day()
+  expect place_of(library, 0) == :van(eastward) and library.waits(south).lacking_a_copy == 1
+}
+
+test "a visitor reserves a title that's on another branch's dock, though it's bound for theirs" {
+  var city = town_with_visitor(1)
+  city.borrowers[1].branch = north
+  var library = with_docked(city, [0])
+  library.simulate_day()
+  expect place_of(library, 0) == :van(homeward) and library.waits(north).on_the_way == 1
 }

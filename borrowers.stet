@@ -84,6 +84,11 @@ fn Library.seek_wanted(edit self, visit: Visit, branch: BranchId) -> Bool fails 
 
 // Finds the first copy on a branch's open shelves, or else the first unreserved one on its dock.
 fn copy_for_visitor(books: [Book], branch: BranchId) -> Slot? {
+  claim result
+    == (books.find_where(book => book.place == :shelf(branch)) else books.find_where(
+      book => book.hold is none and book.place is :dock(leg) and leg.from == branch
+    ))
+
   var docked: Slot? = none
   for slot, book in books {
     match book.place {

@@ -143,6 +143,13 @@ export fn Library.borrow(edit self, borrower: BorrowerId, id: CopyId) fails Refu
   claim if (old self).book(id)?.hold is some(hold) and hold.borrower != borrower { fails }
   claim if succeeds { not @titles[@listings[Int(id)].title].has_reader(borrower) }
 
+  // Its travels go straight from where it was to the loan.
+  claim if succeeds {
+    (old self).book(id) is some(was)
+      and @book(id) is some(book)
+      and book.steps() == was.steps() + [Step { day: @today, place: :loan(borrower) }]
+  }
+
   @check_borrower(borrower)
   Listing { title, slot } = @listing(id)
   wanted = @titles[title].books[slot]

@@ -12,6 +12,7 @@ export fn Library.end_day(edit self) {
   claim every title in @titles { leaves_no_copy_idle(title) }
   claim every title in @titles { makes_no_needless_trip(title) }
   claim left_on_runs(@titles, @branches, old @today)
+  claim every at, was in old @titles { keeps_loans(was, @titles[at]) }
   claim vans_fit(@titles, @branches, @policy.crate_size)
   claim reserved_go_first(@titles, @branches, @policy.crate_size, old @today)
 
@@ -53,13 +54,14 @@ fn settle(
   claim expires_on_time(old title, title, branches, hold_days, today) and leaves_no_copy_idle(title)
   claim keeps_order(old title, title) and makes_no_needless_trip(title)
   claim every book in title.books { book.place is not :van(_) }
+  claim keeps_loans(old title, title)
   claim if (old title).is_within(records.size) { title.is_within(records.size) }
   claim every slot, book in title.books { book.id == (old title).books[slot].id }
 
   title.unload_vans(today)
   while title.expire_one(branches, hold_days, today) is some(hold) {
     invariant if (old title).is_within(records.size) { title.is_within(records.size) }
-    invariant keeps_order(old title, title)
+    invariant keeps_order(old title, title) and keeps_loans(old title, title)
     invariant title.books.size == (old title).books.size
     invariant every slot, was in (old title).books {
       book = title.books[slot]

@@ -109,6 +109,13 @@ spec fn was_spare_at(book: Book, branch: BranchId) -> Bool {
   }
 }
 
+// A copy that's on loan stays just as it is, so no van takes it, even if it was lent from a dock.
+spec fn keeps_loans(before: Title, after: Title) -> Bool {
+  after.books.size == before.books.size and every slot, was in before.books {
+    if was.place is :loan(_) { after.books[slot] == was }
+  }
+}
+
 // Each copy that's in a van left on this evening, on a run.
 spec fn left_on_runs(titles: [Title], branches: [Branch], evening: Int) -> Bool {
   every title in titles {

@@ -79,11 +79,15 @@ pub fn Book.new(id: CopyId, home: BranchId, floats: Bool) -> Book {
 }
 
 pub fn Book.travels(self) -> List<Step> {
+  claim result == @steps()
   claim result.last() == Step { day: @since, place: @place }
   claim every i in 1..result.size { can_follow(result[i - 1].place, result[i].place) }
 
   @earlier + [Step { day: @since, place: @place }]
 }
+
+// Its travels, for use in claims.
+pub spec fn Book.steps(self) -> [Step] { @earlier + [Step { day: @since, place: @place }] }
 
 // It names no branch beyond these.
 pub spec fn Book.is_within(self, branch_count: Int) -> Bool {
@@ -110,6 +114,7 @@ pub fn Book.lend(edit self, borrower: BorrowerId, today: Day) {
   }
 
   claim @place == :loan(borrower) and @hold is none
+  claim @steps() == (old self).steps() + [Step { day: today, place: :loan(borrower) }]
 
   @move_to(:loan(borrower), none, today)
 }

@@ -1,7 +1,7 @@
 // A title's copies, and the line of readers who have reserved it. No copy can fill another title's
 // reservation, so every rule about who gets which copy is in this module.
 
-import ./book { Book, Hold, Leg }
+import ./book { Book, Hold, Leg, Step }
 import ./city { Branch, HoldDays }
 import ./ids { BorrowerId, BranchId, CopyId, Day, is_branch }
 import ./refusal { Refusal }
@@ -136,6 +136,11 @@ pub fn Title.lend(edit self, slot: Slot, borrower: BorrowerId, today: Day) -> Ho
   claim succeeds == (old @books)[slot].is_available_to(borrower)
   claim if (old @books)[slot].hold is some(hold) and hold.borrower != borrower { fails }
   claim if fails { self == old self } else { @books[slot].place == :loan(borrower) }
+  claim if succeeds {
+    @books[slot].steps()
+      == (old @books)[slot].steps() + [Step { day: today, place: :loan(borrower) }]
+  }
+
   claim respects_holds(old @books, @books, borrower, today)
   claim if succeeds and (old @books)[slot].hold is none { passes_on(old self, self, borrower) }
   claim if succeeds {

@@ -63,6 +63,8 @@ func main() {
 | Act for them yourself, instead or as well | `Borrow`, `Return`, `Reserve`, `Pause`, `Resume`, `Cancel`, `Collect` and `EndDay` |
 | See what happened | `Waits`, `WaitsAt`, `Crowding` and `Travels` |
 
+`Borrow` lends a copy from a branch's open shelves or straight from its dock, unless it's set aside for another reader. Made-up borrowers also look on the dock for the title that they came for.
+
 NOTES.md has the detailed rules. Each day visits every copy and reservation, and every move is kept in memory. A year takes 0.2 s for 11,000 copies, and about 35 s and 1 GB for 555,000.
 
 ## What's proved
@@ -77,6 +79,7 @@ Always:
 
 At the desk:
 - A returned copy goes to the oldest active reservation that lacks one.
+- A copy on the open shelves or the dock of an open branch can be borrowed, unless it's set aside for someone else. Its travels go straight from there to the loan.
 - Just after someone borrows or collects a title, they have no reservation for it.
 - Pausing and resuming change nobody's place in line.
 - Borrowing or collecting at a closed branch is refused.
@@ -85,6 +88,7 @@ At the desk:
 After a day's end:
 - A copy that has hold days left is still on its hold shelf. The reservations whose days are up have ended, and no others have. Each of those had exactly its hold days, and its pickup branch was open on the last.
 - Last night's vans have all been unloaded, so none is unloaded at a closed branch.
+- A copy that was on loan is just as it was, so one that was borrowed from a dock and not returned isn't in a van. That it leaves its room to the next copy, and doesn't count as sent, is only tested.
 - No unreserved copy is left on a shelf or a dock while an active reservation for its title lacks one.
 - No copy is in a van or on a dock for a reader if an unreserved copy of the title is at their pickup branch, or left it in that evening's van.
 - Those who are still in a line are in the same order as before.
@@ -96,6 +100,7 @@ These proofs stop at one step, and it's only tested that the rest of the library
 - Within a title, the evening's search only serves a reservation if it can serve no older one, and never exchanges a copy that's in a van or on a hold shelf.
 - Within a title, no call at the desk moves a copy that's set aside for someone else, and a copy's hold days start when it reaches the hold shelf for its reader.
 - The step that picks a free copy for a reservation picks one that could reach its pickup branch the soonest.
+- The step that picks a copy of a made-up borrower's wanted title picks its first on that branch's open shelves, or else its first unreserved one on that dock. That the first has the lowest number is only tested.
 - The step that looks for a branch with no run to another finds such a pair if there is one, and names no other.
 - The step that packs surplus never fills a branch beyond its shelf space or the policy's fill percent, by the counts that it's given.
 - The borrowers' plans (their trips, visits and wanted titles) depend only on their habits, the titles' popularity, the seed and the number of days simulated. No policy, timetable or call at the desk changes them.
@@ -117,5 +122,5 @@ Settings and ids are checked as they come in. Indexes and overflow are checked t
 | evening_rules.stet | What's claimed of a day's end |
 | proofs/ | The lemmas for that, and saved searches |
 | circulation/ | The rules for settings, timetables, copies, titles, vans and surplus, with their claims |
-| tests/ | The plain model, the comparison with it, and examples of timetables |
+| tests/ | The plain model, the comparison with it, and examples of timetables and of lending from a dock |
 | hosts/go/ | The Go package and the `compare` program, whose tests test/hosts.sh runs |

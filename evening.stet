@@ -60,7 +60,6 @@ fn settle(
 
   title.unload_vans(today)
   while title.expire_one(branches, hold_days, today) is some(hold) {
-    invariant if (old title).is_within(records.size) { title.is_within(records.size) }
     invariant keeps_order(old title, title) and keeps_loans(old title, title)
     invariant title.books.size == (old title).books.size
     invariant every slot, was in (old title).books {

@@ -68,52 +68,57 @@ func main() {
 NOTES.md has the detailed rules. Each day visits every copy and reservation, and every move is kept in memory. A year takes 0.2 s for 11,000 copies, and about 35 s and 1 GB for 555,000.
 
 ## What's proved
-The proofs are about the Stet library, and cover any city, policy and series of calls. They say nothing about a call that panics.
+The proofs cover any city, policy and series of calls, apart from a call that panics. They rely on three things that are only tested:
+- Your settings, such as closed days, hold days and crate size, reach the rules just as you gave them, and the answers reach Go unchanged.
+- `Simulate` makes the same desk calls that you would, and then ends each day once, as `EndDay` does.
+- When a desk call puts a copy on a hold shelf, its hold days are counted from that very day.
 
 Always:
-- No copy is lost or doubled, and each id leads to its own copy. That has one place: at one of the city's branches, in a van between them, or on loan.
+- No copy is lost or doubled, and each id leads to its own copy. Each copy is in one place: at one of the city's branches, in a van between them, or on loan.
 - A copy only gets to another branch in a van or with a borrower, and its travels show an unbroken route to where it is now.
 - A reservation claims at most one copy, no two claim the same one, and only its reader can borrow that copy.
 - A copy that's in a van left last night, when its branch was open and had a van, for a branch that's open today.
-- No copy is on a hold shelf after its last day, counting only the days on which that branch is open. Its days start afresh each time that it's set aside, even for the same reader.
+- No copy is on a hold shelf after its last day, counting only the days on which that branch is open.
 
 At the desk:
-- A returned copy goes to the oldest active reservation that lacks one.
+- A new reservation joins the end of its title's line, and a returned copy goes to the oldest active reservation that lacks one.
 - A copy on the open shelves or the dock of an open branch can be borrowed, unless it's set aside for someone else. Its travels go straight from there to the loan.
 - Just after someone borrows or collects a title, they have no reservation for it.
 - Pausing and resuming change nobody's place in line.
 - Borrowing or collecting at a closed branch is refused.
-- Otherwise a call is only refused for a bad id, or when the copy or reservation isn't in the right state for it. A refused call changes nothing.
+- Otherwise a call is only refused for a bad id, or when it can't apply, as in returning a copy that isn't on loan or reserving a title that has no copies. A refused call changes nothing.
 
 After a day's end:
 - A copy that has hold days left is still on its hold shelf. The reservations whose days are up have ended, and no others have. Each of those had exactly its hold days, and its pickup branch was open on the last.
-- Last night's vans have all been unloaded, so none is unloaded at a closed branch.
+- Last night's vans have all been unloaded, each at a branch that was open.
 - A copy that was on loan is just as it was, so one that was borrowed from a dock and not returned isn't in a van. That it leaves its room to the next copy, and doesn't count as sent, is only tested.
 - No unreserved copy is left on a shelf or a dock while an active reservation for its title lacks one.
-- No copy is in a van or on a dock for a reader if an unreserved copy of the title is at their pickup branch, or left it in that evening's van.
+- No reader's copy is in a van or on a dock if their pickup branch has an unreserved copy of the title, or sent one away that evening.
 - Those who are still in a line are in the same order as before.
 - The copies that have left a branch fit in that branch's crates, at the policy's crate size.
 - A reserved copy that has a run that evening is only left on a dock if it wouldn't fit in the van even with every unreserved copy taken off. So surplus never takes its room.
 
-These proofs stop at one step, and it's only tested that the rest of the library uses the step rightly:
-- Within a title, someone's leaving the line keeps its order, and a copy that's freed by a pause, a cancellation, a loan, an expiry or an exchange goes to the oldest active reservation that lacks one.
-- Within a title, the evening's search only serves a reservation if it can serve no older one, and never exchanges a copy that's in a van or on a hold shelf.
-- Within a title, no call at the desk moves a copy that's set aside for someone else, and a copy's hold days start when it reaches the hold shelf for its reader.
-- The step that picks a free copy for a reservation picks one that could reach its pickup branch the soonest.
-- The step that picks a copy of a made-up borrower's wanted title picks its first on that branch's open shelves, or else its first unreserved one on that dock. That the first has the lowest number is only tested.
-- The step that looks for a branch with no run to another finds such a pair if there is one, and names no other.
-- The step that packs surplus never fills a branch beyond its shelf space or the policy's fill percent, by the counts that it's given.
+Each of these is proved of one step inside the library. It's only tested that the rest of the library uses that step rightly:
+- When someone joins or leaves a line, the others keep their order.
+- A copy that's freed by a pause, a cancellation, a loan, an expiry or an exchange goes to the oldest active reservation that lacks one.
+- The evening's search only serves a reservation if it can serve no older one for that title, and never exchanges a copy that's in a van or on a hold shelf.
+- No call at the desk moves a copy that's set aside for someone else.
+- A copy's hold days start afresh each time that it's put on the hold shelf, even for the same reader.
+- The search gives a reservation the free copy that could reach its pickup branch the soonest if every van had room. Behind a full van, it may come much later than another would.
+- A made-up borrower who comes for a title picks its first copy on their branch's open shelves, or else the first unreserved one on its dock. That the first has the lowest number is only tested.
+- If some branch never has a van run to another, the check of a new city finds such a pair. It never names a pair that has a run.
+- Surplus never fills a branch beyond its shelf space or the policy's fill percent, going by that evening's counts. Copies that are returned there before it arrives can still make the branch overfull.
 - The borrowers' plans (their trips, visits and wanted titles) depend only on their habits, the titles' popularity, the seed and the number of days simulated. No policy, timetable or call at the desk changes them.
 
 ## What's only tested
-- A slow, plain model runs the same random calls on small random cities, with and without timetables, and has to give the same refusals, collected copies, waits, crowding and travels. That covers which refusal comes first, the reports' numbers, what counts as canceled, which free copy is chosen, the order in which the dock is packed, and whether, which and where surplus is sent.
+- A slow, plain model runs the same random calls on small random cities, with and without timetables, and has to give the same refusals, collected copies, waits, crowding and travels. That covers whether an unreserved copy stays where it's returned or goes home, which refusal comes first, the reports' numbers, what counts as canceled, which free copy is chosen, the order in which the dock is packed, and whether, which and where surplus is sent.
 - Random cities have to be refused just when trying every pair of branches finds a missing run.
 - In random runs, each evening's surplus has to fit on the shelves that it's going to.
 - The made-up borrowers' plans and actions have examples, counts over many runs, and a check of each borrower on each day of random runs.
 - The Go package's tests follow each setting in and each reported number out, and call it from several goroutines at once. They try each setting at and just past its limits, and check the error's words. They also check that finding a reader, and ending a day with a backlog on a dock, are about as quick with one long line as with many short ones, and that starting a city doesn't try every pair of its branches.
 
 ## What's checked at run time
-Settings and ids are checked as they come in. Indexes and overflow are checked too, and so is that a packed copy really is at the van's branch, that the search can find a run for each free copy, and that no made-up borrower is refused. A failure of one of those would close that `Library` and return an error.
+Settings and ids are checked as they come in, and a bad one is refused. Indexes and overflow are checked too, and so is that a packed copy really is at the van's branch, that the search can find a run for each free copy, and that no made-up borrower is refused. A failure of one of those inner checks would close that `Library` and return an error.
 
 ## Where things are
 | Path | What it has |

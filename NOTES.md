@@ -1,7 +1,7 @@
 # Notes
 
 ## Open questions about the spec
-- Should a copy that's on a dock for one reader's reservation be lent to another? The ticket "Lend a copy straight from the dock" makes no exception for it, but rule 2 forbids it, and the ticket doesn't name that rule. So rule 2 stands: anyone else is refused with "the copy isn't on the open shelves", and made-up borrowers pass it over. Lending it would leave its reader waiting for another copy.
+None.
 
 ## Rules that must always hold
 1. Each copy is in exactly one place, and only gets to another branch in a van or with a borrower.
@@ -22,7 +22,8 @@
 ## Other rules
 - A day's weekday is its number modulo 7. Order and repeats don't matter in a branch's ClosedDays and NoVanDays.
 - There's a run from one branch to another on an evening if the first is open that day, it isn't one of its no-van days, and the second is open the next day. Copies only leave on a run.
-- A copy on a dock can be borrowed there, whether or not the branch that it's bound for is open, unless it's set aside for someone else. It doesn't count as sent, and the copies that stay keep their turns.
+- A copy on a dock can be borrowed there, whether or not the branch that it's bound for is open. It doesn't count as sent, and the copies that stay keep their turns.
+- A docked copy that's set aside for someone else is refused with "the copy isn't on the open shelves", and made-up borrowers pass it over.
 - Borrowing or collecting at a closed branch is refused with "the branch is closed", unless another refusal applies, as one does for a docked copy that's set aside for someone else. Readers can reserve, pause, resume and cancel on any day, and a copy that's returned at a closed branch is dealt with at once.
 - Each evening the vans are unloaded, uncollected copies expire, the search fills reservations, and then crates are packed. So an expired copy catches that evening's van to its next reader.
 - Shelves are only searched in the evening, at open and closed branches alike. Until then anyone may borrow an unreserved copy from a shelf or a dock, even of a title that was reserved earlier that day.
@@ -50,6 +51,7 @@
 - Made-up borrowers also collect and return what the caller reserved or borrowed for them. While out of town they do nothing but pause, and on coming back they resume all their reservations.
 - On a day when their own branch is closed, made-up borrowers collect nothing anywhere, and lose any visit that they planned, but still return copies, pause and resume. If the caller reserved for them at another branch, they only collect on a day when both are open.
 - Each day, made-up borrowers pause, resume and collect, then return what's due, and then make their visits in a random order.
+- A made-up borrower doesn't collect a copy on the morning when another's trip frees it.
 - A seed gives the same trips, visits and wanted titles under every policy and timetable.
 - A bad setting's error says whose it is, its name in Go and what's allowed, as in "borrower 2: VisitChance must be from 0 to 1". If several are bad, it names one.
 - `New` refuses a weekday that isn't from 0 to 6, and a branch that's closed all week. If nothing else is wrong, it also refuses a city in which some branch never has a run to some other, and names one such pair.

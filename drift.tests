@@ -568,6 +568,18 @@ test "a borrower who leaves town gives up a copy that was set aside, and keeps t
   expect library.titles[0].position_of(ann) == 0 and library.waits(none).paused == 0
 }
 
+test "a copy that another's trip frees isn't collected until the next morning" {
+  traveler = Borrower { ..commuter, visit_chance: 0.0, trip_chance: 1.0, trip_days: 9 }
+  homebody = Borrower { ..commuter, visit_chance: 0.0 }
+  var library =
+    Library(City { ..town([(atlas, north)]), borrowers: [traveler, homebody] }, floating)
+  for borrower in [ann, bo] { library.reserve(borrower, atlas, north) }
+  library.end_day()
+  library.simulate(2)
+  expect library.travels(CopyId(0))[2..]
+    == [Step { day: 1, place: :hold_shelf(north) }, Step { day: 2, place: :loan(bo) }]
+}
+
 test "collecting, returning elsewhere and browsing each follow their chance" {
   habits = Borrower {
     ..commuter,

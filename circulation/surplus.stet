@@ -4,7 +4,8 @@
 import ./city { Branch, FillPercent, ShelfSpace, SurplusRule }
 import ./ids { BranchId, Day }
 import ./stock { Shelved, Stock }
-import ./van { Van, copies_for }
+import ./timetable_rules { is_run }
+import ./van { Van, copies_for, copies_in }
 
 // A branch's shelves as they'll be once the surplus that's packed so far has arrived.
 data Load { copies: Size, shelf_space: ShelfSpace, fill_percent: FillPercent }
@@ -38,6 +39,7 @@ pub fn pack_surplus(
   fill_percent: FillPercent,
   today: Day,
 ) {
+  proved require vans.size == branches.size and stocks.size == branches.size
   claim every at, van in vans { tops_up((old vans)[at], van, branches.size) }
   claim every at, van in vans {
     if (old vans)[at].keeps_to_runs(branches, BranchId(at), today) {
@@ -55,6 +57,19 @@ pub fn pack_surplus(
   claim every to, branch in branches {
     sent = bound_for(vans, to) - bound_for(old vans, to)
     sent == 0 or (stocks[to].shelf.size + sent) * 100 <= branch.shelf_space * fill_percent
+  }
+
+  // A branch only stays overfull if its van can take no more surplus to one with shelf space left.
+  claim if fill_percent <= 100 {
+    every from, start in branches {
+      every to, end in branches {
+        if will_hold(stocks, old vans, vans, from) > start.shelf_space
+            and will_hold(stocks, old vans, vans, to) < end.shelf_space
+            and is_run(branches, BranchId(from), BranchId(to), today) {
+          takes_no_more(vans[from], stocks[from].shelf, rule, to)
+        }
+      }
+    }
   }
 
   var loads = List.filled_by(branches.size, at => {
@@ -148,6 +163,21 @@ pub spec fn tops_up(before: Van, after: Van, branch_count: Int) -> Bool {
 }
 
 spec fn bound_for(vans: [Van], to: Int) -> Int { vans.sum(van => copies_for(van.crates, to)) }
+
+// What a branch's shelves will hold once the copies that were added to the vans have moved.
+spec fn will_hold(stocks: [Stock], before: [Van], after: [Van], at: Int) -> Int {
+  stocks[at].shelf.size
+    + (bound_for(after, at) - bound_for(before, at))
+    - (copies_in(after[at].crates) - copies_in(before[at].crates))
+}
+
+// The van has no room for this branch, or has every copy that the rule could send there.
+spec fn takes_no_more(van: Van, shelf: [Shelved], rule: SurplusRule, to: Int) -> Bool {
+  van.is_full_for(to)
+    or (rule is :send_home and every book in shelf {
+      if Int(book.home) == to { van.carries(book.id) }
+    })
+}
 
 // Each branch's load has kept up with what was added to the van.
 spec fn evens_out(before: Van, after: Van, old_loads: [Load], loads: [Load]) -> Bool {

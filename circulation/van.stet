@@ -105,6 +105,13 @@ pub spec fn Van.carries(self, id: CopyId) -> Bool {
   any crate in @crates { crate.copies.has(id) }
 }
 
+// It has all its crates, and those for this branch are full.
+pub spec fn Van.is_full_for(self, to: Int) -> Bool {
+  @crates.size == @max_crates and every crate in @crates {
+    if Int(crate.to) == to { crate.copies.size == @crate_size }
+  }
+}
+
 // A reserved copy is only left behind if other reserved copies leave no room for it.
 pub spec fn Van.serves_reserved_first(self, dock: [Parcel]) -> Bool {
   every parcel in dock {
@@ -148,3 +155,5 @@ pub spec fn crates_for(crates: [Crate], to: Int) -> Int {
 pub spec fn copies_for(crates: [Crate], to: Int) -> Int {
   crates.sum(crate => if Int(crate.to) == to { crate.copies.size } else { 0 })
 }
+
+pub spec fn copies_in(crates: [Crate]) -> Int { crates.sum(crate => crate.copies.size) }

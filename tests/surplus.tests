@@ -1,8 +1,11 @@
 // Relieving overfull shelves, as a caller sees it.
 
+import random
+import /circulation/book { Leg, Place }
 import /circulation/city { Borrower, Branch, City, NewCopy, Policy, VanCrates }
 import /circulation/ids { BorrowerId, BranchId, CopyId, TitleId }
 import /drift { Library }
+import ./random_weeks { draw_timetables }
 
 const north = BranchId(0)
 const south = BranchId(1)
@@ -82,4 +85,68 @@ test "overflow goes home until the shelves there are full" {
   carry(edit library, [10, 11, 12], north)
   expect trips_in_ten_days(edit library, city) == [Trip { day: 0, id: 10, to: south }]
   expect shelf_counts(library) == [12, 10, 0]
+}
+
+// Whether the van that has just left could have taken one more copy on this leg.
+fn had_room(places: [Place], leg: Leg, city: City, crate_size: Int, evening: Int) -> Bool {
+  (start, end) = (city.branches[Int(leg.from)], city.branches[Int(leg.to)])
+  crates = List.filled_by(city.branches.size, at => BranchId(at)).sum(to => {
+    (places.count(place => place == :van(Leg { ..leg, to })) + Int(to == leg.to)).ceil_div(
+      crate_size
+    )
+  })
+
+  crates <= start.van_crates and start.timetable.has_run_to(end.timetable, evening)
+}
+
+test "a branch only stays overfull if its van can't take surplus to any shelf with space" (
+  seed: u64,
+) {
+  var rng = random.new(seed), city = town(List.filled_by(4, _ => rng.below(12)), van_crates: 1)
+  for edit branch in city.branches {
+    (branch.shelf_space, branch.van_crates) = (rng.between(1, 10), rng.between(1, 4))
+  }
+
+  if each(false, true) { draw_timetables(edit city, edit rng) }
+  policy = Policy {
+    ..half_full,
+    routing: each(:float_surplus_home, :float_surplus_to_emptiest),
+    crate_size: rng.between(1, 4),
+    fill_percent: rng.between(1, 100),
+  }
+
+  var library = Library(city, policy)
+  for evening in 0..12 {
+    // Readers bring some of the copies that they can borrow to one branch.
+    busiest = BranchId(rng.below(4))
+    for id in 0..city.copies.size {
+      if rng.chance(0.3) {
+        carry(edit library, [id], busiest) catch _ {}
+      }
+    }
+
+    library.end_day()
+    var places = List<Place>()
+    for id in 0..city.copies.size {
+      places.push(library.travels(CopyId(id)).last()?.place else panic("it's somewhere"))
+    }
+
+    space_left = List.filled_by(4, at => {
+      city.branches[at].shelf_space - places.count(place => {
+        place == :shelf(BranchId(at)) or (place is :van(leg) and Int(leg.to) == at)
+      })
+    })
+
+    for id, place in places {
+      if place is :van(leg) { expect space_left[Int(leg.to)] >= 0 }
+      :shelf(from) = place else continue
+      for at, space in space_left {
+        to = BranchId(at)
+        is_routed = policy.routing == :float_surplus_to_emptiest or city.copies[id].home == to
+        if space_left[Int(from)] < 0 and space > 0 and is_routed {
+          expect not had_room(places, Leg { from, to }, city, policy.crate_size, evening)
+        }
+      }
+    }
+  }
 }

@@ -10,7 +10,7 @@ None.
 4. If I pause my reservation, I keep my place in line.
 5. I get all my hold days on days when my pickup branch is open, and no more.
 6. A van never takes more crates than it has, nor a crate more copies than fit.
-7. Surplus copies never take a reserved copy's room in the van, and only go to a branch that has room for them that evening.
+7. Surplus copies never take a reserved copy's room in the van, and never fill a branch beyond its shelf space, going by that evening's counts.
 8. The end of a day never changes the order of those who stay in a line.
 9. Just after I borrow a title, I have no reservation for it.
 10. No copy leaves in a van for me, or stays overnight on a dock for me, if that evening's search left an unreserved copy of the title at my pickup branch.
@@ -18,6 +18,7 @@ None.
 12. Nobody borrows or collects a copy at a closed branch.
 13. A copy that I borrow from a dock takes no room in that evening's van, unless it has been returned by then.
 14. The travels of a copy that I borrow from a dock go straight from the dock to my loan, with no shelf between.
+15. At a fill percent up to 100, a branch only stays overfull if its van can't take any more surplus, as the routing sends it, to a branch with shelf space left.
 
 ## Other rules
 - A day's weekday is its number modulo 7. Order and repeats don't matter in a branch's ClosedDays and NoVanDays.
@@ -40,7 +41,8 @@ None.
 - A van takes reserved copies, then copies that are going home, each by time on the dock, and then surplus. A copy that would need another crate is passed over for ones that fit an open crate. If reservations always fill the van, the others never leave.
 - The fullest branch sends its surplus first, starting with the copies that have been on its shelves the longest. Surplus that has no run tonight, no room in the van, or nowhere to go, stays on the shelf.
 - A branch has room for surplus until it reaches the policy's fill percent or its shelves are full, whichever comes first. So a fill percent over 100 only delays when a branch starts to send surplus, and if every branch is full, it all stays where it is.
-- Surplus for the emptiest branch goes a crate at a time, to the emptiest that the van has a run to and room for. Fullness is relative to shelf space.
+- With a fill percent under 100, once every branch's surplus is packed, there's a second round by the same rules, as if the percent were 100. It starts from the counts and the van room that the first left, open crates included. Only this round may take a branch past the fill percent, even one that sent surplus in the first.
+- Surplus for the emptiest branch goes a crate at a time, to the emptiest that the van has a run to and room for. Each round chooses afresh, even if a crate is open. Fullness is relative to shelf space.
 - A tie between branches goes to the lowest number. One between copies goes to the lowest title and then copy number, wherever they are.
 - Shelf space never turns a copy away. Copies on the hold shelf or the dock don't count toward it.
 - A wait runs from placing a reservation until the collected copy reached the hold shelf, less the days paused. Closed days count. A median or a percentile is the fewest days that were enough for that share of readers.

@@ -65,6 +65,8 @@ func main() {
 
 `Borrow` lends a copy from a branch's open shelves or straight from its dock, unless it's set aside for another reader. Made-up borrowers also look on the dock for the title that they came for.
 
+Under the two surplus routings, a branch sends away its copies beyond `FillPercent` of its shelf space, to branches that are below that percent. Once every branch has reached the percent, only overflow moves: an overfull branch sends just enough to get down to its shelf space, to branches that have space left. So a percent that's lower than the whole city's doesn't make the shelves more even.
+
 NOTES.md has the detailed rules. Each day visits every copy and reservation, and every move is kept in memory. A year takes 0.2 s for 11,000 copies, and about 35 s and 1 GB for 555,000.
 
 ## What's proved
@@ -107,13 +109,15 @@ Each of these is proved of one step inside the library. It's only tested that th
 - The search gives a reservation the free copy that could reach its pickup branch the soonest if every van had room. Behind a full van, it may come much later than another would.
 - A made-up borrower who comes for a title picks its first copy on their branch's open shelves, or else the first unreserved one on its dock. That the first has the lowest number is only tested.
 - If some branch never has a van run to another, the check of a new city finds such a pair. It never names a pair that has a run.
-- Surplus never fills a branch beyond its shelf space or the policy's fill percent, going by that evening's counts. Copies that are returned there before it arrives can still make the branch overfull.
+- Surplus never fills a branch beyond its shelf space, going by that evening's counts. Copies that are returned there before it arrives can still make the branch overfull.
+- Only the second round of surplus takes a branch past the fill percent, and it moves nothing unless some branch is overfull.
+- At a fill percent up to 100, a branch only stays overfull if its van can't take any more surplus, as the routing sends it, to a branch with shelf space left.
 - The borrowers' plans (their trips, visits and wanted titles) depend only on their habits, the titles' popularity, the seed and the number of days simulated. No policy, timetable or call at the desk changes them.
 
 ## What's only tested
 - A slow, plain model runs the same random calls on small random cities, with and without timetables, and has to give the same refusals, collected copies, waits, crowding and travels. That covers whether an unreserved copy stays where it's returned or goes home, which refusal comes first, the reports' numbers, what counts as canceled, which free copy is chosen, the order in which the dock is packed, and whether, which and where surplus is sent.
 - Random cities have to be refused just when trying every pair of branches finds a missing run.
-- In random runs, each evening's surplus has to fit on the shelves that it's going to.
+- In random runs, each evening's surplus has to fit on the shelves that it's going to, and no branch may stay overfull while its van could relieve it.
 - The made-up borrowers' plans and actions have examples, counts over many runs, and a check of each borrower on each day of random runs.
 - The Go package's tests follow each setting in and each reported number out, and call it from several goroutines at once. They try each setting at and just past its limits, and check the error's words. They also check that finding a reader, and ending a day with a backlog on a dock, are about as quick with one long line as with many short ones, and that starting a city doesn't try every pair of its branches.
 
@@ -127,5 +131,5 @@ Settings and ids are checked as they come in, and a bad one is refused. Indexes 
 | evening_rules.stet | What's claimed of a day's end |
 | proofs/ | The lemmas for that, and saved searches |
 | circulation/ | The rules for settings, timetables, copies, titles, vans and surplus, with their claims |
-| tests/ | The plain model, the comparison with it, and examples of timetables and of lending from a dock |
+| tests/ | The plain model, the comparison with it, and examples of timetables, surplus and lending from a dock |
 | hosts/go/ | The Go package and the `compare` program, whose tests test/hosts.sh runs |

@@ -30,7 +30,8 @@ fn Runs.reach(self, to: Size) -> Bool {
 
 spec fn Runs.cover(self, van: Van) -> Bool { van.keeps_to_runs(@branches, BranchId(@from), @today) }
 
-// The most crowded branch has the first pick, and sends the copies that have sat the longest.
+// Evens the shelves out to the fill percent. If that's under 100, a second round then moves what
+// still overflows to any branch that has shelf space left.
 pub fn pack_surplus(
   edit vans: [Van],
   stocks: [Stock],
@@ -40,23 +41,23 @@ pub fn pack_surplus(
   today: Day,
 ) {
   proved require vans.size == branches.size and stocks.size == branches.size
-  claim every at, van in vans { tops_up((old vans)[at], van, branches.size) }
-  claim every at, van in vans {
-    if (old vans)[at].keeps_to_runs(branches, BranchId(at), today) {
-      van.keeps_to_runs(branches, BranchId(at), today)
-    }
-  }
+  claim top_up_on_runs(old vans, vans, branches, today)
 
   // All the surplus that's sent to a branch, from all the vans together, fits on its shelves.
   claim every to, branch in branches {
-    sent = bound_for(vans, to) - bound_for(old vans, to)
-    sent == 0 or stocks[to].shelf.size + sent <= branch.shelf_space
+    bound_for(vans, to) == bound_for(old vans, to)
+      or will_hold(stocks, old vans, vans, to) <= branch.shelf_space
   }
 
-  // None of it is surplus there too.
-  claim every to, branch in branches {
-    sent = bound_for(vans, to) - bound_for(old vans, to)
-    sent == 0 or (stocks[to].shelf.size + sent) * 100 <= branch.shelf_space * fill_percent
+  // Unless there's overflow for a second round, it fits even if nothing leaves that branch, and
+  // none of it is surplus there too.
+  claim if fill_percent >= 100
+      or every at, branch in branches { stocks[at].shelf.size <= branch.shelf_space } {
+    every to, branch in branches {
+      sent = bound_for(vans, to) - bound_for(old vans, to)
+      sent == 0
+        or (stocks[to].shelf.size + sent) * 100 <= branch.shelf_space * min(fill_percent, 100)
+    }
   }
 
   // A branch only stays overfull if its van can take no more surplus to one with shelf space left.
@@ -76,60 +77,157 @@ pub fn pack_surplus(
     Load { copies: stocks[at].shelf.size, shelf_space: branches[at].shelf_space, fill_percent }
   })
 
+  // What each branch could still send. One that isn't crowded now sends nothing in either round.
+  var unsent = List.filled_by(branches.size, at => {
+    if loads[at].has_surplus() { oldest_first(stocks[at].shelf) } else { List<Shelved>() }
+  })
+
+  pack_round(edit vans, edit loads, edit unsent, branches, rule, today)
+  prove every at, stock in stocks {
+    if loads[at].has_surplus() { accounts_for(stock.shelf, unsent[at], vans[at]) }
+  }
+
+  if fill_percent < 100 {
+    spec first_vans = vans
+    spec first_unsent = unsent
+    loads = loads.map(load => Load { ..load, fill_percent: 100 })
+    prove every at, load in loads {
+      if load.has_surplus() { stocks[at].shelf.size > branches[at].shelf_space }
+    }
+
+    pack_round(edit vans, edit loads, edit unsent, branches, rule, today)
+    prove every at, stock in stocks {
+      if loads[at].copies > loads[at].shelf_space {
+        accounts_for(stock.shelf, unsent[at], vans[at])
+      }
+    } by {
+      still_accounted_for(stock.shelf, first_unsent[at], unsent[at], first_vans[at], vans[at])
+    }
+  }
+}
+
+fn oldest_first(shelf: [Shelved]) -> List<Shelved> {
+  claim result.size == shelf.size and every book in shelf { result.has(book) }
+
+  var sorted = copy shelf
+  sorted.sort_by_int(book => book.since)
+  sorted
+}
+
+// The most crowded branch has the first pick.
+fn pack_round(
+  edit vans: [Van],
+  edit loads: [Load],
+  edit unsent: [List<Shelved>],
+  branches: [Branch],
+  rule: SurplusRule,
+  today: Day,
+) {
+  proved require vans.size == branches.size and loads.size == branches.size
+  proved require unsent.size == branches.size
+  proved require every at, load in loads {
+    if load.has_surplus() { unsent[at].size == load.copies }
+  }
+
+  claim top_up_on_runs(old vans, vans, branches, today)
+  claim keep_count(old vans, vans, old loads, loads, old unsent, unsent)
+  claim if every load in old loads { not load.has_surplus() } { identical(vans, old vans) }
+  claim every from, van in vans {
+    has_sent_all_it_can(van, loads, Runs { branches, from, today }, unsent[from], rule)
+  }
+
   var crowded = List.filled_by(loads.size, at => at).filter(at => loads[at].has_surplus())
   crowded.sort_by(at => -loads[at].fullness())
-  for from in crowded {
-    invariant loads.size == branches.size and every to, branch in branches {
-      start = Load { copies: stocks[to].shelf.size, shelf_space: branch.shelf_space, fill_percent }
-      takes_in(start, loads[to], bound_for(vans, to) - bound_for(old vans, to))
+  for done, from in crowded {
+    invariant top_up_on_runs(old vans, vans, branches, today)
+    invariant keep_count(old vans, vans, old loads, loads, old unsent, unsent)
+    invariant every at, van in vans {
+      crowded[done..].has(at)
+        or has_sent_all_it_can(van, loads, Runs { branches, from: at, today }, unsent[at], rule)
     }
 
-    var shelf = copy stocks[from].shelf
-    shelf.sort_by_int(book => book.since)
     runs = Runs { branches, from, today }
-    match rule {
-      :send_home => pack_for_home(edit vans[from], edit loads, runs, shelf)
-      :send_to_emptiest => pack_for_emptiest(edit vans[from], edit loads, runs, shelf)
+    unsent[from] = match rule {
+      :send_home => pack_for_home(edit vans[from], edit loads, runs, unsent[from])
+      :send_to_emptiest => pack_for_emptiest(edit vans[from], edit loads, runs, unsent[from])
     }
   }
 }
 
-fn pack_for_home(edit van: Van, edit loads: [Load], runs: Runs, shelf: [Shelved]) {
-  claim tops_up(old van, van, loads.size) and evens_out(old van, van, old loads, loads)
+// Returns the copies that it leaves on the shelf.
+fn pack_for_home(edit van: Van, edit loads: [Load], runs: Runs, shelf: [Shelved]) -> List<Shelved> {
+  proved require runs.from < loads.size and loads.size == runs.branches.size
+  claim tops_up(old van, van, loads.size) and evens_out(old van, van, old loads, loads, runs.from)
   claim if runs.cover(old van) { runs.cover(van) }
+  claim takes_from(old van, van, shelf, result)
+  claim has_sent_all_it_can(van, loads, runs, result, :send_home)
 
-  for book in shelf {
-    if not loads[runs.from].has_surplus() { return }
+  var left = List<Shelved>()
+  for done, book in shelf {
+    invariant tops_up(old van, van, loads.size)
+      and evens_out(old van, van, old loads, loads, runs.from)
+    invariant takes_from(old van, van, shelf[..done], left)
+    invariant has_sent_all_it_can(van, loads, runs, left, :send_home)
+
+    if not loads[runs.from].has_surplus() { return left + shelf[done..] }
     home = Int(book.home)
-    if can_send(van, loads, runs, home) { send(edit van, edit loads, book, runs.from, home) }
+    if can_send(van, loads, runs, home) {
+      send(edit van, edit loads, book, runs.from, home)
+    } else {
+      left.push(book)
+    }
   }
+
+  left
 }
 
-fn pack_for_emptiest(edit van: Van, edit loads: [Load], runs: Runs, shelf: [Shelved]) {
-  claim tops_up(old van, van, loads.size) and evens_out(old van, van, old loads, loads)
+// Returns the copies that it leaves on the shelf.
+fn pack_for_emptiest(
+  edit van: Van,
+  edit loads: [Load],
+  runs: Runs,
+  shelf: [Shelved],
+) -> List<Shelved> {
+  proved require runs.from < loads.size and loads.size == runs.branches.size
+  proved require if loads[runs.from].has_surplus() { shelf.size == loads[runs.from].copies }
+  claim tops_up(old van, van, loads.size) and evens_out(old van, van, old loads, loads, runs.from)
   claim if runs.cover(old van) { runs.cover(van) }
+  claim takes_from(old van, van, shelf, result)
+  claim has_sent_all_it_can(van, loads, runs, result, :send_to_emptiest)
 
   var previous: Size? = none
-  for book in shelf {
+  for done, book in shelf {
     // A crate that's already open is on a run, so topping it up needs no second look at the runs.
-    invariant evens_out(old van, van, old loads, loads)
+    invariant evens_out(old van, van, old loads, loads, runs.from)
       and if runs.cover(old van) { runs.cover(van) }
+    invariant takes_from(old van, van, shelf[..done], [])
+    invariant if loads[runs.from].has_surplus() { loads[runs.from].copies == shelf.size - done }
 
-    if not loads[runs.from].has_surplus() { return }
+    if not loads[runs.from].has_surplus() { return copy shelf[done..] }
 
     // Filling a crate before choosing again keeps branches that tie from getting a crate for each
     // copy.
     to = match previous {
       some(at) if loads[at].has_room() and van.open_crate(BranchId(at)) is not none => at
-      else => emptiest_in_reach(van, loads, runs) else return
+      else => emptiest_in_reach(van, loads, runs) else return copy shelf[done..]
     }
 
     send(edit van, edit loads, book, runs.from, to)
     previous = to
   }
+
+  []
 }
 
 fn emptiest_in_reach(van: Van, loads: [Load], runs: Runs) -> Size? {
+  claim if result is none {
+    every to, load in loads {
+      if load.has_room() and is_run(runs.branches, BranchId(runs.from), BranchId(to), runs.today) {
+        van.is_full_for(to)
+      }
+    }
+  }
+
   var best: Size? = none
   for to, load in loads {
     if not can_send(van, loads, runs, to) { continue }
@@ -150,7 +248,7 @@ fn send(edit van: Van, edit loads: [Load], book: Shelved, from: Size, to: Size) 
   // Only a crowded branch loses a copy, and the one that gets it doesn't become crowded.
   proved require loads[from].has_surplus() and loads[to].has_room()
   claim from != to and loads[to].copies * 100 <= loads[to].shelf_space * loads[to].fill_percent
-  claim evens_out(old van, van, old loads, loads)
+  claim evens_out(old van, van, old loads, loads, from)
 
   van.pack(book.id, BranchId(to))
   loads[from].copies -= 1
@@ -160,6 +258,16 @@ fn send(edit van: Van, edit loads: [Load], book: Shelved, from: Size, to: Size) 
 // Nothing has left the van, and any new crate is for one of these branches.
 pub spec fn tops_up(before: Van, after: Van, branch_count: Int) -> Bool {
   after.extends(before) and if before.is_within(branch_count) { after.is_within(branch_count) }
+}
+
+// Each van has only been topped up, and only for tonight's runs.
+spec fn top_up_on_runs(before: [Van], after: [Van], branches: [Branch], today: Int) -> Bool {
+  after.size == before.size and every at, van in after {
+    tops_up(before[at], van, branches.size)
+      and if before[at].keeps_to_runs(branches, BranchId(at), today) {
+        van.keeps_to_runs(branches, BranchId(at), today)
+      }
+  }
 }
 
 spec fn bound_for(vans: [Van], to: Int) -> Int { vans.sum(van => copies_for(van.crates, to)) }
@@ -179,24 +287,85 @@ spec fn takes_no_more(van: Van, shelf: [Shelved], rule: SurplusRule, to: Int) ->
     })
 }
 
-// Each branch's load has kept up with what was added to the van.
-spec fn evens_out(before: Van, after: Van, old_loads: [Load], loads: [Load]) -> Bool {
-  loads.size == old_loads.size and every to, load in loads {
-    takes_in(old_loads[to], load, copies_for(after.crates, to) - copies_for(before.crates, to))
+// If its branch still has surplus, the van can take no more to any branch that has room.
+spec fn has_sent_all_it_can(
+  van: Van,
+  loads: [Load],
+  runs: Runs,
+  shelf: [Shelved],
+  rule: SurplusRule,
+) -> Bool {
+  if loads[runs.from].has_surplus() {
+    every to, load in loads {
+      if load.has_room() and is_run(runs.branches, BranchId(runs.from), BranchId(to), runs.today) {
+        takes_no_more(van, shelf, rule, to)
+      }
+    }
   }
 }
 
-// A branch either gets copies that it has room for, or gives up ones that it has no room for.
-spec fn takes_in(before: Load, after: Load, sent: Int) -> Bool {
+// What has gone from the shelf is just what was added to the van.
+spec fn takes_from(before: Van, after: Van, shelf: [Shelved], left: [Shelved]) -> Bool {
+  shelf.size - left.size == copies_in(after.crates) - copies_in(before.crates)
+    and accounts_for(shelf, left, after)
+}
+
+spec fn accounts_for(shelf: [Shelved], left: [Shelved], van: Van) -> Bool {
+  every book in shelf { left.has(book) or van.carries(book.id) }
+}
+
+proof fn still_accounted_for(
+  shelf: [Shelved],
+  left: [Shelved],
+  later: [Shelved],
+  before: Van,
+  after: Van,
+) {
+  claim if after.extends(before)
+      and accounts_for(shelf, left, before)
+      and accounts_for(left, later, after) {
+    accounts_for(shelf, later, after)
+  }
+}
+
+// Each branch's load has kept up with what was added to the van.
+spec fn evens_out(before: Van, after: Van, old_loads: [Load], loads: [Load], from: Int) -> Bool {
+  loads.size == old_loads.size and every at, load in loads {
+    received = copies_for(after.crates, at) - copies_for(before.crates, at)
+    sent = if at == from { copies_in(after.crates) - copies_in(before.crates) } else { 0 }
+    takes_in(old_loads[at], load, received, sent)
+  }
+}
+
+// Each branch's load and unsent copies have kept up with what was added to all the vans.
+spec fn keep_count(
+  before: [Van],
+  after: [Van],
+  old_loads: [Load],
+  loads: [Load],
+  shelves: [List<Shelved>],
+  unsent: [List<Shelved>],
+) -> Bool {
+  every at, load in loads {
+    received = bound_for(after, at) - bound_for(before, at)
+    sent = copies_in(after[at].crates) - copies_in(before[at].crates)
+    takes_in(old_loads[at], load, received, sent)
+      and takes_from(before[at], after[at], shelves[at], unsent[at])
+  }
+}
+
+// In one round, a branch either gets copies that it has room for, or gives up ones that it has no
+// room for.
+spec fn takes_in(before: Load, after: Load, received: Int, sent: Int) -> Bool {
   limit = before.shelf_space * before.fill_percent
   after.shelf_space == before.shelf_space
     and after.fill_percent == before.fill_percent
-    and if sent == 0 {
-      after.copies == before.copies
-        or (after.copies < before.copies and (after.copies + 1) * 100 > limit)
+    and after.copies == before.copies + received - sent
+    and if received == 0 {
+      sent == 0 or (sent > 0 and (after.copies + 1) * 100 > limit)
     } else {
-      sent > 0
-        and after.copies == before.copies + sent
+      received > 0
+        and sent == 0
         and after.copies * 100 <= limit
         and after.copies <= before.shelf_space
     }

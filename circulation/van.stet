@@ -39,7 +39,7 @@ pub fn Van.has_room_for(self, to: BranchId) -> Bool {
 pub fn Van.pack(edit self, id: CopyId, to: BranchId) {
   proved require @has_room_for(to)
   claim any crate in @crates { crate.to == to and crate.copies.last() == id }
-  claim @extends(old self)
+  claim @extends(old self) and copies_in(@crates) == copies_in(old @crates) + 1
   claim every branch: Size {
     copies_for(@crates, branch) == copies_for(old @crates, branch) + Int(branch == Int(to))
   }

@@ -122,7 +122,8 @@ pub fn Model.end_day(edit self) {
 
   while @line.find_where(request => @copy_for(request) is not none) is some(at) { @serve(at) }
   for branch in @branches() { @pack_dock(branch) }
-  for branch in @branches().sorted_by(branch => -@fullness(branch)) { @pack_surplus(branch) }
+  @pack_surplus(@policy.fill_percent)
+  if @policy.fill_percent < 100 { @pack_surplus(100) }
   for branch in @branches() { @record_night(branch) }
   for edit request in @line { request.active_nights += Int(not request.is_paused) }
   @today += 1
@@ -235,11 +236,15 @@ fn Model.pack_dock(edit self, from: BranchId) {
   }
 }
 
-fn Model.pack_surplus(edit self, from: BranchId) {
+fn Model.pack_surplus(edit self, percent: Int) {
+  for from in @branches().sorted_by(branch => -@fullness(branch)) { @relieve(from, percent) }
+}
+
+fn Model.relieve(edit self, from: BranchId, percent: Int) {
   var filling: BranchId? = none
   for id in @oldest_first() {
-    if @now(id).place != :shelf(from) or @expected(from) <= @allowance(from) { continue }
-    open = @branches().filter(to => @has_room(to) and @fits(Leg { from, to }))
+    if @now(id).place != :shelf(from) or @expected(from) <= @allowance(from, percent) { continue }
+    open = @branches().filter(to => @has_room(to, percent) and @fits(Leg { from, to }))
     to = match @policy.routing {
       :return_home | :float => continue
       :float_surplus_home => @city.copies[id].home
@@ -295,12 +300,12 @@ fn Model.expected(self, branch: BranchId) -> Int {
   })
 }
 
-fn Model.allowance(self, branch: BranchId) -> Int {
-  @city.branches[Int(branch)].shelf_space * @policy.fill_percent / 100
+fn Model.allowance(self, branch: BranchId, percent: Int) -> Int {
+  @city.branches[Int(branch)].shelf_space * percent / 100
 }
 
-fn Model.has_room(self, branch: BranchId) -> Bool {
-  @expected(branch) < min(@allowance(branch), @city.branches[Int(branch)].shelf_space)
+fn Model.has_room(self, branch: BranchId, percent: Int) -> Bool {
+  @expected(branch) < min(@allowance(branch, percent), @city.branches[Int(branch)].shelf_space)
 }
 
 fn Model.fullness(self, branch: BranchId) -> F64 {

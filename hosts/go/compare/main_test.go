@@ -14,8 +14,8 @@ import (
 const farMeadow = 7
 
 // afterAYear returns each branch's crowding, and how many copies the vans carried.
-func afterAYear(t *testing.T, routing drift.Routing) (crowding []drift.Crowding, carried int) {
-	library, err := drift.New(inventCity(1, 1), policyFor(routing), 1)
+func afterAYear(t *testing.T, policy drift.Policy) (crowding []drift.Crowding, carried int) {
+	library, err := drift.New(inventCity(1, 1), policy, 1)
 	if err != nil {
 		t.Fatal(err)
 	}
@@ -33,9 +33,9 @@ func afterAYear(t *testing.T, routing drift.Routing) (crowding []drift.Crowding,
 }
 
 func TestOnlyFloatingWithoutSurplusRunsLeavesShelvesBare(t *testing.T) {
-	_, carriedHome := afterAYear(t, drift.ReturnHome)
+	_, carriedHome := afterAYear(t, policyFor(drift.ReturnHome))
 	for _, each := range routings {
-		crowding, carried := afterAYear(t, each.routing)
+		crowding, carried := afterAYear(t, policyFor(each.routing))
 		isBare := crowding[farMeadow].OnShelf*2 < crowding[farMeadow].ShelfSpace
 		isPiledUp := crowding[station].NightsOverfull > 0
 		if drifts := each.routing == drift.Float; isBare != drifts || isPiledUp != drifts {
@@ -43,6 +43,20 @@ func TestOnlyFloatingWithoutSurplusRunsLeavesShelvesBare(t *testing.T) {
 		}
 		if each.routing != drift.ReturnHome && carried >= carriedHome {
 			t.Errorf("%s: vans carried %d copies, against %d", each.heading, carried, carriedHome)
+		}
+	}
+}
+
+func TestAStrictFillPercentLeavesNoShelfOverfull(t *testing.T) {
+	for _, routing := range []drift.Routing{drift.FloatSurplusHome, drift.FloatSurplusToEmptiest} {
+		policy := policyFor(routing)
+		for _, policy.FillPercent = range []int{50, 70} {
+			crowding, _ := afterAYear(t, policy)
+			for id, branch := range crowding {
+				if branch.NightsOverfull > 0 {
+					t.Errorf("%+v: %s was overfull on %d nights", policy, branches[id].name, branch.NightsOverfull)
+				}
+			}
 		}
 	}
 }
@@ -83,7 +97,7 @@ func TestEachPolicyShowsTheCopiesOnTheWay(t *testing.T) {
 
 func TestEachPolicyShowsTheTripsOfAllItsVans(t *testing.T) {
 	for _, each := range routings {
-		crowding, _ := afterAYear(t, each.routing)
+		crowding, _ := afterAYear(t, policyFor(each.routing))
 		trips := 0
 		for _, branch := range crowding {
 			trips += branch.VanTrips

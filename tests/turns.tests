@@ -1,0 +1,102 @@
+// Which docked copy the van takes first, as a caller sees it.
+
+import /circulation/book { Leg, Step }
+import /circulation/city { Borrower, Branch, City, NewCopy, Policy, Routing }
+import /circulation/ids { BorrowerId, BranchId, CopyId, TitleId }
+import /drift { Library }
+
+const north = BranchId(0)
+const south = BranchId(1)
+const east = BranchId(2)
+const ann = BorrowerId(0)
+const bo = BorrowerId(1)
+const cy = BorrowerId(2)
+const di = BorrowerId(3)
+const atlas = TitleId(0)
+const novel = TitleId(1)
+const idle = Borrower { branch: north, other_branch: north, loan_days: 99 }
+
+// Three branches, and a copy of each of these titles at North. One branch's van runs only weekly.
+fn town(titles: [TitleId], weekly: BranchId, weekday: Int) -> City {
+  var branches = List.filled(3, Branch { shelf_space: 10, van_crates: 1 })
+  for day in 0..7 { branches[Int(weekly)].timetable.no_van[day] = day != weekday }
+  copies = titles.map(title => NewCopy { title, home: north })
+  City { branches, popularity: [1, 1], copies, borrowers: List.filled(4, idle) }
+}
+
+// A van takes one copy at a time.
+fn open(city: City, routing: Routing) -> Library {
+  Library(city, Policy { routing, hold_days: 2, crate_size: 1, fill_percent: 100 })
+}
+
+fn end_days(edit library: Library, days: Size) {
+  for _ in 0..days { library.end_day() }
+}
+
+// The day on which a copy first left in a van, and where for.
+fn departure(library: Library, id: Int) -> (Int, BranchId)? {
+  library.travels(CopyId(id))
+    .filter_map(step => {
+      if step.place is :van(leg) { (step.day, leg.to) } else { none }
+    })
+    .first()
+}
+
+test "a copy on its way home keeps its turn when it's reserved for another branch" {
+  var library = open(town([atlas, novel], south, weekday: 3), :return_home)
+  for id in 0..2 { library.borrow(ann, CopyId(id)) }
+  library.return_copy(CopyId(1), south)
+  end_days(edit library, 2)
+  library.reserve(bo, novel, east)
+  library.reserve(cy, atlas, east)
+  library.return_copy(CopyId(0), south)
+  end_days(edit library, 10)
+  expect departure(library, 1) == (3, east) and departure(library, 0) == (10, east)
+  expect library.travels(CopyId(1))[2..5] == [
+    Step { day: 0, place: :dock(Leg { from: south, to: north }) },
+    Step { day: 2, place: :dock(Leg { from: south, to: east }) },
+    Step { day: 3, place: :van(Leg { from: south, to: east }) },
+  ]
+}
+
+test "a copy keeps its turn when pauses leave it bound for the same branch as before" {
+  var library = open(town([atlas, novel], north, weekday: 3), :float)
+  for (reader, pickup) in [(ann, south), (bo, east), (cy, south)] {
+    library.reserve(reader, atlas, pickup)
+  }
+
+  library.end_day()
+  library.reserve(di, novel, south)
+  library.end_day()
+  for reader in [ann, bo] { library.pause(reader, atlas) }
+  end_days(edit library, 10)
+  expect departure(library, 0) == (3, south) and departure(library, 1) == (10, south)
+}
+
+test "the search takes the copy that has been longest on the dock, whoever it was for" {
+  var library = open(town([atlas, atlas], south, weekday: 3), :return_home)
+  for id in 0..2 { library.borrow(ann, CopyId(id)) }
+  library.return_copy(CopyId(1), south)
+  library.reserve(bo, atlas, east)
+  end_days(edit library, 2)
+  library.cancel(bo, atlas)
+  library.return_copy(CopyId(0), south)
+  library.reserve(cy, atlas, east)
+  end_days(edit library, 3)
+  expect departure(library, 1) == (3, east) and library.collect(cy, atlas) == CopyId(1)
+}
+
+test "a copy keeps its turn to go home when its reader is given another" {
+  var city = town([atlas, novel], south, weekday: 3)
+  city.copies.push(NewCopy { title: atlas, home: east })
+  var library = open(city, :return_home)
+  for id in 0..3 { library.borrow(ann, CopyId(id)) }
+  library.return_copy(CopyId(0), south)
+  library.end_day()
+  library.return_copy(CopyId(1), south)
+  library.reserve(bo, atlas, east)
+  library.end_day()
+  library.return_copy(CopyId(2), east)
+  end_days(edit library, 10)
+  expect departure(library, 0) == (3, north) and departure(library, 1) == (10, north)
+}

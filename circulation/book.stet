@@ -71,6 +71,22 @@ pub type Book {
   // Its travels have no gaps, and lead to where it is now.
   claim every i in 1..@earlier.size { can_follow(@earlier[i - 1].place, @earlier[i].place) }
   claim if @earlier.last() is some(step) { can_follow(step.place, @place) }
+  // It keeps its time on a dock for as long as it stays there, whoever it's for and wherever it's
+  // bound.
+  claim @since == stay_began(@earlier, @place, @since)
+  claim every method {
+    if old @place is :dock(_) and @place is :dock(_) { @since == old @since }
+  }
+
+// The day on which a copy came to where it is, going by its travels. Steps in a row on a dock are
+// all one stay.
+spec fn stay_began(earlier: [Step], place: Place, day: Int) -> Int {
+  if place is :dock(_) and earlier.last() is some(step) and step.place is :dock(_) {
+    stay_began(earlier[..earlier.size - 1], step.place, step.day)
+  } else {
+    day
+  }
+}
 
 pub fn Book.new(id: CopyId, home: BranchId, floats: Bool) -> Book {
   claim result.place == :shelf(home)

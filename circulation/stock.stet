@@ -81,6 +81,7 @@ spec fn describes(parcel: Parcel, book: Book, from: Int) -> Bool {
     and parcel.to == leg.to
     and parcel.id == book.id
     and parcel.is_reserved == (book.hold is not none)
+    and parcel.since == book.since
 }
 
 // No copy that's on a dock is left out.

@@ -360,7 +360,15 @@ fn Model.find(self, borrower: BorrowerId, title: TitleId) -> Size? fails Refusal
 fn Model.ids(self) -> List<Int> { List.filled_by(@travels.size, id => id) }
 
 fn Model.oldest_first(self) -> List<Int> {
-  @ids().sorted_by(id => (@now(id).day, Int(@city.copies[id].title)))
+  @ids().sorted_by(id => (@came_on(id), Int(@city.copies[id].title)))
+}
+
+// When a copy came to where it is. Its time on a dock starts at its first step there.
+fn Model.came_on(self, id: Int) -> Int {
+  steps = @travels[id]
+  elsewhere =
+    steps.find_last_where(step => step.place is not :dock(_)) else panic("it began on a shelf")
+  (steps.get(elsewhere + 1) else steps[elsewhere]).day
 }
 
 fn Model.branches(self) -> List<BranchId> {

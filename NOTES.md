@@ -19,6 +19,7 @@ None.
 13. A copy that I borrow from a dock takes no room in that evening's van, unless it has been returned by then.
 14. The travels of a copy that I borrow from a dock go straight from the dock to my loan, with no shelf between.
 15. At a fill percent up to 100, a branch only stays overfull if its van can't take any more surplus, as the routing sends it, to a branch with shelf space left.
+16. A copy keeps its time on the dock for as long as it stays there.
 
 ## Other rules
 - A day's weekday is its number modulo 7. Order and repeats don't matter in a branch's ClosedDays and NoVanDays.
@@ -37,7 +38,8 @@ None.
 - The evening's search also exchanges a reservation's copy that's on a dock for an unreserved one on the open shelves or the dock of its pickup branch. It always serves the oldest reservation that it can, of either kind, until it can serve none. A copy that's in a van or on a hold shelf is never exchanged.
 - Hold days are the days on which the pickup branch is open, after the day when the copy reached the hold shelf. One that reaches it on day 10, with 3 hold days, expires on the evening of day 13, or of day 14 if the branch is closed on day 12. An expired reservation is over, and doesn't rejoin the line.
 - Each branch has its own van, which takes a set number of crates on each evening that it runs. A crate goes straight to one branch, and is unloaded the next evening. There's no depot.
-- A docked copy with no run tonight keeps its time on the dock, and holds up nothing. Others, even unreserved ones, may use the room.
+- A copy's time on a dock runs from when it came onto that dock until it leaves it, whoever it's for and wherever it's bound. The van and the search both go by that time. Its travels show each change of destination on its own day.
+- A docked copy with no run tonight holds up nothing. Others, even unreserved ones, may use the room.
 - A van takes reserved copies, then copies that are going home, each by time on the dock, and then surplus. A copy that would need another crate is passed over for ones that fit an open crate. If reservations always fill the van, the others never leave.
 - The fullest branch sends its surplus first, starting with the copies that have been on its shelves the longest. Surplus that has no run tonight, no room in the van, or nowhere to go, stays on the shelf.
 - A branch has room for surplus until it reaches the policy's fill percent or its shelves are full, whichever comes first. So a fill percent over 100 only delays when a branch starts to send surplus, and if every branch is full, it all stays where it is.

@@ -78,6 +78,7 @@ The proofs cover any city, policy and series of calls, apart from a call that pa
 Always:
 - No copy is lost or doubled, and each id leads to its own copy. Each copy is in one place: at one of the city's branches, in a van between them, or on loan.
 - A copy only gets to another branch in a van or with a borrower, and its travels show an unbroken route to where it is now.
+- A copy keeps its time on a dock for as long as it stays there, whoever it's for and wherever it's bound. That the van and the search go by that time is only tested.
 - A reservation claims at most one copy, no two claim the same one, and only its reader can borrow that copy.
 - A copy that's in a van left last night, when its branch was open and had a van, for a branch that's open today.
 - No copy is on a hold shelf after its last day, counting only the days on which that branch is open.
@@ -131,5 +132,5 @@ Settings and ids are checked as they come in, and a bad one is refused. Indexes 
 | evening_rules.stet | What's claimed of a day's end |
 | proofs/ | The lemmas for that, and saved searches |
 | circulation/ | The rules for settings, timetables, copies, titles, vans and surplus, with their claims |
-| tests/ | The plain model, the comparison with it, and examples of timetables, surplus and lending from a dock |
+| tests/ | The plain model, the comparison with it, and examples of timetables, surplus, turns for the van and lending from a dock |
 | hosts/go/ | The Go package and the `compare` program, whose tests test/hosts.sh runs |

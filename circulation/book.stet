@@ -63,7 +63,11 @@ pub type Book {
   // A copy that floats stays where it's returned. Any other is sent home.
   floats: Bool,
   pub readonly place: Place,
+  // When it came to this shelf, dock, van or loan.
   pub readonly since: Day = 0,
+  // The day of the last step in its travels. It's later than `since` if the copy has been given a
+  // new destination while on a dock.
+  last_step_day: Day = 0,
   pub readonly hold: Hold? = none,
   earlier: List<Step> = [],
 }
@@ -73,7 +77,7 @@ pub type Book {
   claim if @earlier.last() is some(step) { can_follow(step.place, @place) }
   // It keeps its time on a dock for as long as it stays there, whoever it's for and wherever it's
   // bound.
-  claim @since == stay_began(@earlier, @place, @since)
+  claim @since == stay_began(@earlier, @place, @last_step_day)
   claim every method {
     if old @place is :dock(_) and @place is :dock(_) { @since == old @since }
   }
@@ -96,14 +100,14 @@ pub fn Book.new(id: CopyId, home: BranchId, floats: Bool) -> Book {
 
 pub fn Book.travels(self) -> List<Step> {
   claim result == @steps()
-  claim result.last() == Step { day: @since, place: @place }
+  claim result.last() == Step { day: @last_step_day, place: @place }
   claim every i in 1..result.size { can_follow(result[i - 1].place, result[i].place) }
 
-  @earlier + [Step { day: @since, place: @place }]
+  @earlier + [Step { day: @last_step_day, place: @place }]
 }
 
 // Its travels, for use in claims.
-pub spec fn Book.steps(self) -> [Step] { @earlier + [Step { day: @since, place: @place }] }
+pub spec fn Book.steps(self) -> [Step] { @earlier + [Step { day: @last_step_day, place: @place }] }
 
 // It names no branch beyond these.
 pub spec fn Book.is_within(self, branch_count: Int) -> Bool {
@@ -143,6 +147,11 @@ pub fn Book.route(edit self, branch: BranchId, hold: Hold?, today: Day) {
   // The days on the hold shelf start afresh for each reader.
   claim if @place is :hold_shelf(_) { @since == today }
 
+  // Its travels show each change of destination on its own day.
+  claim if @place != old @place {
+    @steps() == (old self).steps() + [Step { day: today, place: @place }]
+  }
+
   place: Place = match hold {
     some(held) if held.pickup == branch => :hold_shelf(branch)
     some(held) => :dock(Leg { from: branch, to: held.pickup })
@@ -150,7 +159,7 @@ pub fn Book.route(edit self, branch: BranchId, hold: Hold?, today: Day) {
     none => :dock(Leg { from: branch, to: @home })
   }
 
-  // A copy that still needs the same van keeps its turn for it.
+  // A copy that's still bound for the same branch has no new step to show.
   if place is :dock(_) and place == @place { @hold = hold } else { @move_to(place, hold, today) }
 }
 
@@ -179,11 +188,14 @@ pub fn Book.unload(edit self, today: Day) {
 
 fn Book.move_to(edit self, place: Place, hold: Hold?, today: Day) {
   proved require can_follow(@place, place) and suits(place, hold)
-  claim @place == place and @hold == hold and @since == today
-  claim @earlier == old @earlier + [Step { day: old @since, place: old @place }]
+  claim @place == place and @hold == hold and @last_step_day == today
+  claim @since == today or (old @place is :dock(_) and place is :dock(_))
+  claim @earlier == old @earlier + [Step { day: old @last_step_day, place: old @place }]
 
-  @earlier.push(Step { day: @since, place: @place })
+  @earlier.push(Step { day: @last_step_day, place: @place })
+  stays_on_dock = @place is :dock(_) and place is :dock(_)
+  if not stays_on_dock { @since = today }
   @place = place
   @hold = hold
-  @since = today
+  @last_step_day = today
 }

@@ -100,3 +100,17 @@ test "a copy keeps its turn to go home when its reader is given another" {
   end_days(edit library, 10)
   expect departure(library, 0) == (3, north) and departure(library, 1) == (10, north)
 }
+
+test "of two copies that came on the same day, the van takes the one for the reader who's ahead" {
+  var library = open(town([atlas, atlas], south, weekday: 0), :float)
+  for id in 0..2 { library.borrow(ann, CopyId(id)) }
+  library.reserve(bo, atlas, east)
+  end_days(edit library, 7)
+  library.reserve(cy, atlas, east)
+  for id in [1, 0] { library.return_copy(CopyId(id), south) }
+  end_days(edit library, 2)
+  expect departure(library, 1) == (7, east)
+  expect library.collect(bo, atlas) == CopyId(1) and library.waits(none).days?.longest == 8
+  end_days(edit library, 6)
+  expect departure(library, 0) == (14, east)
+}

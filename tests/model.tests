@@ -226,13 +226,9 @@ fn Model.serve(edit self, at: Int) {
 }
 
 fn Model.pack_dock(edit self, from: BranchId) {
-  for is_reserved in [true, false] {
-    for id in @oldest_first() {
-      :dock(leg) = @now(id).place else continue
-      if leg.from == from and (@claimant(id) is not none) == is_reserved and @fits(leg) {
-        @go(id, :van(leg))
-      }
-    }
+  reserved = @line.filter_map(request => request.claimed).sorted_by(id => @turn(id))
+  for id in reserved + @oldest_first().filter(id => @claimant(id) is none) {
+    if @now(id).place is :dock(leg) and leg.from == from and @fits(leg) { @go(id, :van(leg)) }
   }
 }
 
@@ -359,9 +355,9 @@ fn Model.find(self, borrower: BorrowerId, title: TitleId) -> Size? fails Refusal
 
 fn Model.ids(self) -> List<Int> { List.filled_by(@travels.size, id => id) }
 
-fn Model.oldest_first(self) -> List<Int> {
-  @ids().sorted_by(id => (@came_on(id), Int(@city.copies[id].title)))
-}
+fn Model.oldest_first(self) -> List<Int> { @ids().sorted_by(id => @turn(id)) }
+
+fn Model.turn(self, id: Int) -> (Int, Int) { (@came_on(id), Int(@city.copies[id].title)) }
 
 // When a copy came to where it is. Its time on a dock starts at its first step there.
 fn Model.came_on(self, id: Int) -> Int {

@@ -1,5 +1,6 @@
 // Which docked copy the van takes first, as a caller sees it.
 
+import random
 import /circulation/book { Leg, Step }
 import /circulation/city { Borrower, Branch, City, NewCopy, Policy, Routing }
 import /circulation/ids { BorrowerId, BranchId, CopyId, TitleId }
@@ -113,4 +114,42 @@ test "of two copies that came on the same day, the van takes the one for the rea
   expect library.collect(bo, atlas) == CopyId(1) and library.waits(none).days?.longest == 8
   end_days(edit library, 6)
   expect departure(library, 0) == (14, east)
+}
+
+test "reserved copies that came on the same day leave by title, and then by place in line" (
+  seed: u64,
+  routing: Routing,
+) {
+  var rng = random.new(seed)
+  titles = List.filled_by(rng.between(2, 8), _ => TitleId(rng.below(2)))
+  city = City { ..town(titles, north, weekday: 0), borrowers: List.filled(titles.size, idle) }
+  var library = open(city, routing)
+
+  // There's a reader for each copy, and neither their numbers nor the copies' follow the line.
+  var line = List.filled_by(titles.size, id => id), returns = copy line
+  rng.shuffle(edit line)
+  rng.shuffle(edit returns)
+  for id in returns { library.borrow(ann, CopyId(id)) }
+  for reader in line {
+    pickup = if rng.chance(0.5) { north } else { east }
+    library.reserve(BorrowerId(reader), titles[reader], pickup)
+  }
+
+  // Those who pause miss the first copy, but keep their places. The last in each line doesn't, so
+  // that no copy goes to South's shelves.
+  paused = line.filter(reader => {
+    line.last_where(other => titles[other] == titles[reader]) != reader and rng.chance(0.3)
+  })
+
+  for reader in paused { library.pause(BorrowerId(reader), titles[reader]) }
+  library.return_copy(CopyId(returns[0]), south)
+  for reader in paused { library.resume(BorrowerId(reader), titles[reader]) }
+  for id in returns[1..] { library.return_copy(CopyId(id), south) }
+
+  // South's van takes one copy a night, so one is ready each day.
+  library.end_day()
+  for reader in line.sorted_by(reader => Int(titles[reader])) {
+    library.end_day()
+    _ = library.collect(BorrowerId(reader), titles[reader])
+  }
 }

@@ -45,7 +45,7 @@ None.
 - A branch has room for surplus until it reaches the policy's fill percent or its shelves are full, whichever comes first. So a fill percent over 100 only delays when a branch starts to send surplus, and if every branch is full, it all stays where it is.
 - With a fill percent under 100, once every branch's surplus is packed, there's a second round by the same rules, as if the percent were 100. It starts from the counts and the van room that the first left, open crates included. Only this round may take a branch past the fill percent, even one that sent surplus in the first.
 - Surplus for the emptiest branch goes a crate at a time, to the emptiest that the van has a run to and room for. Each round chooses afresh, even if a crate is open. Fullness is relative to shelf space.
-- A tie between branches goes to the lowest number. One between copies goes to the lowest title and then copy number, wherever they are.
+- A tie between branches goes to the lowest number. One between copies goes to the lowest title and then copy number, wherever they are. But among reserved copies of one title that came onto a dock on the same day, the van goes by their readers' places in line.
 - Shelf space never turns a copy away. Copies on the hold shelf or the dock don't count toward it.
 - A wait runs from placing a reservation until the collected copy reached the hold shelf, less the days paused. Closed days count. A median or a percentile is the fewest days that were enough for that share of readers.
 - A filled reservation is on the way while its copy is on a dock or in a van. Its wait so far runs from when it was placed, less the days paused.

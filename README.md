@@ -117,6 +117,7 @@ Each of these is proved of one step inside the library. It's only tested that th
 
 ## What's only tested
 - A slow, plain model runs the same random calls on small random cities, with and without timetables, and has to give the same refusals, collected copies, waits, crowding and travels. That covers whether an unreserved copy stays where it's returned or goes home, which refusal comes first, the reports' numbers, what counts as canceled, which free copy is chosen, the order in which the dock is packed, and whether, which and where surplus is sent.
+- In random lines, copies of a title that reach a dock on the same day have to leave in their readers' order.
 - Random cities have to be refused just when trying every pair of branches finds a missing run.
 - In random runs, each evening's surplus has to fit on the shelves that it's going to, and no branch may stay overfull while its van could relieve it.
 - The made-up borrowers' plans and actions have examples, counts over many runs, and a check of each borrower on each day of random runs.

@@ -36,13 +36,13 @@ pub fn take_stock(titles: [Title], branch_count: Size) -> List<Stock> {
   claim lists_docks(result, titles)
 
   var stocks = List.filled(branch_count, Stock {})
-  for title in titles {
+  for at, title in titles {
     for book in title.books {
       match book.place {
         :shelf(branch) => stocks[Int(branch)].shelf.push(Shelved(book))
         :dock(leg) => {
-          is_reserved = book.hold is not none
-          parcel = Parcel { id: book.id, to: leg.to, is_reserved, since: book.since }
+          ticket = title.ticket_for(book)
+          parcel = Parcel { id: book.id, to: leg.to, since: book.since, title: at, ticket }
           stocks[Int(leg.from)].dock.push(parcel)
         }
         :hold_shelf(branch) => stocks[Int(branch)].on_hold_shelf += 1
@@ -80,7 +80,7 @@ spec fn describes(parcel: Parcel, book: Book, from: Int) -> Bool {
     and Int(leg.from) == from
     and parcel.to == leg.to
     and parcel.id == book.id
-    and parcel.is_reserved == (book.hold is not none)
+    and parcel.is_reserved() == (book.hold is not none)
     and parcel.since == book.since
 }
 

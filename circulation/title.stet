@@ -112,6 +112,16 @@ pub fn Title.slot_for(self, borrower: BorrowerId) -> Slot? {
   if @line[try @position_of(borrower)].status is :filled(slot) { slot } else { none }
 }
 
+// Finds the ticket of the reader that a copy is set aside for.
+pub fn Title.ticket_for(self, book: Book) -> Ticket? {
+  claim if @books.has(book) { (result is none) == (book.hold is none) }
+  claim every reservation in @line {
+    if book.hold == reservation.hold { result == reservation.ticket }
+  }
+
+  @tickets.get((try book.hold).borrower)
+}
+
 pub fn Title.reserve(edit self, hold: Hold, today: Day) fails Refusal {
   claim fails == (old @books.is_empty() or (old self).position_of(hold.borrower) is not none)
   claim if fails { self == old self }

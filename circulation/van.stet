@@ -6,6 +6,7 @@ part van_lemmas
 import ./city { Branch, CrateSize, VanCrates }
 import ./ids { BranchId, CopyId, Day, is_branch }
 import ./timetable_rules { is_run }
+import ./title { Ticket }
 
 pub data Crate { to: BranchId, copies: List<CopyId> }
 
@@ -51,10 +52,13 @@ pub fn Van.pack(edit self, id: CopyId, to: BranchId) {
   }
 }
 
-// A copy that's waiting on the dock.
-pub data Parcel { id: CopyId, to: BranchId, is_reserved: Bool, since: Day }
+// A copy that's waiting on the dock. A reserved one has its reader's ticket in its title's line.
+pub data Parcel { id: CopyId, to: BranchId, since: Day, title: Size, ticket: Ticket? }
 
-// Packs reserved copies and then the others, each in order of how long they've waited.
+pub fn Parcel.is_reserved(self) -> Bool { @ticket is not none }
+
+// Packs reserved copies and then the others, each in order of how long they've waited. Ties go by
+// title, then by place in line, and then by the dock's own order.
 pub fn Van.pack_dock(edit self, dock: [Parcel]) {
   proved require @crates.is_empty()
   claim @extends(old self) and @serves_reserved_first(dock)
@@ -62,11 +66,12 @@ pub fn Van.pack_dock(edit self, dock: [Parcel]) {
     any parcel in dock { parcel.to == crate.to }
   }
 
-  in_turn = dock.sorted_by(parcel => parcel.since)
-  @pack_each(in_turn.filter(parcel => parcel.is_reserved))
+  // Unreserved copies have no place in line, so they all tie on that.
+  in_turn = dock.sorted_by(parcel => (parcel.since, parcel.title, parcel.ticket else 0))
+  @pack_each(in_turn.filter(parcel => parcel.is_reserved()))
   spec reserved_only = self
   proof packs_reserved_tightly(self, dock)
-  @pack_each(in_turn.filter(parcel => not parcel.is_reserved))
+  @pack_each(in_turn.filter(parcel => not parcel.is_reserved()))
   proof extending_displaces_nothing(reserved_only, self, dock)
 }
 
@@ -115,7 +120,7 @@ pub spec fn Van.is_full_for(self, to: Int) -> Bool {
 // A reserved copy is only left behind if other reserved copies leave no room for it.
 pub spec fn Van.serves_reserved_first(self, dock: [Parcel]) -> Bool {
   every parcel in dock {
-    if parcel.is_reserved {
+    if parcel.is_reserved() {
       @carries(parcel.id) or @is_full_of_reserved(dock, Int(parcel.to))
     }
   }
@@ -131,7 +136,7 @@ pub spec fn Van.is_full_of_reserved(self, dock: [Parcel], to: Int) -> Bool {
 }
 
 pub spec fn is_reserved_in(dock: [Parcel], id: CopyId) -> Bool {
-  any parcel in dock { parcel.id == id and parcel.is_reserved }
+  any parcel in dock { parcel.id == id and parcel.is_reserved() }
 }
 
 pub spec fn reserved_for(crates: [Crate], to: Int, dock: [Parcel]) -> Int {

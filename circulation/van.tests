@@ -2,8 +2,8 @@ const north = BranchId(0)
 const south = BranchId(1)
 const east = BranchId(2)
 
-fn parcel(id: Int, to: BranchId, since: Day, is_reserved: Bool = false) -> Parcel {
-  Parcel { id: CopyId(id), to, is_reserved, since }
+fn parcel(id: Int, to: BranchId, since: Day, ticket: Ticket? = none) -> Parcel {
+  Parcel { id: CopyId(id), to, since, title: 0, ticket }
 }
 
 fn packed(max_crates: VanCrates, dock: [Parcel]) -> List<(BranchId, List<Int>)> {
@@ -13,7 +13,7 @@ fn packed(max_crates: VanCrates, dock: [Parcel]) -> List<(BranchId, List<Int>)> 
 }
 
 test "a reserved copy goes first, and then the one that has waited the longest" {
-  dock = [parcel(0, north, 2), parcel(1, north, 1), parcel(2, north, 5, is_reserved: true)]
+  dock = [parcel(0, north, 2), parcel(1, north, 1), parcel(2, north, 5, ticket: 0)]
   expect packed(1, dock) == [(north, [2, 1])]
   expect packed(2, dock) == [(north, [2, 1]), (north, [0])]
 }

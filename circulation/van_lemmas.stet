@@ -18,7 +18,7 @@ proof fn packs_reserved_tightly(van: Van, dock: [Parcel]) {
   }
 
   require every parcel in dock {
-    if parcel.is_reserved { van.carries(parcel.id) or not van.has_room_for(parcel.to) }
+    if parcel.is_reserved() { van.carries(parcel.id) or not van.has_room_for(parcel.to) }
   }
 
   claim van.serves_reserved_first(dock)

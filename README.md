@@ -19,7 +19,7 @@ That runs an invented city for a year under each policy. `-copy 5` adds one copy
       Reserved copies on the way: 13. Most days waited for one so far: 1.
 
 ## Call it from Go
-The package is hosts/go/drift, in the module `bookdrift`.
+The package is hosts/go/drift, in the module `bookdrift`. Your own module can require it by a `replace` line. Once the library is built as above, `go mod vendor` copies all that it needs.
 
 ```go
 package main
@@ -122,6 +122,7 @@ Each of these is proved of one step inside the library. It's only tested that th
 - In random runs, each evening's surplus has to fit on the shelves that it's going to, and no branch may stay overfull while its van could relieve it.
 - The made-up borrowers' plans and actions have examples, counts over many runs, and a check of each borrower on each day of random runs.
 - The Go package's tests follow each setting in and each reported number out, and call it from several goroutines at once. They try each setting at and just past its limits, and check the error's words. They also check that finding a reader, and ending a day with a backlog on a dock, are about as quick with one long line as with many short ones, and that starting a city doesn't try every pair of its branches.
+- The example above is built in a module of its own, from its vendor folder alone, and has to print what it says.
 
 ## What's checked at run time
 Settings and ids are checked as they come in, and a bad one is refused. Indexes and overflow are checked too, and so is that a packed copy really is at the van's branch, that the search can find a run for each free copy, and that no made-up borrower is refused. A failure of one of those inner checks would close that `Library` and return an error.

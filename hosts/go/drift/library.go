@@ -8,7 +8,7 @@ package drift
 import "C"
 
 import (
-	_ "embed"
+	"embed"
 	"errors"
 	"fmt"
 	"runtime"
@@ -16,10 +16,11 @@ import (
 	"unsafe"
 )
 
-// Go's cache doesn't look at an archive in LDFLAGS, so this makes it notice each new build.
+// Go only counts the files in lib as the package's own if they're embedded. That makes `go mod
+// vendor` copy them, and Go's cache notice each new build. The linker leaves the unused copies out.
 //
-//go:embed lib/libdrift.a
-var _ string
+//go:embed lib
+var _ embed.FS
 
 // ErrClosed is returned after Close, or after an internal failure has ended the simulation.
 var ErrClosed = errors.New("drift: the library is closed")

@@ -119,3 +119,53 @@ func TestNothingTriesEveryPairOfBranches(t *testing.T) {
 		t.Errorf("took %v with one large city, and %v with small ones", large, small)
 	}
 }
+
+// Forty branches, and titles that have one copy each.
+func wideCity(copies int, branch Branch, home func(TitleID) BranchID) City {
+	city := town()
+	city.Branches = slices.Repeat([]Branch{branch}, 40)
+	city.Popularity = make([]uint32, copies)
+	for title := range TitleID(copies) {
+		city.Copies = append(city.Copies, Copy{title, home(title)})
+	}
+	return city
+}
+
+func atNorth(TitleID) BranchID { return north }
+
+func roundTheOthers(title TitleID) BranchID { return BranchID(1 + title%39) }
+
+func bringAllNorth(t *testing.T, library *Library, copies int) {
+	for id := range CopyID(copies) {
+		must(t, library.Borrow(ann, id), library.Return(id, north))
+	}
+}
+
+// Ends the day, and returns how long that took and how it left North.
+func timeEvening(t *testing.T, library *Library) (time.Duration, Crowding) {
+	start := cpuTime(t)
+	must(t, library.EndDay())
+	took := cpuTime(t) - start
+	branches, err := library.Crowding()
+	must(t, err)
+	return took, branches[north]
+}
+
+func TestAHugeVanIsPackedInASecondOrSo(t *testing.T) {
+	branch := Branch{ShelfSpace: 15_000, VanCrates: 500_000}
+	check := func(library *Library, sent, kept int) {
+		t.Helper()
+		took, got := timeEvening(t, library)
+		if got.CopiesSent != sent || got.CratesSent != sent || got.OnShelf != kept || took > 3*time.Second {
+			t.Errorf("sent %d copies in %d crates and kept %d, in %v", got.CopiesSent, got.CratesSent, got.OnShelf, took)
+		}
+	}
+
+	policy := Policy{Routing: FloatSurplusToEmptiest, HoldDays: 2, CrateSize: 1, FillPercent: 85}
+	check(open(t, wideCity(500_000, branch, atNorth), policy), 487_250, 12_750)
+
+	policy.Routing = ReturnHome
+	library := open(t, wideCity(200_000, branch, roundTheOthers), policy)
+	bringAllNorth(t, library, 200_000)
+	check(library, 200_000, 0)
+}

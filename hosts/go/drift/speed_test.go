@@ -169,3 +169,49 @@ func TestAHugeVanIsPackedInASecondOrSo(t *testing.T) {
 	bringAllNorth(t, library, 200_000)
 	check(library, 200_000, 0)
 }
+
+func TestAnEveningTakesTimeInProportionToItsCopies(t *testing.T) {
+	// Either way, there are this many copies in all. Under Float they leave because they're reserved,
+	// and most surplus leaves in the second round.
+	const total = 40_000
+	timeWith := func(policy Policy, vanPercent, cities int) (took time.Duration) {
+		copies := total / cities
+		branch := Branch{ShelfSpace: copies / 30, VanCrates: copies * vanPercent / 100 / policy.CrateSize}
+		for range cities {
+			library := open(t, wideCity(copies, branch, roundTheOthers), policy)
+			if policy.Routing == Float {
+				for title := range TitleID(copies) {
+					must(t, library.Borrow(ann, CopyID(title)), library.Reserve(bo, title, roundTheOthers(title)))
+					must(t, library.Return(CopyID(title), north))
+				}
+			} else {
+				bringAllNorth(t, library, copies)
+			}
+			evening, got := timeEvening(t, library)
+			if got.CopiesSent < copies/3 {
+				t.Fatalf("%+v: only %d of %d copies left", policy, got.CopiesSent, copies)
+			}
+			took += evening
+			library.Close()
+		}
+		return took
+	}
+
+	for routing := range FloatSurplusToEmptiest + 1 {
+		for _, crateSize := range []int{1, 3} {
+			// The van has room for half of the copies, or for all.
+			for _, vanPercent := range []int{50, 200} {
+				policy := Policy{Routing: routing, HoldDays: 2, CrateSize: crateSize, FillPercent: 30}
+
+				// The machine may be busy, so it has a few tries.
+				small, large := timeWith(policy, vanPercent, 40), timeWith(policy, vanPercent, 1)
+				for try := 1; try < 3 && large > 5*small; try++ {
+					large = timeWith(policy, vanPercent, 1)
+				}
+				if large > 5*small {
+					t.Errorf("%+v, van for %d%%: took %v with one large city, and %v with small ones", policy, vanPercent, large, small)
+				}
+			}
+		}
+	}
+}

@@ -121,7 +121,7 @@ Each of these is proved of one step inside the library. It's only tested that th
 - Random cities have to be refused just when trying every pair of branches finds a missing run.
 - In random runs, each evening's surplus has to fit on the shelves that it's going to, and no branch may stay overfull while its van could relieve it.
 - The made-up borrowers' plans and actions have examples, counts over many runs, and a check of each borrower on each day of random runs.
-- The Go package's tests follow each setting in and each reported number out, and call it from several goroutines at once. They try each setting at and just past its limits, and check the error's words. They also check that finding a reader, and ending a day with a backlog on a dock, are about as quick with one long line as with many short ones, and that starting a city doesn't try every pair of its branches.
+- The Go package's tests follow each setting in and each reported number out, and call it from several goroutines at once. They try each setting at and just past its limits, and check the error's words. They also check that finding a reader, and ending a day with a backlog on a dock, are about as quick with one long line as with many short ones, that starting a city doesn't try every pair of its branches, and that an evening's time grows only as its copies do, however many crates a van takes.
 - The example above is built in a module of its own, from its vendor folder alone, and has to print what it says.
 
 ## What's checked at run time

@@ -14,9 +14,18 @@ pub type Van {
   pub readonly max_crates: VanCrates,
   pub readonly crate_size: CrateSize,
   pub readonly crates: List<Crate> = [],
+  // Where each branch's open crate is, if it has one. There may be too many crates to search.
+  open_crates: Map<BranchId, Size> = Map(),
 }
   claim @crates.size <= @max_crates
   claim every crate in @crates { 1 <= crate.copies.size <= @crate_size }
+  // `open_crates` has just the crates that aren't full.
+  claim every at, crate in @crates {
+    if crate.copies.size < @crate_size { @open_crates.get(crate.to) == at }
+  }
+  claim every to, at in @open_crates {
+    @crates.get(at) is some(crate) and crate.to == to and crate.copies.size < @crate_size
+  }
   // The copies for a branch would never fit in fewer crates.
   claim every to: Size {
     copies_for(@crates, to) > (crates_for(@crates, to) - 1) * @crate_size
@@ -30,7 +39,10 @@ pub fn Van.copy_count(self) -> Int { @crates.sum(crate => crate.copies.size) }
 
 // Finds a crate for this branch that has been started and isn't full.
 pub fn Van.open_crate(self, to: BranchId) -> Size? {
-  @crates.find_last_where(crate => crate.to == to and crate.copies.size < @crate_size)
+  claim result
+    == @crates.find_last_where(crate => crate.to == to and crate.copies.size < @crate_size)
+
+  @open_crates.get(to)
 }
 
 pub fn Van.has_room_for(self, to: BranchId) -> Bool {
@@ -47,8 +59,14 @@ pub fn Van.pack(edit self, id: CopyId, to: BranchId) {
 
   proof full_crates(@crates, Int(to), @crate_size)
   match @open_crate(to) {
-    some(open) => @crates[open].copies.push(id)
-    none => @crates.push(Crate { to, copies: [id] })
+    some(open) => {
+      @crates[open].copies.push(id)
+      if @crates[open].copies.size == @crate_size { @open_crates.swap_remove(to) }
+    }
+    none => {
+      if @crate_size > 1 { @open_crates[to] = @crates.size }
+      @crates.push(Crate { to, copies: [id] })
+    }
   }
 }
 

@@ -84,12 +84,16 @@ pub fn Van.pack_dock(edit self, dock: [Parcel]) {
     any parcel in dock { parcel.to == crate.to }
   }
 
-  // Unreserved copies have no place in line, so they all tie on that.
-  in_turn = dock.sorted_by(parcel => (parcel.since, parcel.title, parcel.ticket else 0))
-  @pack_each(in_turn.filter(parcel => parcel.is_reserved()))
+  var reserved = dock.filter(parcel => parcel.is_reserved())
+  reserved.sort_by(
+    parcel => (parcel.since, parcel.title, parcel.ticket else panic("it's reserved"))
+  )
+  @pack_each(reserved)
   spec reserved_only = self
   proof packs_reserved_tightly(self, dock)
-  @pack_each(in_turn.filter(parcel => not parcel.is_reserved()))
+  var others = dock.filter(parcel => not parcel.is_reserved())
+  others.sort_by(parcel => parcel.since)
+  @pack_each(others)
   proof extending_displaces_nothing(reserved_only, self, dock)
 }
 

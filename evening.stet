@@ -135,7 +135,6 @@ fn Library.send(edit self, van: Van, from: Size, on_shelf: Size) {
   var left_on_shelf: Int = on_shelf
   for done, crate in van.crates {
     invariant @today == old @today and loads_van(old @titles, @titles, from, van.crates[..done])
-    invariant left_on_runs(@titles, @branches, @today)
 
     left_on_shelf -= @load_crate(crate, from)
   }

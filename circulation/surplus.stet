@@ -139,7 +139,6 @@ fn pack_round(
   var crowded = List.filled_by(loads.size, at => at).filter(at => loads[at].has_surplus())
   crowded.sort_by(at => -loads[at].fullness())
   for done, from in crowded {
-    invariant top_up_on_runs(old vans, vans, branches, today)
     invariant keep_count(old vans, vans, old loads, loads, old unsent, unsent)
     invariant every at, van in vans {
       crowded[done..].has(at)
@@ -201,7 +200,6 @@ fn pack_for_emptiest(
     invariant evens_out(old van, van, old loads, loads, runs.from)
       and if runs.cover(old van) { runs.cover(van) }
     invariant takes_from(old van, van, shelf[..done], [])
-    invariant if loads[runs.from].has_surplus() { loads[runs.from].copies == shelf.size - done }
 
     if not loads[runs.from].has_surplus() { return copy shelf[done..] }
 

@@ -65,7 +65,7 @@ func main() {
 
 `Borrow` lends a copy from a branch's open shelves or straight from its dock, unless it's set aside for another reader. Made-up borrowers also look on the dock for the title that they came for.
 
-Under the two surplus routings, a branch sends away its copies beyond `FillPercent` of its shelf space, to branches that are below that percent. Once every branch has reached the percent, only overflow moves: an overfull branch sends just enough to get down to its shelf space, to branches that have space left. So a percent that's lower than the whole city's doesn't make the shelves more even.
+Under the two surplus routings, a branch sends away its copies beyond `FillPercent` of its shelf space, to branches that are below that percent. Once every branch has reached the percent, only overflow moves: an overfull branch sends just enough to get down to its shelf space, to branches that have space left. So a percent that's well below the city's own fullness works much as 100 does.
 
 NOTES.md has the detailed rules. Each day visits every copy and reservation, and every move is kept in memory. A year takes 0.2 s for 11,000 copies, and about 35 s and 1 GB for 555,000.
 
@@ -111,7 +111,7 @@ Each of these is proved of one step inside the library. It's only tested that th
 - A made-up borrower who comes for a title picks its first copy on their branch's open shelves, or else the first unreserved one on its dock. That the first has the lowest number is only tested.
 - If some branch never has a van run to another, the check of a new city finds such a pair. It never names a pair that has a run.
 - Surplus never fills a branch beyond its shelf space, going by that evening's counts. Copies that are returned there before it arrives can still make the branch overfull.
-- Only the second round of surplus takes a branch past the fill percent, and it moves nothing unless some branch is overfull.
+- Surplus only takes a branch past the fill percent on an evening when some branch is overfull. That it then takes no more than the overflow is only tested.
 - At a fill percent up to 100, a branch only stays overfull if its van can't take any more surplus, as the routing sends it, to a branch with shelf space left.
 - The borrowers' plans (their trips, visits and wanted titles) depend only on their habits, the titles' popularity, the seed and the number of days simulated. No policy, timetable or call at the desk changes them.
 
@@ -125,7 +125,7 @@ Each of these is proved of one step inside the library. It's only tested that th
 - The example above is built in a module of its own, from its vendor folder alone, and has to print what it says.
 
 ## What's checked at run time
-Settings and ids are checked as they come in, and a bad one is refused. Indexes and overflow are checked too, and so is that a packed copy really is at the van's branch, that the search can find a run for each free copy, and that no made-up borrower is refused. A failure of one of those inner checks would close that `Library` and return an error.
+Settings and ids are checked as they come in, and a bad one is refused. Indexes and overflow are checked too, and so is that a packed copy really is at the van's branch, that a reserved one has a place in line, that the search can find a run for each free copy, and that no made-up borrower is refused. A failure of one of those inner checks would close that `Library` and return an error.
 
 ## Where things are
 | Path | What it has |

@@ -70,7 +70,7 @@ type Policy struct {
 	Routing     Routing
 	HoldDays    int // How many whole days a reader has to collect a copy, at least 1. Closed days don't count.
 	CrateSize   int // How many copies fit in a crate, at least 1.
-	FillPercent int // A branch's copies beyond this share of its shelf space are surplus. Only surplus routings need it.
+	FillPercent int // A branch's copies beyond this share of its shelf space are surplus. Only surplus routings need it. Once every branch has reached it, only overflow moves.
 }
 
 func (p Policy) toC() C.drift_GivenPolicy {

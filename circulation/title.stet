@@ -332,6 +332,14 @@ fn Title.serve(edit self, position: Size, slot: Slot, today: Day) {
   proved require every i in 0..position { not can_serve(@line[i], @books) }
   claim passes_on(old self, self, @line[position].hold.borrower)
 
+  // The only copy that it can free is the one that was given up, which stays at its branch.
+  claim every at, book in @books {
+    if book.is_free() {
+      book == (old @books)[at]
+        or book.place.branch() == dock_of((old @line)[position].status, old @books)
+    }
+  }
+
   Reservation { hold, status, .. } = @line[position]
   @line[position].status = :filled(slot)
   @books[slot].reassign(hold, today)

@@ -2,96 +2,58 @@
 
 import random
 import /circulation/book { Leg, Place }
-import /circulation/city { Borrower, Branch, City, NewCopy, Policy, VanCrates }
-import /circulation/ids { BorrowerId, BranchId, CopyId, TitleId }
+import /circulation/city { Branch, City, Routing }
+import /circulation/ids { BranchId }
 import /drift { Library }
 import ./random_weeks { draw_timetables }
-
-const north = BranchId(0)
-const south = BranchId(1)
-const east = BranchId(2)
-const ann = BorrowerId(0)
-const idle = Borrower { branch: north, other_branch: north, loan_days: 1 }
-
-const half_full = Policy {
-  routing: :float_surplus_to_emptiest,
-  hold_days: 2,
-  crate_size: 1,
-  fill_percent: 50,
+import ./town {
+  Departure, atlases, carry, departures, east, end_days, north, places, policy, shelf_counts, south,
+  town,
 }
-
-// Each branch has room for ten copies, and is the home of this many.
-fn town(counts: [Size], van_crates: VanCrates) -> City {
-  var copies = List<NewCopy>()
-  for at, count in counts {
-    copies.grow_by(count, NewCopy { title: TitleId(0), home: BranchId(at) })
-  }
-
-  branches = List.filled(counts.size, Branch { shelf_space: 10, van_crates })
-  City { branches, popularity: [1], copies, borrowers: [idle] }
-}
-
-// Someone borrows these copies and returns them at this branch.
-fn carry(edit library: Library, ids: [Int], branch: BranchId) {
-  for id in ids {
-    library.borrow(ann, CopyId(id))
-    library.return_copy(CopyId(id), branch)
-  }
-}
-
-data Trip { day: Int, id: Int, to: BranchId }
-
-// Ends ten days, and returns every trip that a copy has made by van.
-fn trips_in_ten_days(edit library: Library, city: City) -> List<Trip> {
-  for _ in 0..10 { library.end_day() }
-  var trips = List<Trip>()
-  for id in 0..city.copies.size {
-    for step in library.travels(CopyId(id)) {
-      if step.place is :van(leg) { trips.push(Trip { day: step.day, id, to: leg.to }) }
-    }
-  }
-
-  trips
-}
-
-fn shelf_counts(library: Library) -> List<Int> { library.crowding().map(branch => branch.on_shelf) }
 
 test "overflow goes to the emptiest branch, even once all have reached the fill percent" {
   (van_crates, days, nights_overfull) = each((10, [0, 0, 0, 0], 0), (1, [0, 1, 2, 3], 3))
-  city = town([14, 4, 6], van_crates)
-  var library = Library(city, half_full)
-  expect trips_in_ten_days(edit library, city)
-    == List.filled_by(4, id => Trip { day: days[id], id, to: if id < 3 { south } else { east } })
+  city = town(atlases([14, 4, 6]), van_crates: van_crates)
+  var library = Library(city, policy(:float_surplus_to_emptiest, fill_percent: 50))
+  end_days(edit library, 10)
+  expect departures(library) == List.filled_by(4, id => Departure {
+    id,
+    day: days[id],
+    to: if id < 3 { south } else { east },
+  })
+
   expect shelf_counts(library) == [10, 7, 7]
   expect library.crowding()[0].nights_overfull == nights_overfull
 }
 
 test "overflow rides in a crate that the first round left open" {
-  city = town([14, 4, 6], van_crates: 1)
-  var library = Library(city, Policy { ..half_full, crate_size: 20 })
-  expect trips_in_ten_days(edit library, city)
-    == List.filled_by(4, id => Trip { day: 0, id, to: south })
+  city = town(atlases([14, 4, 6]))
+  var library = Library(city, policy(:float_surplus_to_emptiest, crate_size: 20, fill_percent: 50))
+  end_days(edit library, 10)
+  expect departures(library) == List.filled_by(4, id => Departure { id, day: 0, to: south })
 }
 
 test "at a fill percent over 100, overflow stays until the branch is past that percent" {
-  city = town([14, 4, 6], van_crates: 10)
-  var library = Library(city, Policy { ..half_full, fill_percent: 150 })
-  expect trips_in_ten_days(edit library, city) == []
+  city = town(atlases([14, 4, 6]), van_crates: 10)
+  var library = Library(city, policy(:float_surplus_to_emptiest, fill_percent: 150))
+  end_days(edit library, 10)
+  expect departures(library) == []
 }
 
 test "overflow goes home until the shelves there are full" {
-  city = town([10, 12, 0], van_crates: 10)
-  var library = Library(city, Policy { ..half_full, routing: :float_surplus_home })
+  city = town(atlases([10, 12, 0]), van_crates: 10)
+  var library = Library(city, policy(:float_surplus_home, fill_percent: 50))
   carry(edit library, [10, 11, 12], north)
-  expect trips_in_ten_days(edit library, city) == [Trip { day: 0, id: 10, to: south }]
+  end_days(edit library, 10)
+  expect departures(library) == [Departure { id: 10, day: 0, to: south }]
   expect shelf_counts(library) == [12, 10, 0]
 }
 
 // Whether the van that has just left could have taken one more copy on this leg.
-fn had_room(places: [Place], leg: Leg, city: City, crate_size: Int, evening: Int) -> Bool {
+fn had_room(tonight: [Place], leg: Leg, city: City, crate_size: Int, evening: Int) -> Bool {
   (start, end) = (city.branches[Int(leg.from)], city.branches[Int(leg.to)])
   crates = List.filled_by(city.branches.size, at => BranchId(at)).sum(to => {
-    (places.count(place => place == :van(Leg { ..leg, to })) + Int(to == leg.to)).ceil_div(
+    (tonight.count(place => place == :van(Leg { ..leg, to })) + Int(to == leg.to)).ceil_div(
       crate_size
     )
   })
@@ -102,20 +64,15 @@ fn had_room(places: [Place], leg: Leg, city: City, crate_size: Int, evening: Int
 test "a branch only stays overfull if its van can't take surplus to any shelf with space" (
   seed: u64,
 ) {
-  var rng = random.new(seed), city = town(List.filled_by(4, _ => rng.below(12)), van_crates: 1)
-  for edit branch in city.branches {
-    (branch.shelf_space, branch.van_crates) = (rng.between(1, 10), rng.between(1, 4))
-  }
+  var rng = random.new(seed), city = town(atlases(List.filled_by(4, _ => rng.below(12))))
+  city.branches = List.filled_by(4, _ => {
+    Branch { shelf_space: rng.between(1, 10), van_crates: rng.between(1, 4) }
+  })
 
   if each(false, true) { draw_timetables(edit city, edit rng) }
-  policy = Policy {
-    ..half_full,
-    routing: each(:float_surplus_home, :float_surplus_to_emptiest),
-    crate_size: rng.between(1, 4),
-    fill_percent: rng.between(1, 100),
-  }
-
-  var library = Library(city, policy)
+  routing: Routing = each(:float_surplus_home, :float_surplus_to_emptiest)
+  crate_size = rng.between(1, 4)
+  var library = Library(city, policy(routing, crate_size, fill_percent: rng.between(1, 100)))
   for evening in 0..12 {
     // Readers bring some of the copies that they can borrow to one branch.
     busiest = BranchId(rng.below(4))
@@ -126,25 +83,21 @@ test "a branch only stays overfull if its van can't take surplus to any shelf wi
     }
 
     library.end_day()
-    var places = List<Place>()
-    for id in 0..city.copies.size {
-      places.push(library.travels(CopyId(id)).last()?.place else panic("it's somewhere"))
-    }
-
+    tonight = places(library)
     space_left = List.filled_by(4, at => {
-      city.branches[at].shelf_space - places.count(place => {
+      city.branches[at].shelf_space - tonight.count(place => {
         place == :shelf(BranchId(at)) or (place is :van(leg) and Int(leg.to) == at)
       })
     })
 
-    for id, place in places {
+    for id, place in tonight {
       if place is :van(leg) { expect space_left[Int(leg.to)] >= 0 }
       :shelf(from) = place else continue
       for at, space in space_left {
         to = BranchId(at)
-        is_routed = policy.routing == :float_surplus_to_emptiest or city.copies[id].home == to
+        is_routed = routing == :float_surplus_to_emptiest or city.copies[id].home == to
         if space_left[Int(from)] < 0 and space > 0 and is_routed {
-          expect not had_room(places, Leg { from, to }, city, policy.crate_size, evening)
+          expect not had_room(tonight, Leg { from, to }, city, crate_size, evening)
         }
       }
     }

@@ -2,55 +2,22 @@
 
 import random
 import /circulation/book { Leg, Step }
-import /circulation/city { Borrower, Branch, City, NewCopy, Policy }
-import /circulation/ids { BorrowerId, BranchId, CopyId, TitleId }
+import /circulation/city { Borrower, Branch, City }
+import /circulation/ids { CopyId }
 import /drift { Library }
 import ./random_weeks { random_timetable, stranded_pairs }
+import ./town {
+  ann, atlas, atlases, bo, close, east, end_days, idle, moves, north, novel, park_van, policy,
+  simulate_days, south, town,
+}
 
-const north = BranchId(0)
-const south = BranchId(1)
-const east = BranchId(2)
 const southward = Leg { from: north, to: south }
 const eastward = Leg { from: north, to: east }
-const ann = BorrowerId(0)
-const bo = BorrowerId(1)
-const atlas = TitleId(0)
-const floating = Policy { routing: :float, hold_days: 2, crate_size: 1, fill_percent: 100 }
-const idle = Borrower { branch: north, other_branch: north, loan_days: 1 }
-
-// Three branches that are always open, and an atlas at each of these homes.
-fn town(homes: [BranchId]) -> City {
-  City {
-    branches: List.filled(3, Branch { shelf_space: 10, van_crates: 1 }),
-    popularity: [1],
-    copies: homes.map(home => NewCopy { title: atlas, home }),
-    borrowers: [idle, idle],
-  }
-}
-
-fn close(edit city: City, branch: BranchId, weekdays: [Int]) {
-  for weekday in weekdays { city.branches[Int(branch)].timetable.closed[weekday] = true }
-}
-
-fn park_van(edit city: City, branch: BranchId, weekdays: [Int]) {
-  for weekday in weekdays { city.branches[Int(branch)].timetable.no_van[weekday] = true }
-}
-
-fn end_days(edit library: Library, days: Size) {
-  for _ in 0..days { library.end_day() }
-}
-
-fn simulate_days(edit library: Library, days: Size) {
-  for _ in 0..days { library.simulate_day() }
-}
-
-// A copy's travels, after the shelf that it started on.
-fn moves(library: Library, id: Int) -> List<Step> { library.travels(CopyId(id))[1..] }
 
 test "a closed branch lends nothing, gives any other refusal first, and takes returns" {
-  var city = town([north, north])
+  var city = town([(atlas, north), (atlas, north)])
   close(edit city, north, [1])
-  var library = Library(city, floating)
+  var library = Library(city, policy(:float))
   library.borrow(ann, CopyId(0))
   library.end_day()
 
@@ -68,10 +35,10 @@ test "a closed branch lends nothing, gives any other refusal first, and takes re
 }
 
 test "a made-up borrower loses their visits to a closed branch, but still returns copies" {
-  var city = town([north])
-  city.borrowers = [Borrower { ..idle, visit_chance: 1.0, reserve_chance: 1.0 }]
+  var city = town([(atlas, north)])
+  city.borrowers = [Borrower { ..idle, visit_chance: 1.0, reserve_chance: 1.0, loan_days: 1 }]
   close(edit city, north, [1, 2])
-  var library = Library(city, floating)
+  var library = Library(city, policy(:float))
   simulate_days(edit library, 4)
   expect moves(library, 0) == [
     Step { day: 0, place: :loan(ann) },
@@ -79,23 +46,23 @@ test "a made-up borrower loses their visits to a closed branch, but still return
     Step { day: 3, place: :loan(ann) },
   ]
 
-  expect library.waits(none) == Library(city, floating).waits(none)
+  expect library.waits(none) == Library(city, policy(:float)).waits(none)
 }
 
 test "a made-up borrower reserves nothing while their own branch is closed" {
-  var city = town([south])
-  city.borrowers = [Borrower { ..idle, visit_chance: 1.0, reserve_chance: 1.0 }]
+  var city = town([(atlas, south)])
+  city.borrowers = [Borrower { ..idle, visit_chance: 1.0, reserve_chance: 1.0, loan_days: 1 }]
   close(edit city, north, [0, 1])
-  var library = Library(city, floating)
+  var library = Library(city, policy(:float))
   simulate_days(edit library, 3)
   expect moves(library, 0).first()?.day == 2
 }
 
 test "a made-up borrower only collects when their own branch and the pickup branch are both open" {
-  var city = town([south])
+  var city = town([(atlas, south)])
   city.borrowers = [Borrower { ..idle, collect_chance: 1.0 }]
   close(edit city, each(north, south), [1])
-  var library = Library(city, floating)
+  var library = Library(city, policy(:float))
   library.reserve(ann, atlas, south)
   simulate_days(edit library, 3)
   expect moves(library, 0)
@@ -103,10 +70,10 @@ test "a made-up borrower only collects when their own branch and the pickup bran
 }
 
 test "a made-up borrower pauses and resumes while their branch is closed" {
-  var city = town([north])
+  var city = town([(atlas, north)])
   city.borrowers = [Borrower { ..idle, trip_chance: 1.0, trip_days: 1 }]
   close(edit city, north, [0, 1])
-  var library = Library(city, floating)
+  var library = Library(city, policy(:float))
   library.reserve(ann, atlas, north)
   library.simulate_day()
   expect library.waits(none).paused == 1
@@ -116,9 +83,9 @@ test "a made-up borrower pauses and resumes while their branch is closed" {
 
 test "only open days count as hold days, and a reservation expires on the evening of the last" {
   (closed, last_day): (List<Int>, Size) = each(([1, 2, 4], 5), ([1, 2, 3, 4, 5, 6], 14))
-  var city = town([north])
+  var city = town([(atlas, north)])
   close(edit city, north, closed)
-  var library = Library(city, floating)
+  var library = Library(city, policy(:float))
   library.reserve(ann, atlas, north)
   end_days(edit library, last_day)
   expect moves(library, 0) == [Step { day: 0, place: :hold_shelf(north) }]
@@ -128,9 +95,9 @@ test "only open days count as hold days, and a reservation expires on the evenin
 }
 
 test "a copy can be collected on each of its hold days, and on no other day" {
-  var city = town([north])
+  var city = town([(atlas, north)])
   close(edit city, north, [1, 2, 4])
-  var library = Library(city, floating)
+  var library = Library(city, policy(:float))
   library.reserve(ann, atlas, north)
   day = each(1..10)
   end_days(edit library, day)
@@ -152,7 +119,7 @@ test "a city is refused just when a branch has no run to another, and those two 
       Branch { shelf_space: 1, van_crates: 1, timetable: timetables[rng.below(3)] }
     })
 
-    _ = Library(city, floating) catch :no_run(leg) {
+    _ = Library(city, policy(:float)) catch :no_run(leg) {
       expect stranded_pairs(city).has((Int(leg.from), Int(leg.to)))
       continue
     }
@@ -162,10 +129,10 @@ test "a city is refused just when a branch has no run to another, and those two 
 }
 
 test "a copy waits on the dock until its van runs and the other branch will be open" {
-  var city = town([north])
+  var city = town([(atlas, north)])
   park_van(edit city, north, [0, 1])
   close(edit city, south, [3])
-  var library = Library(city, floating)
+  var library = Library(city, policy(:float))
   library.reserve(ann, atlas, south)
   end_days(edit library, 5)
   expect moves(library, 0) == [
@@ -180,11 +147,9 @@ test "a copy waits on the dock until its van runs and the other branch will be o
 }
 
 test "a reserved copy with no run leaves its room to an unreserved one" {
-  var city = town([north])
-  city.popularity.push(1)
-  city.copies.push(NewCopy { title: TitleId(1), home: east })
+  var city = town([(atlas, north), (novel, east)])
   close(edit city, south, [1])
-  var library = Library(city, Policy { ..floating, routing: :return_home })
+  var library = Library(city, policy(:return_home))
   library.borrow(bo, CopyId(1))
   library.return_copy(CopyId(1), north)
   library.reserve(ann, atlas, south)
@@ -196,11 +161,10 @@ test "a reserved copy with no run leaves its room to an unreserved one" {
 }
 
 test "surplus goes to the emptiest branch that there's a run to, or stays on the shelf" {
-  var city = town(List.filled(5, north) + [east])
+  var city = town(atlases([5, 0, 1]))
   park_van(edit city, north, [1])
   close(edit city, south, [1])
-  policy = Policy { ..floating, routing: :float_surplus_to_emptiest, fill_percent: 20 }
-  var library = Library(city, policy)
+  var library = Library(city, policy(:float_surplus_to_emptiest, fill_percent: 20))
   end_days(edit library, 5)
   for id, (day, leg) in [(0, eastward), (2, southward), (3, southward)] {
     expect moves(library, id)
@@ -213,7 +177,7 @@ test "surplus goes to the emptiest branch that there's a run to, or stays on the
 
 // Ann reserves the atlas for East. Returns the first copy to leave in a van, and the day.
 fn first_to_leave(city: City) -> (Int, Int)? {
-  var library = Library(city, floating)
+  var library = Library(city, policy(:float))
   library.reserve(ann, atlas, east)
   for day in 0..7 {
     library.end_day()
@@ -226,13 +190,13 @@ fn first_to_leave(city: City) -> (Int, Int)? {
 }
 
 test "a reservation gets the copy with the soonest run to its pickup branch" {
-  var city = town([north, south])
+  var city = town([(atlas, north), (atlas, south)])
   park_van(edit city, north, [0])
   expect first_to_leave(city) == (1, 0)
   close(edit city, east, [1])
   expect first_to_leave(city) == (0, 1)
 
-  city = town([north, south])
+  city = town([(atlas, north), (atlas, south)])
   close(edit city, east, [1])
   park_van(edit city, north, [1, 2, 3])
   park_van(edit city, south, [0, 1])
@@ -240,9 +204,9 @@ test "a reservation gets the copy with the soonest run to its pickup branch" {
 }
 
 test "the soonest run wins even if its van will be full" {
-  var city = town([north, south, south])
+  var city = town([(atlas, north), (atlas, south), (atlas, south)])
   park_van(edit city, north, [0])
-  var library = Library(city, floating)
+  var library = Library(city, policy(:float))
   for reader in [ann, bo] { library.reserve(reader, atlas, east) }
   library.end_day()
   expect moves(library, 2) == [Step { day: 0, place: :dock(Leg { from: south, to: east }) }]

@@ -2,49 +2,31 @@
 
 import random
 import /circulation/book { Leg, Step }
-import /circulation/city { Borrower, Branch, City, NewCopy, Policy, Routing }
+import /circulation/city { City, NewCopy, Routing }
 import /circulation/ids { BorrowerId, BranchId, CopyId, TitleId }
 import /drift { Library }
-
-const north = BranchId(0)
-const south = BranchId(1)
-const east = BranchId(2)
-const ann = BorrowerId(0)
-const bo = BorrowerId(1)
-const cy = BorrowerId(2)
-const di = BorrowerId(3)
-const atlas = TitleId(0)
-const novel = TitleId(1)
-const idle = Borrower { branch: north, other_branch: north, loan_days: 99 }
-
-// Three branches, and a copy of each of these titles at North. One branch's van runs only weekly.
-fn town(titles: [TitleId], weekly: BranchId, weekday: Int) -> City {
-  var branches = List.filled(3, Branch { shelf_space: 10, van_crates: 1 })
-  for day in 0..7 { branches[Int(weekly)].timetable.no_van[day] = day != weekday }
-  copies = titles.map(title => NewCopy { title, home: north })
-  City { branches, popularity: [1, 1], copies, borrowers: List.filled(4, idle) }
+import ./town {
+  ann, atlas, bo, cy, departures, di, east, end_days, idle, north, novel, policy, south, town,
 }
 
-// A van takes one copy at a time.
-fn open(city: City, routing: Routing) -> Library {
-  Library(city, Policy { routing, hold_days: 2, crate_size: 1, fill_percent: 100 })
-}
+// The town with a copy of each of these titles at North, and one van that runs only weekly.
+fn with_weekly_van(titles: [TitleId], branch: BranchId, weekday: Int) -> City {
+  var city = town(titles.map(title => (title, north)))
+  for day in 0..7 {
+    city.branches[Int(branch)].timetable.no_van[day] = day != weekday
+  }
 
-fn end_days(edit library: Library, days: Size) {
-  for _ in 0..days { library.end_day() }
+  city
 }
 
 // The day on which a copy first left in a van, and where for.
-fn departure(library: Library, id: Int) -> (Int, BranchId)? {
-  library.travels(CopyId(id))
-    .filter_map(step => {
-      if step.place is :van(leg) { (step.day, leg.to) } else { none }
-    })
-    .first()
+fn first_left(library: Library, id: Int) -> (Int, BranchId)? {
+  first = try departures(library).first_where(departure => departure.id == id)
+  (first.day, first.to)
 }
 
 test "a copy on its way home keeps its turn when it's reserved for another branch" {
-  var library = open(town([atlas, novel], south, weekday: 3), :return_home)
+  var library = Library(with_weekly_van([atlas, novel], south, weekday: 3), policy(:return_home))
   for id in 0..2 { library.borrow(ann, CopyId(id)) }
   library.return_copy(CopyId(1), south)
   end_days(edit library, 2)
@@ -52,7 +34,7 @@ test "a copy on its way home keeps its turn when it's reserved for another branc
   library.reserve(cy, atlas, east)
   library.return_copy(CopyId(0), south)
   end_days(edit library, 10)
-  expect departure(library, 1) == (3, east) and departure(library, 0) == (10, east)
+  expect first_left(library, 1) == (3, east) and first_left(library, 0) == (10, east)
   expect library.travels(CopyId(1))[2..5] == [
     Step { day: 0, place: :dock(Leg { from: south, to: north }) },
     Step { day: 2, place: :dock(Leg { from: south, to: east }) },
@@ -61,7 +43,7 @@ test "a copy on its way home keeps its turn when it's reserved for another branc
 }
 
 test "a copy keeps its turn when pauses leave it bound for the same branch as before" {
-  var library = open(town([atlas, novel], north, weekday: 3), :float)
+  var library = Library(with_weekly_van([atlas, novel], north, weekday: 3), policy(:float))
   for (reader, pickup) in [(ann, south), (bo, east), (cy, south)] {
     library.reserve(reader, atlas, pickup)
   }
@@ -71,11 +53,11 @@ test "a copy keeps its turn when pauses leave it bound for the same branch as be
   library.end_day()
   for reader in [ann, bo] { library.pause(reader, atlas) }
   end_days(edit library, 10)
-  expect departure(library, 0) == (3, south) and departure(library, 1) == (10, south)
+  expect first_left(library, 0) == (3, south) and first_left(library, 1) == (10, south)
 }
 
 test "the search takes the copy that has been longest on the dock, whoever it was for" {
-  var library = open(town([atlas, atlas], south, weekday: 3), :return_home)
+  var library = Library(with_weekly_van([atlas, atlas], south, weekday: 3), policy(:return_home))
   for id in 0..2 { library.borrow(ann, CopyId(id)) }
   library.return_copy(CopyId(1), south)
   library.reserve(bo, atlas, east)
@@ -84,13 +66,13 @@ test "the search takes the copy that has been longest on the dock, whoever it wa
   library.return_copy(CopyId(0), south)
   library.reserve(cy, atlas, east)
   end_days(edit library, 3)
-  expect departure(library, 1) == (3, east) and library.collect(cy, atlas) == CopyId(1)
+  expect first_left(library, 1) == (3, east) and library.collect(cy, atlas) == CopyId(1)
 }
 
 test "a copy keeps its turn to go home when its reader is given another" {
-  var city = town([atlas, novel], south, weekday: 3)
+  var city = with_weekly_van([atlas, novel], south, weekday: 3)
   city.copies.push(NewCopy { title: atlas, home: east })
-  var library = open(city, :return_home)
+  var library = Library(city, policy(:return_home))
   for id in 0..3 { library.borrow(ann, CopyId(id)) }
   library.return_copy(CopyId(0), south)
   library.end_day()
@@ -99,21 +81,21 @@ test "a copy keeps its turn to go home when its reader is given another" {
   library.end_day()
   library.return_copy(CopyId(2), east)
   end_days(edit library, 10)
-  expect departure(library, 0) == (3, north) and departure(library, 1) == (10, north)
+  expect first_left(library, 0) == (3, north) and first_left(library, 1) == (10, north)
 }
 
 test "of two copies that came on the same day, the van takes the one for the reader who's ahead" {
-  var library = open(town([atlas, atlas], south, weekday: 0), :float)
+  var library = Library(with_weekly_van([atlas, atlas], south, weekday: 0), policy(:float))
   for id in 0..2 { library.borrow(ann, CopyId(id)) }
   library.reserve(bo, atlas, east)
   end_days(edit library, 7)
   library.reserve(cy, atlas, east)
   for id in [1, 0] { library.return_copy(CopyId(id), south) }
   end_days(edit library, 2)
-  expect departure(library, 1) == (7, east)
+  expect first_left(library, 1) == (7, east)
   expect library.collect(bo, atlas) == CopyId(1) and library.waits(none).days?.longest == 8
   end_days(edit library, 6)
-  expect departure(library, 0) == (14, east)
+  expect first_left(library, 0) == (14, east)
 }
 
 test "reserved copies that came on the same day leave by title, and then by place in line" (
@@ -122,8 +104,12 @@ test "reserved copies that came on the same day leave by title, and then by plac
 ) {
   var rng = random.new(seed)
   titles = List.filled_by(rng.between(2, 8), _ => TitleId(rng.below(2)))
-  city = City { ..town(titles, north, weekday: 0), borrowers: List.filled(titles.size, idle) }
-  var library = open(city, routing)
+  city = City {
+    ..with_weekly_van(titles, north, weekday: 0),
+    borrowers: List.filled(titles.size, idle),
+  }
+
+  var library = Library(city, policy(routing))
 
   // There's a reader for each copy, and neither their numbers nor the copies' follow the line.
   var line = List.filled_by(titles.size, id => id), returns = copy line
@@ -146,10 +132,11 @@ test "reserved copies that came on the same day leave by title, and then by plac
   for reader in paused { library.resume(BorrowerId(reader), titles[reader]) }
   for id in returns[1..] { library.return_copy(CopyId(id), south) }
 
-  // South's van takes one copy a night, so one is ready each day.
+  // South's van takes one copy a night, so one is ready each day. If a copy left out of turn, the
+  // reader whose turn it was would be refused with `not_ready`.
   library.end_day()
   for reader in line.sorted_by(reader => Int(titles[reader])) {
     library.end_day()
-    _ = library.collect(BorrowerId(reader), titles[reader])
+    expect library.collect(BorrowerId(reader), titles[reader]) succeeds
   }
 }

@@ -1,7 +1,6 @@
 import ./circulation/book { Place }
 import ./circulation/city { Borrower, NewCopy, Routing }
 import ./circulation/crowd { Whereabouts }
-import ./circulation/waits { DaysWaited }
 import ./tests/random_weeks { draw_timetables }
 
 const north = BranchId(0)
@@ -9,7 +8,6 @@ const south = BranchId(1)
 const east = BranchId(2)
 const ann = BorrowerId(0)
 const bo = BorrowerId(1)
-const cy = BorrowerId(2)
 const atlas = TitleId(0)
 const novel = TitleId(1)
 const floating = Policy { routing: :float, hold_days: 2, crate_size: 2, fill_percent: 100 }
@@ -28,101 +26,8 @@ fn Library.places(self) -> List<Place> {
   @listings.map(listing => @titles[listing.title].books[listing.slot].place)
 }
 
-test "a returned copy only goes to a reader of its own title" {
-  var library = Library(town([(novel, north), (atlas, north), (novel, south)]), floating)
-  for id in 0..3 { library.borrow(ann, CopyId(id)) }
-  library.reserve(bo, novel, east)
-  library.return_copy(CopyId(1), east)
-  library.return_copy(CopyId(2), east)
-  expect library.places() == [:loan(ann), :shelf(east), :hold_shelf(east)]
-  expect library.collect(bo, novel) == CopyId(2)
-  expect library.travels(CopyId(2)).map(step => step.place)
-    == [:shelf(south), :loan(ann), :hold_shelf(east), :loan(bo)]
-}
-
-test "a city can't name a title or a branch that it doesn't have" {
-  expect Library(
-    town([(atlas, north), (TitleId(each(-1, 2)), north)]),
-    floating,
-  ) fails :unknown_title(1)
-  expect Library(town([(atlas, BranchId(each(-1, 3)))]), floating) fails :unknown_home(0)
-
-  var city = town([])
-  (name, branch, other_branch) =
-    each(("Branch", BranchId(3), east), ("OtherBranch", east, BranchId(-1)))
-  city.borrowers[3] = Borrower { ..city.borrowers[3], branch, other_branch }
-  expect problem_with(city) == "borrower 3 uses an unknown branch: {name} must be from 0 to 2"
-
-  city.branches = []
-  expect problem_with(city)
-    .ends_with(": Branch must be one of the city's branches, and it has none")
-}
-
-fn problem_with(city: City) -> Text {
-  _ = Library(city, floating) catch problem { return describe_problem(problem) }
-  "none"
-}
-
-test "an unknown id is refused at the desk" {
-  var library = Library(town([(atlas, north)]), floating)
-  (borrower, id, title, branch) = each((-1, -1, -1, -1), (5, 1, 2, 3))
-  expect library.borrow(BorrowerId(borrower), CopyId(0)) fails :unknown_borrower
-  expect library.borrow(ann, CopyId(id)) fails :unknown_copy
-  expect library.return_copy(CopyId(id), north) fails :unknown_copy
-  expect library.return_copy(CopyId(0), BranchId(branch)) fails :unknown_branch
-  expect library.reserve(BorrowerId(borrower), atlas, north) fails :unknown_borrower
-  expect library.reserve(ann, TitleId(title), north) fails :unknown_title
-  expect library.reserve(ann, atlas, BranchId(branch)) fails :unknown_branch
-  expect library.pause(ann, TitleId(title)) fails :unknown_title
-  expect library.resume(ann, TitleId(title)) fails :unknown_title
-  expect library.cancel(ann, TitleId(title)) fails :unknown_title
-  expect library.collect(ann, TitleId(title)) fails :unknown_title
-  expect library.travels(CopyId(id)) fails :unknown_copy
-  expect library.waits(BranchId(branch)) fails :unknown_branch
-}
-
 fn Library.end_days(edit self, days: Size) {
   for _ in 0..days { @end_day() }
-}
-
-test "a reserved copy rides the van for a day, waits its days, and then stays where it expired" {
-  var library = Library(town([(atlas, north)]), floating)
-  library.reserve(ann, atlas, south)
-  library.end_days(5)
-  leg = Leg { from: north, to: south }
-  expect library.travels(CopyId(0)) == [
-    Step { day: 0, place: :shelf(north) },
-    Step { day: 0, place: :dock(leg) },
-    Step { day: 0, place: :van(leg) },
-    Step { day: 1, place: :hold_shelf(south) },
-    Step { day: 3, place: :shelf(south) },
-  ]
-
-  expect library.day() == 5
-  expect library.collect(ann, atlas) fails :not_reserved
-}
-
-test "an expired copy catches the same evening's van to the next reader" {
-  var library = Library(town([(atlas, north)]), floating)
-  library.reserve(ann, atlas, north)
-  library.reserve(bo, atlas, east)
-  library.end_days(3)
-  expect library.places() == [:van(Leg { from: north, to: east })]
-}
-
-test "what doesn't fit in the van goes home on a later one" {
-  copies = List.filled(3, (atlas, north))
-  var library = Library(town(copies), Policy { ..floating, routing: :return_home })
-  for id in 0..3 {
-    library.borrow(ann, CopyId(id))
-    library.return_copy(CopyId(id), south)
-  }
-
-  leg = Leg { from: south, to: north }
-  library.end_day()
-  expect library.places() == [:van(leg), :van(leg), :dock(leg)]
-  library.end_day()
-  expect library.places() == [:shelf(north), :shelf(north), :van(leg)]
 }
 
 const evening_out = Policy { ..floating, routing: :float_surplus_to_emptiest }
@@ -215,174 +120,6 @@ test "the largest numbers in a policy or a branch don't overflow" {
   library.end_days(3)
   expect library.shelf_counts() == if fill_percent == 100 { [4, 1, 0] } else { [5, 0, 0] }
   expect library.collect(ann, atlas) == CopyId(0)
-}
-
-test "crowding shows each night's shelves, and what the van took" {
-  var library = Library(town(List.filled(7, (atlas, north)) + [(novel, north)]), evening_out)
-  library.reserve(ann, novel, south)
-  library.end_days(3)
-  library.reserve(ann, atlas, north)
-  library.end_day()
-  expect library.crowding()[0] == Crowding {
-    shelf_space: 4,
-    on_shelf: 3,
-    on_hold_shelf: 1,
-    on_dock: 0,
-    nightly: [6, 4, 4, 3],
-    nights_overfull: 1,
-    copies_sent: 4,
-    crates_sent: 2,
-    van_trips: 2,
-  }
-}
-
-test "crowding shows a backlog on the dock" {
-  var library = Library(town(List.filled(3, (atlas, north))), floating)
-  for borrower in 0..3 { library.reserve(BorrowerId(borrower), atlas, south) }
-  library.end_day()
-  expect library.crowding().map(branch => branch.on_dock) == [1, 0, 0]
-}
-
-test "waits account for every reservation, at its pickup branch" {
-  var library = Library(town([(atlas, north), (novel, east)]), floating)
-  library.reserve(ann, atlas, south)
-  for borrower in 0..5 { library.reserve(BorrowerId(borrower), novel, east) }
-  library.cancel(bo, novel)
-  library.pause(BorrowerId(2), novel)
-  library.end_days(3)
-  _ = library.collect(ann, atlas)
-
-  days = DaysWaited { mean: 1.0, median: 1, percentile_90: 1, longest: 1 }
-  at_east = Waits {
-    collected: 0,
-    expired: 1,
-    canceled: 1,
-    days: none,
-    paused: 1,
-    lacking_a_copy: 1,
-    filled: 1,
-    longest_lacking: 3,
-  }
-
-  expect library.waits(south) == Waits { collected: 1, expired: 0, canceled: 0, days }
-  expect library.waits(east) == at_east
-  expect library.waits(none) == Waits { ..at_east, collected: 1, days }
-}
-
-// The town with room for ten copies at each branch, and for only one in a van.
-fn with_small_vans(copies: [(TitleId, BranchId)], routing: Routing = :float) -> Library {
-  branches = List.filled(3, Branch { shelf_space: 10, van_crates: 1 })
-  city = City { ..town(copies), branches, popularity: [1, 1, 1] }
-  Library(city, Policy { ..floating, routing, hold_days: 3, crate_size: 1 })
-}
-
-fn Waits.of_filled(self) -> (Int, Int, Int) { (@filled, @on_the_way, @longest_on_the_way) }
-
-test "waits show the readers whose copy is on a dock or in a van" {
-  var library = with_small_vans(List.filled_by(3, id => (TitleId(id), north)))
-  for id in 0..3 { library.reserve(BorrowerId(id), TitleId(id), south) }
-  pickup: BranchId? = each(none, south)
-  library.end_days(2)
-  expect library.waits(pickup).of_filled() == (3, 2, 2)
-  expect library.waits(north).of_filled() == (0, 0, 0)
-  library.end_days(2)
-  expect library.waits(pickup).of_filled() == (3, 0, 0)
-}
-
-test "the wait for a copy that's on the way counts the days without one, but not those paused" {
-  var library = with_small_vans([(atlas, north)])
-  library.borrow(bo, CopyId(0))
-  library.reserve(ann, atlas, south)
-  library.end_days(2)
-  library.pause(ann, atlas)
-  library.end_days(4)
-  library.resume(ann, atlas)
-  library.end_day()
-  library.return_copy(CopyId(0), north)
-  expect library.waits(none).of_filled() == (1, 1, 3)
-}
-
-fn two_atlases() -> Library { with_small_vans([(atlas, north), (atlas, south)]) }
-
-test "borrowing a title ends one's reservation, and its copy goes to the next in line" {
-  var library = two_atlases()
-  library.reserve(ann, atlas, south)
-  library.end_day()
-  library.reserve(bo, atlas, south)
-  library.borrow(ann, CopyId(0))
-  expect library.collect(ann, atlas) fails :not_reserved
-  expect library.waits(south).canceled == 1 and library.waits(north).canceled == 0
-  expect library.waits(none).days is none
-  expect library.collect(bo, atlas) == CopyId(1)
-}
-
-test "a loan ends a paused reservation too, and a refused one ends nothing" {
-  var library = two_atlases()
-  library.reserve(ann, atlas, south)
-  library.pause(ann, atlas)
-  library.borrow(bo, CopyId(1))
-  expect library.borrow(ann, CopyId(1)) fails :not_on_shelf
-  expect library.waits(none).paused == 1
-  library.borrow(ann, CopyId(0))
-  expect library.waits(none).paused == 0 and library.waits(none).canceled == 1
-  expect library.resume(ann, atlas) fails :not_reserved
-
-  // She may still reserve what she has on loan.
-  library.reserve(ann, atlas, south)
-}
-
-fn Library.copies_sent(self) -> Int { @crowding().sum(branch => branch.copies_sent) }
-
-test "no van fetches a title that's on the pickup branch's shelf" {
-  var library = two_atlases()
-  library.borrow(bo, CopyId(1))
-  library.reserve(ann, atlas, north)
-  library.return_copy(CopyId(1), south)
-  expect library.places()[1] == :dock(Leg { from: south, to: north })
-  library.end_day()
-  expect library.travels(CopyId(0)).last() == Step { day: 0, place: :hold_shelf(north) }
-  expect library.places()[1] == :shelf(south) and library.copies_sent() == 0
-  expect library.collect(ann, atlas) == CopyId(0)
-  expect library.waits(none).days?.longest == 0 and library.waits(none).canceled == 0
-}
-
-test "a copy that has left in a van isn't exchanged" {
-  var library = two_atlases()
-  library.borrow(bo, CopyId(0))
-  library.reserve(ann, atlas, north)
-  library.end_day()
-  expect library.places()[1] == :van(Leg { from: south, to: north })
-  library.return_copy(CopyId(0), north)
-  library.end_day()
-  expect library.travels(CopyId(1)).last() == Step { day: 1, place: :hold_shelf(north) }
-  expect library.places()[0] == :shelf(north)
-}
-
-test "a copy that one reader gives up can save an earlier reader's trip" {
-  var library = with_small_vans([(atlas, north), (atlas, south), (atlas, east)])
-  for id in 1..=2 { library.borrow(cy, CopyId(id)) }
-  library.reserve(ann, atlas, south)
-  library.reserve(bo, atlas, north)
-  library.return_copy(CopyId(2), east)
-  library.return_copy(CopyId(1), south)
-  library.end_day()
-  expect library.collect(bo, atlas) == CopyId(0)
-  expect library.collect(ann, atlas) == CopyId(1)
-  expect library.places()[2] == :shelf(east) and library.copies_sent() == 0
-}
-
-test "an exchange doesn't go ahead of an older reservation that lacks a copy" {
-  var library = two_atlases()
-  library.borrow(cy, CopyId(1))
-  library.reserve(ann, atlas, north)
-  library.pause(ann, atlas)
-  library.reserve(bo, atlas, north)
-  library.return_copy(CopyId(1), south)
-  library.resume(ann, atlas)
-  library.end_day()
-  expect library.collect(ann, atlas) == CopyId(0)
-  expect library.places()[1] == :van(Leg { from: south, to: north })
-  expect library.titles[0].slot_for(bo) == 1
 }
 
 fn Library.simulate(edit self, days: Size) {

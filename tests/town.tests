@@ -78,7 +78,7 @@ pub fn carry(edit library: Library, ids: [Int], branch: BranchId) {
 pub fn places(library: Library) -> List<Place> {
   var found = List<Place>()
   loop {
-    steps = library.travels(CopyId(found.size)) catch _ { return found }
+    steps = library.travels(CopyId(found.size)) catch :unknown_copy { return found }
     found.push(steps[steps.size - 1].place)
   }
 }

@@ -2,6 +2,7 @@ import ./circulation/book { Place }
 import ./circulation/city { Borrower, NewCopy, Routing }
 import ./circulation/crowd { Whereabouts }
 import ./tests/random_weeks { draw_timetables }
+import ./tests/town { busy_town }
 
 const north = BranchId(0)
 const south = BranchId(1)
@@ -30,97 +31,7 @@ fn Library.end_days(edit self, days: Size) {
   for _ in 0..days { @end_day() }
 }
 
-const evening_out = Policy { ..floating, routing: :float_surplus_to_emptiest }
-
 fn Library.shelf_counts(self) -> List<Int> { @crowding().map(branch => branch.on_shelf) }
-
-// Someone borrows the copy and returns it at this branch.
-fn Library.carry(edit self, id: Int, branch: BranchId) {
-  @borrow(ann, CopyId(id))
-  @return_copy(CopyId(id), branch)
-}
-
-test "surplus goes to the emptiest branch a crate at a time, until none is left" {
-  var library = Library(town(List.filled(9, (atlas, north)) + [(atlas, south)]), evening_out)
-  library.end_days(2)
-  expect library.shelf_counts() == [5, 1, 2]
-  library.end_days(9)
-  expect library.shelf_counts() == [4, 3, 3]
-}
-
-test "surplus stays on its shelf when no other branch has room" {
-  var library = Library(town(List.filled(20, (atlas, north))), evening_out)
-  library.end_days(20)
-  expect library.shelf_counts() == [12, 4, 4]
-}
-
-test "a policy that puts up with overfull shelves doesn't overfill them by van" {
-  copies = List.filled(10, (atlas, north)) + List.filled(4, (atlas, south)) + [(atlas, east)]
-  var library = Library(town(copies), Policy { ..evening_out, fill_percent: 150 })
-  library.end_days(4)
-  expect library.shelf_counts() == [7, 4, 4]
-}
-
-// How many unreserved copies are in vans that are going to this branch.
-fn Library.unreserved_bound_for(self, to: BranchId) -> Int {
-  @titles.sum(title => {
-    title.books.count(book => book.hold is none and book.place is :van(leg) and leg.to == to)
-  })
-}
-
-test "whatever the policy, each evening's surplus fits on the shelves that it's going to" (
-  seed: u64,
-) {
-  var rng = random.new(seed), city = busy_town()
-  for edit branch in city.branches { branch.shelf_space = rng.between(1, 12) }
-  city.copies += List.filled(rng.below(20), NewCopy { title: novel, home: north })
-  policy = Policy {
-    ..floating,
-    routing: each(:float_surplus_home, :float_surplus_to_emptiest),
-    fill_percent: rng.between(1, 300),
-  }
-
-  var library = Library(city, policy, seed)
-  for _ in 0..30 {
-    library.simulate_day()
-    for at, branch in library.crowding() {
-      surplus = library.unreserved_bound_for(BranchId(at))
-      expect surplus == 0 or branch.on_shelf + surplus <= branch.shelf_space
-    }
-  }
-}
-
-test "surplus rides with a reserved copy, and doesn't take its crate" {
-  copies = List.filled(8, (atlas, north)) + [(novel, north), (atlas, east)]
-  var library = Library(town(copies), evening_out)
-  library.reserve(bo, novel, east)
-  library.end_days(2)
-  expect library.places()[8] == :hold_shelf(east)
-  expect library.shelf_counts()[1..] == [0, 2]
-}
-
-test "only surplus is sent home, starting with the copy that has sat the longest" {
-  copies = List.filled(3, (atlas, north)) + [(atlas, south), (atlas, east)]
-  var library = Library(town(copies), Policy { ..floating, routing: :float_surplus_home })
-  library.carry(4, north)
-  library.end_day()
-  library.carry(3, north)
-  library.end_days(2)
-  expect library.places()[3..] == [:shelf(north), :shelf(east)]
-}
-
-test "the largest numbers in a policy or a branch don't overflow" {
-  most = Int.max_value()
-  var city = town(List.filled(6, (atlas, north)))
-  city.branches[1] = Branch { shelf_space: most, van_crates: most }
-  fill_percent = each(100, most)
-  var library =
-    Library(city, Policy { ..evening_out, hold_days: most, crate_size: most, fill_percent })
-  library.reserve(ann, atlas, north)
-  library.end_days(3)
-  expect library.shelf_counts() == if fill_percent == 100 { [4, 1, 0] } else { [5, 0, 0] }
-  expect library.collect(ann, atlas) == CopyId(0)
-}
 
 fn Library.simulate(edit self, days: Size) {
   for _ in 0..days { @simulate_day() }
@@ -190,26 +101,6 @@ test "whatever the habits, every copy is counted once and a seed repeats" (
   again.simulate(30)
   for id in 0..12 {
     expect again.travels(CopyId(id)) == library.travels(CopyId(id))
-  }
-}
-
-// Its borrowers do a bit of everything, and compete for a few copies.
-fn busy_town() -> City {
-  City {
-    ..town(List.filled_by(12, id => (TitleId(id % 4), BranchId(id % 3)))),
-    // The last title has no copies.
-    popularity: [5, 3, 1, 1, 1],
-    borrowers: List.filled_by(9, id => Borrower {
-      branch: BranchId(id % 3),
-      other_branch: BranchId(id / 3),
-      other_branch_chance: 0.5,
-      visit_chance: 0.4,
-      reserve_chance: 0.6,
-      collect_chance: 0.5,
-      loan_days: 1 + id % 4,
-      trip_chance: 0.1,
-      trip_days: id % 5,
-    }),
   }
 }
 

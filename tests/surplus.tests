@@ -1,14 +1,91 @@
-// Relieving overfull shelves, as a caller sees it.
+// Sending surplus away from crowded shelves, as a caller sees it.
 
 import random
-import /circulation/book { Leg, Place }
-import /circulation/city { Branch, City, Routing }
-import /circulation/ids { BranchId }
+import /circulation/book { Leg, Place, Step }
+import /circulation/city { Branch, City, NewCopy, Policy, Routing }
+import /circulation/ids { BranchId, CopyId }
 import /drift { Library }
 import ./random_weeks { draw_timetables }
 import ./town {
-  Departure, atlases, carry, departures, east, end_days, north, places, policy, shelf_counts, south,
-  town,
+  Departure, ann, atlas, atlases, bo, busy_town, carry, close, departures, east, end_days, moves,
+  north, novel, park_van, places, policy, shelf_counts, south, town,
+}
+
+test "surplus goes to the emptiest branch a crate at a time, until none is left" {
+  city = town(atlases([9, 1]), shelf_space: 4)
+  var library = Library(city, policy(:float_surplus_to_emptiest, crate_size: 2))
+  end_days(edit library, 2)
+  expect shelf_counts(library) == [5, 1, 2]
+  end_days(edit library, 9)
+  expect shelf_counts(library) == [4, 3, 3]
+}
+
+test "surplus stays on its shelf when no other branch has room" {
+  city = town(atlases([20]), shelf_space: 4)
+  var library = Library(city, policy(:float_surplus_to_emptiest, crate_size: 2))
+  end_days(edit library, 20)
+  expect shelf_counts(library) == [12, 4, 4]
+}
+
+test "a policy that puts up with overfull shelves doesn't overfill them by van" {
+  city = town(atlases([10, 4, 1]), shelf_space: 4)
+  var library = Library(city, policy(:float_surplus_to_emptiest, crate_size: 2, fill_percent: 150))
+  end_days(edit library, 4)
+  expect shelf_counts(library) == [7, 4, 4]
+}
+
+test "surplus rides with a reserved copy, and doesn't take its crate" {
+  city = town(atlases([8]) + [(novel, north), (atlas, east)], shelf_space: 4)
+  var library = Library(city, policy(:float_surplus_to_emptiest, crate_size: 2))
+  library.reserve(bo, novel, east)
+  end_days(edit library, 2)
+  expect places(library)[8] == :hold_shelf(east)
+  expect shelf_counts(library)[1..] == [0, 2]
+}
+
+test "only surplus is sent home, starting with the copy that has sat the longest" {
+  city = town(atlases([3, 1, 1]), shelf_space: 4)
+  var library = Library(city, policy(:float_surplus_home, crate_size: 2))
+  carry(edit library, [4], north)
+  library.end_day()
+  carry(edit library, [3], north)
+  end_days(edit library, 2)
+  expect places(library)[3..] == [:shelf(north), :shelf(east)]
+}
+
+test "surplus goes to the emptiest branch that there's a run to, or stays on the shelf" {
+  var city = town(atlases([5, 0, 1]))
+  park_van(edit city, north, [1])
+  close(edit city, south, [1])
+  var library = Library(city, policy(:float_surplus_to_emptiest, fill_percent: 20))
+  end_days(edit library, 5)
+  (southward, eastward) = (Leg { from: north, to: south }, Leg { from: north, to: east })
+  for id, (day, leg) in [(0, eastward), (2, southward), (3, southward)] {
+    expect moves(library, id)
+      == [Step { day, place: :van(leg) }, Step { day: day + 1, place: :shelf(leg.to) }]
+  }
+
+  for id in 3..6 { expect moves(library, id).is_empty() }
+  expect library.crowding()[0].nightly == [4, 4, 3, 2, 2] and library.crowding()[0].van_trips == 3
+}
+
+test "the largest numbers in a policy or a branch don't overflow" {
+  most = Int.max_value()
+  var city = town(atlases([6]), shelf_space: 4)
+  city.branches[1] = Branch { shelf_space: most, van_crates: most }
+  fill_percent = each(100, most)
+  largest = Policy {
+    routing: :float_surplus_to_emptiest,
+    hold_days: most,
+    crate_size: most,
+    fill_percent,
+  }
+
+  var library = Library(city, largest)
+  library.reserve(ann, atlas, north)
+  end_days(edit library, 3)
+  expect shelf_counts(library) == if fill_percent == 100 { [4, 1, 0] } else { [5, 0, 0] }
+  expect library.collect(ann, atlas) == CopyId(0)
 }
 
 test "overflow goes to the emptiest branch, even once all have reached the fill percent" {
@@ -47,6 +124,35 @@ test "overflow goes home until the shelves there are full" {
   end_days(edit library, 10)
   expect departures(library) == [Departure { id: 10, day: 0, to: south }]
   expect shelf_counts(library) == [12, 10, 0]
+}
+
+// How many copies are on their way to this branch as surplus. Only surplus goes straight from a
+// shelf into a van.
+fn surplus_bound_for(library: Library, city: City, to: BranchId) -> Int {
+  List.filled_by(city.copies.size, id => library.travels(CopyId(id))).count(steps => {
+    steps is [.., before, now]
+      and before.place is :shelf(_)
+      and now.place is :van(leg)
+      and leg.to == to
+  })
+}
+
+test "whatever the policy, each evening's surplus fits on the shelves that it's going to" (
+  seed: u64,
+) {
+  var rng = random.new(seed), city = busy_town()
+  for edit branch in city.branches { branch.shelf_space = rng.between(1, 12) }
+  city.copies += List.filled(rng.below(20), NewCopy { title: novel, home: north })
+  routing: Routing = each(:float_surplus_home, :float_surplus_to_emptiest)
+  fill_percent = rng.between(1, 300)
+  var library = Library(city, policy(routing, crate_size: 2, fill_percent: fill_percent), seed)
+  for _ in 0..30 {
+    library.simulate_day()
+    for at, branch in library.crowding() {
+      surplus = surplus_bound_for(library, city, BranchId(at))
+      expect surplus == 0 or branch.on_shelf + surplus <= branch.shelf_space
+    }
+  }
 }
 
 // Whether the van that has just left could have taken one more copy on this leg.

@@ -7,8 +7,8 @@ import /circulation/ids { CopyId }
 import /drift { Library }
 import ./random_weeks { random_timetable, stranded_pairs }
 import ./town {
-  ann, atlas, atlases, bo, close, east, end_days, idle, moves, north, novel, park_van, policy,
-  simulate_days, south, town,
+  ann, atlas, bo, close, east, end_days, idle, moves, north, novel, park_van, policy, simulate_days,
+  south, town,
 }
 
 const southward = Leg { from: north, to: south }
@@ -158,21 +158,6 @@ test "a reserved copy with no run leaves its room to an unreserved one" {
   expect moves(library, 0)
     == [Step { day: 0, place: :dock(southward) }, Step { day: 1, place: :van(southward) }]
   expect library.crowding()[0].van_trips == 2
-}
-
-test "surplus goes to the emptiest branch that there's a run to, or stays on the shelf" {
-  var city = town(atlases([5, 0, 1]))
-  park_van(edit city, north, [1])
-  close(edit city, south, [1])
-  var library = Library(city, policy(:float_surplus_to_emptiest, fill_percent: 20))
-  end_days(edit library, 5)
-  for id, (day, leg) in [(0, eastward), (2, southward), (3, southward)] {
-    expect moves(library, id)
-      == [Step { day, place: :van(leg) }, Step { day: day + 1, place: :shelf(leg.to) }]
-  }
-
-  for id in 3..6 { expect moves(library, id).is_empty() }
-  expect library.crowding()[0].nightly == [4, 4, 3, 2, 2] and library.crowding()[0].van_trips == 3
 }
 
 // Ann reserves the atlas for East. Returns the first copy to leave in a van, and the day.

@@ -35,6 +35,26 @@ pub fn town(
   }
 }
 
+// Its borrowers do a bit of everything, and compete for a few copies.
+pub fn busy_town() -> City {
+  City {
+    ..town(List.filled_by(12, id => (TitleId(id % 4), BranchId(id % 3))), shelf_space: 4),
+    // The last title has no copies.
+    popularity: [5, 3, 1, 1, 1],
+    borrowers: List.filled_by(9, id => Borrower {
+      branch: BranchId(id % 3),
+      other_branch: BranchId(id / 3),
+      other_branch_chance: 0.5,
+      visit_chance: 0.4,
+      reserve_chance: 0.6,
+      collect_chance: 0.5,
+      loan_days: 1 + id % 4,
+      trip_chance: 0.1,
+      trip_days: id % 5,
+    }),
+  }
+}
+
 // This many copies of the atlas at North, at South and so on.
 pub fn atlases(counts: [Size]) -> List<(TitleId, BranchId)> {
   var copies = List<(TitleId, BranchId)>()

@@ -105,62 +105,134 @@ fn Library.was_free_all_day(self, title: Size, branch: BranchId, morning: Librar
   })
 }
 
-test "each day, every borrower does just what their habits and plans allow" (
-  seed: u64,
-  routing: Routing,
-) {
+// One borrower's day, with the library as it opened and as it closed, before the evening's work.
+data BorrowerDay {
+  borrower: BorrowerId,
+  habits: Borrower,
+  is_away: Bool,
+  // Whether their own branch is closed.
+  is_closed: Bool,
+  // Everyone's planned visits, in order.
+  visits: [Visit],
+  morning: read Library,
+  closing: read Library,
+}
+
+// The title that they planned to come in for.
+fn BorrowerDay.wanted(self) -> TitleId? {
+  @visits.first_where(visit => visit.borrower == @borrower)?.wanted
+}
+
+// Checks each borrower on each of 40 days in the busy town, with and without timetables.
+fn check_each_day(seed: u64, routing: Routing, check: fn(BorrowerDay)) {
   city = each(busy_town(), busy_town_with_timetables(seed))
   var library = Library(city, policy(routing, crate_size: 2), seed)
   for _ in 0..40 {
     morning = copy library
     (whereabouts, visits) = library.plans()
     library.act_out_day()
-    for id, habits in library.crowd.borrowers {
-      borrower = BorrowerId(id)
-      is_away = whereabouts[id] is :away(_)
-      is_closed = city.branches[Int(habits.branch)].timetable.closed[morning.today % 7]
-      (had, has) = (morning.reservations_of(borrower), library.reservations_of(borrower))
-      expect has.all(((_, status)) => (status is :paused(_)) == is_away)
-
-      // A visit to an open branch brings one copy or one reservation, unless the shelves are bare.
-      collected = library.taken_today(borrower, place => place is :hold_shelf(_))
-      ended = had.count(((title, _)) => {
-        library.titles[title].books.any(book => library.taken_from(book, borrower) is not none)
+    for id, habits in city.borrowers {
+      check(BorrowerDay {
+        borrower: BorrowerId(id),
+        habits,
+        is_away: whereabouts[id] is :away(_),
+        is_closed: city.branches[Int(habits.branch)].timetable.closed[morning.today % 7],
+        visits,
+        morning,
+        closing: library,
       })
-
-      reserved = has.size - (had.size - ended)
-      expect not has.any(((title, _)) => library.took_on_visit(borrower, title))
-      borrowed = library.taken_today(borrower, place => place is :shelf(_) | :dock(_))
-      visit_count = visits.count(visit => visit.borrower == borrower and not is_closed)
-      expect borrowed + reserved == visit_count
-        or (borrowed + reserved == 0 and library.was_bare_for(borrower, visits, morning))
-      expect not (is_away or is_closed) or collected == 0
-
-      // It's from their own branch, and only from the dock if they came for it.
-      wanted = visits.first_where(visit => visit.borrower == borrower)?.wanted
-      for at, title in library.titles {
-        for place in title.books.filter_map(book => library.taken_from(book, borrower)) {
-          expect place is :hold_shelf(_) or place.branch() == habits.branch
-          if place is :dock(_) { expect wanted == TitleId(at) }
-        }
-      }
-
-      // Unless they had reserved it, they don't go without a title that was free there all day.
-      if wanted is some(title) and not is_closed and not had.any(((at, _)) => at == Int(title)) {
-        expect library.took_on_visit(borrower, Int(title))
-          or not library.was_free_all_day(Int(title), habits.branch, morning)
-      }
-
-      // A copy comes back on the first day that it's due and its borrower is in town.
-      for at, title in morning.titles {
-        for slot, book in title.books {
-          if book.place != :loan(borrower) { continue }
-          is_due = morning.today - book.since >= habits.loan_days
-          expect (library.titles[at].books[slot] != book) == (is_due and not is_away)
-        }
-      }
     }
 
     library.end_day()
   }
+}
+
+test "a borrower's reservations are paused just while they're away" (seed: u64, routing: Routing) {
+  check_each_day(seed, routing, day => {
+    for (_, status) in day.closing.reservations_of(day.borrower) {
+      expect (status is :paused(_)) == day.is_away
+    }
+  })
+}
+
+test "a visit to an open branch brings one copy or one reservation, unless the shelves are bare" (
+  seed: u64,
+  routing: Routing,
+) {
+  check_each_day(seed, routing, day => {
+    BorrowerDay { borrower, visits, morning, closing, .. } = day
+    (had, has) = (morning.reservations_of(borrower), closing.reservations_of(borrower))
+    ended = had.count(((title, _)) => {
+      closing.titles[title].books.any(book => closing.taken_from(book, borrower) is not none)
+    })
+
+    reserved = has.size - (had.size - ended)
+    borrowed = closing.taken_today(borrower, place => place is :shelf(_) | :dock(_))
+    visit_count = visits.count(visit => visit.borrower == borrower and not day.is_closed)
+    expect borrowed + reserved == visit_count
+      or (borrowed + reserved == 0 and closing.was_bare_for(borrower, visits, morning))
+  })
+}
+
+test "a visitor is left with no reservation for a title that they took" (
+  seed: u64,
+  routing: Routing,
+) {
+  check_each_day(seed, routing, day => {
+    for (title, _) in day.closing.reservations_of(day.borrower) {
+      expect not day.closing.took_on_visit(day.borrower, title)
+    }
+  })
+}
+
+test "a borrower collects nothing while they're away or their branch is closed" (
+  seed: u64,
+  routing: Routing,
+) {
+  check_each_day(seed, routing, day => {
+    collected = day.closing.taken_today(day.borrower, place => place is :hold_shelf(_))
+    expect not (day.is_away or day.is_closed) or collected == 0
+  })
+}
+
+test "a visitor borrows at their own branch, and only from its dock if they came for that title" (
+  seed: u64,
+  routing: Routing,
+) {
+  check_each_day(seed, routing, day => {
+    for at, title in day.closing.titles {
+      for place in title.books.filter_map(book => day.closing.taken_from(book, day.borrower)) {
+        expect place is :hold_shelf(_) or place.branch() == day.habits.branch
+        if place is :dock(_) { expect day.wanted() == TitleId(at) }
+      }
+    }
+  })
+}
+
+test "unless they had reserved it, a visitor gets their title if it was free there all day" (
+  seed: u64,
+  routing: Routing,
+) {
+  check_each_day(seed, routing, day => {
+    title = Int(day.wanted() else return)
+    had_reserved = day.morning.reservations_of(day.borrower).any(((at, _)) => at == title)
+    if day.is_closed or had_reserved { return }
+    expect day.closing.took_on_visit(day.borrower, title)
+      or not day.closing.was_free_all_day(title, day.habits.branch, day.morning)
+  })
+}
+
+test "a copy comes back on the first day that it's due and its borrower is in town" (
+  seed: u64,
+  routing: Routing,
+) {
+  check_each_day(seed, routing, day => {
+    for at, title in day.morning.titles {
+      for slot, book in title.books {
+        if book.place != :loan(day.borrower) { continue }
+        is_due = day.morning.today - book.since >= day.habits.loan_days
+        expect (day.closing.titles[at].books[slot] != book) == (is_due and not day.is_away)
+      }
+    }
+  })
 }

@@ -36,6 +36,21 @@ test "a borrower reserves a title that's at another branch, and collects it" {
     == [Step { day: 1, place: :hold_shelf(north) }, Step { day: 2, place: :loan(ann) }]
 }
 
+test "a borrower reserves a title that they have on loan" {
+  keen = Borrower { ..commuter, other_branch_chance: 0.0, reserve_chance: 1.0 }
+  var library = Library(City { ..town([(atlas, north)]), borrowers: [keen] }, policy(:float))
+  simulate_days(edit library, 5)
+  expect library.travels(CopyId(0)) == [
+    Step { day: 0, place: :shelf(north) },
+    Step { day: 0, place: :loan(ann) },
+    Step { day: 3, place: :hold_shelf(north) },
+    Step { day: 4, place: :loan(ann) },
+  ]
+
+  waits = library.waits(none)
+  expect (waits.collected, waits.days?.longest, waits.lacking_a_copy) == (1, 2, 1)
+}
+
 test "a trip pauses a borrower's reservations, and puts off their returns" {
   traveler = Borrower { ..commuter, visit_chance: 0.0, trip_chance: 1.0, trip_days: 5 }
   var library = Library(

@@ -2,9 +2,11 @@
 
 import /circulation/book { Leg, Step }
 import /circulation/ids { CopyId }
+import /circulation/waits { DaysWaited }
 import /drift { Library }
 import ./town {
-  ann, atlas, atlases, bo, carry, cy, east, end_days, north, places, policy, south, town,
+  Departure, ann, atlas, atlases, bo, carry, cy, departures, east, end_days, north, places, policy,
+  south, town,
 }
 
 test "a reserved copy rides the van for a day, waits its days, and then stays where it expired" {
@@ -95,4 +97,31 @@ test "an exchange doesn't go ahead of an older reservation that lacks a copy" {
   expect places(library)[1] == :van(Leg { from: south, to: north })
   library.end_day()
   expect library.collect(bo, atlas) == CopyId(1)
+}
+
+test "two readers don't swap the copies that are on each other's docks" {
+  var library = Library(town(atlases([2])), policy(:float))
+  for id in 0..2 { library.borrow(ann, CopyId(id)) }
+  library.reserve(bo, atlas, north)
+  library.reserve(cy, atlas, south)
+  library.return_copy(CopyId(0), south)
+  library.return_copy(CopyId(1), north)
+  end_days(edit library, 2)
+  expect departures(library)
+    == [Departure { id: 0, day: 0, to: north }, Departure { id: 1, day: 0, to: south }]
+  expect library.collect(bo, atlas) == CopyId(0) and library.collect(cy, atlas) == CopyId(1)
+  expect library.waits(none).days
+    == DaysWaited { mean: 1.0, median: 1, percentile_90: 1, longest: 1 }
+}
+
+test "the search doesn't spare a copy for a later reader who wants it where it is" {
+  var library = Library(town(atlases([0, 1, 1])), policy(:float))
+  library.reserve(ann, atlas, north)
+  library.reserve(bo, atlas, south)
+  end_days(edit library, 2)
+  expect departures(library)
+    == [Departure { id: 0, day: 0, to: north }, Departure { id: 1, day: 0, to: south }]
+  expect library.collect(ann, atlas) == CopyId(0) and library.collect(bo, atlas) == CopyId(1)
+  expect library.waits(none).days
+    == DaysWaited { mean: 1.0, median: 1, percentile_90: 1, longest: 1 }
 }

@@ -126,6 +126,40 @@ test "overflow goes home until the shelves there are full" {
   expect shelf_counts(library) == [12, 10, 0]
 }
 
+test "a branch that sent surplus in the first round can get overflow in the second" {
+  city = town(atlases([10, 8, 2]), van_crates: 10)
+  var library = Library(city, policy(:float_surplus_home, fill_percent: 50))
+  carry(edit library, [10, 11], north)
+  carry(edit library, [18, 19], south)
+  end_days(edit library, 10)
+  expect departures(library)
+    == [10, 11].map(id => Departure { id, day: 0, to: south })
+      + [18, 19].map(id => Departure { id, day: 0, to: east })
+  expect shelf_counts(library) == [10, 8, 2]
+}
+
+test "the second round chooses the emptiest branch afresh, if the van has another crate" {
+  (van_crates, overflow_to, shelves) = each((2, south, [10, 8, 5]), (1, east, [10, 5, 8]))
+  city = town(atlases([14, 5, 4]), van_crates: van_crates)
+  var library = Library(city, policy(:float_surplus_to_emptiest, crate_size: 20, fill_percent: 50))
+  end_days(edit library, 10)
+  expect departures(library) == List.filled_by(4, id => Departure {
+    id,
+    day: 0,
+    to: if id == 0 { east } else { overflow_to },
+  })
+
+  expect shelf_counts(library) == shelves and library.crowding()[0].crates_sent == van_crates
+}
+
+test "surplus that was shelved on the same day leaves by title, and then by copy number" {
+  city = town(List.filled(10, (novel, north)) + atlases([2]))
+  var library = Library(city, policy(:float_surplus_to_emptiest))
+  end_days(edit library, 10)
+  expect departures(library)
+    == [Departure { id: 10, day: 0, to: south }, Departure { id: 11, day: 1, to: east }]
+}
+
 // How many copies are on their way to this branch as surplus. Only surplus goes straight from a
 // shelf into a van.
 fn surplus_bound_for(library: Library, city: City, to: BranchId) -> Int {

@@ -6,7 +6,8 @@ import /circulation/city { City, NewCopy, Routing }
 import /circulation/ids { BorrowerId, BranchId, CopyId, TitleId }
 import /drift { Library }
 import ./town {
-  ann, atlas, bo, cy, departures, di, east, end_days, idle, north, novel, policy, south, town,
+  ann, atlas, bo, carry, cy, departures, di, east, end_days, idle, north, novel, policy, south,
+  town,
 }
 
 // The town with a copy of each of these titles at North, and one van that runs only weekly.
@@ -82,6 +83,29 @@ test "a copy keeps its turn to go home when its reader is given another" {
   library.return_copy(CopyId(2), east)
   end_days(edit library, 10)
   expect first_left(library, 0) == (3, north) and first_left(library, 1) == (10, north)
+}
+
+test "a copy that's borrowed from the dock and returned there goes to the back" {
+  var library = Library(with_weekly_van([atlas, atlas], south, weekday: 3), policy(:return_home))
+  for id in 0..2 { library.borrow(ann, CopyId(id)) }
+  for id in 0..2 {
+    library.return_copy(CopyId(id), south)
+    library.end_day()
+  }
+
+  library.borrow(bo, CopyId(0))
+  library.return_copy(CopyId(0), south)
+  end_days(edit library, 10)
+  expect first_left(library, 1) == (3, north) and first_left(library, 0) == (10, north)
+}
+
+test "unreserved copies that came on the same day go home by title, and then by copy number" {
+  var library =
+    Library(town([(novel, north), (atlas, north), (atlas, north)]), policy(:return_home))
+  carry(edit library, [0, 2, 1], south)
+  end_days(edit library, 3)
+  expect departures(library).map(departure => (departure.id, departure.day))
+    == [(0, 2), (1, 0), (2, 1)]
 }
 
 test "of two copies that came on the same day, the van takes the one for the reader who's ahead" {

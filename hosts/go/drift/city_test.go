@@ -138,10 +138,3 @@ func TestTheSeedReachesTheLibrary(t *testing.T) {
 		}
 	}
 }
-
-func lastStep(t *testing.T, library *Library, id CopyID) Step {
-	t.Helper()
-	steps, err := library.Travels(id)
-	must(t, err)
-	return steps[len(steps)-1]
-}

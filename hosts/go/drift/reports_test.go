@@ -1,17 +1,9 @@
 package drift
 
 import (
-	"reflect"
 	"slices"
 	"testing"
 )
-
-func expect[T any](t *testing.T, got T, err error, want T) {
-	t.Helper()
-	if err != nil || !reflect.DeepEqual(got, want) {
-		t.Fatalf("got %+v and %v, want %+v", got, err, want)
-	}
-}
 
 func TestTravelsShowEveryKindOfPlace(t *testing.T) {
 	library := open(t, town(Copy{atlas, east}), floating)

@@ -1,24 +1,12 @@
 package drift
 
 import (
+	"fmt"
 	"slices"
 	"syscall"
 	"testing"
 	"time"
 )
-
-const readers = 50_000
-
-// Every reader comes in each day for one of these titles, which have a copy each.
-func eagerTown(titles int) City {
-	city := town()
-	city.Popularity = slices.Repeat([]uint32{1}, titles)
-	for title := range TitleID(titles) {
-		city.Copies = append(city.Copies, Copy{title, north})
-	}
-	city.Borrowers = slices.Repeat([]Borrower{{VisitChance: 1, ReserveChance: 1, LoanDays: 3}}, readers)
-	return city
-}
 
 // Unlike the clock, this doesn't count the time that other programs had the processor.
 func cpuTime(t *testing.T) time.Duration {
@@ -27,18 +15,36 @@ func cpuTime(t *testing.T) time.Duration {
 	return time.Duration(usage.Utime.Nano() + usage.Stime.Nano())
 }
 
-// Times the same work with the readers in 1,000 short lines and in one long one. It takes the best
-// of a few tries, since the machine may be busy.
-func expectLongLineIsNoSlower(t *testing.T, timeWith func(titles int) time.Duration) {
+// Times the same work in this many small pieces, such as lines or cities, and then in one large
+// piece, which may take up to five times as long. Each gets the best of three tries, since the
+// machine may be busy.
+func expectOnePieceIsNoSlower(t *testing.T, pieces int, timeIn func(pieces int) time.Duration) {
 	t.Helper()
-	best := func(titles int) time.Duration { return min(timeWith(titles), timeWith(titles), timeWith(titles)) }
-	if short, long := best(1000), best(1); long > 5*short {
-		t.Errorf("took %v with one long line, and %v with short ones", long, short)
+	many := min(timeIn(pieces), timeIn(pieces), timeIn(pieces))
+	one := timeIn(1)
+	for try := 1; try < 3 && one > 5*many; try++ {
+		one = timeIn(1)
+	}
+	if one > 5*many {
+		t.Errorf("took %v in one piece, and %v in %d", one, many, pieces)
 	}
 }
 
+const eagerReaders = 50_000
+
+// Every reader comes in each day for one of these titles, which have a copy each.
+func eagerTown(titles int) City {
+	city := town()
+	city.Popularity = slices.Repeat([]uint32{1}, titles)
+	for title := range TitleID(titles) {
+		city.Copies = append(city.Copies, Copy{title, north})
+	}
+	city.Borrowers = slices.Repeat([]Borrower{{VisitChance: 1, ReserveChance: 1, LoanDays: 3}}, eagerReaders)
+	return city
+}
+
 func TestABestsellerDoesNotSlowTheSimulation(t *testing.T) {
-	expectLongLineIsNoSlower(t, func(titles int) time.Duration {
+	expectOnePieceIsNoSlower(t, 1000, func(titles int) time.Duration {
 		library := open(t, eagerTown(titles), floating)
 		start := cpuTime(t)
 		must(t, library.Simulate(3))
@@ -64,13 +70,13 @@ func TestNoCallSearchesALineForItsReader(t *testing.T) {
 		"cancel and reserve": {[]call{(*Library).Cancel, reserve}, nil},
 	} {
 		t.Run(name, func(t *testing.T) {
-			expectLongLineIsNoSlower(t, func(titles int) time.Duration {
+			expectOnePieceIsNoSlower(t, 1000, func(titles int) time.Duration {
 				library := open(t, eagerTown(titles), floating)
-				for reader := range readers {
+				for reader := range eagerReaders {
 					must(t, library.Reserve(BorrowerID(reader), TitleID(reader%titles), north))
 				}
 
-				const last = readers - 1
+				const last = eagerReaders - 1
 				start := cpuTime(t)
 				for _, call := range slices.Repeat(each.calls, 10_000) {
 					if err := call(library, last, TitleID(last%titles)); err != each.want {
@@ -85,7 +91,7 @@ func TestNoCallSearchesALineForItsReader(t *testing.T) {
 
 func TestABacklogOnADockDoesNotSlowEachEvening(t *testing.T) {
 	const backlog = 4_000
-	expectLongLineIsNoSlower(t, func(titles int) time.Duration {
+	expectOnePieceIsNoSlower(t, 1000, func(titles int) time.Duration {
 		// There are copies to spare, but none in the south.
 		city := eagerTown(titles)
 		city.Copies = slices.Repeat(city.Copies, 2*backlog/titles)
@@ -105,7 +111,7 @@ func TestABacklogOnADockDoesNotSlowEachEvening(t *testing.T) {
 
 func TestNothingTriesEveryPairOfBranches(t *testing.T) {
 	// Either way, there are 40,000 branches in all.
-	timeWith := func(cities int) time.Duration {
+	expectOnePieceIsNoSlower(t, 200, func(cities int) time.Duration {
 		branch := Branch{ShelfSpace: 1, VanCrates: 1, ClosedDays: []int{6}}
 		city := City{Branches: slices.Repeat([]Branch{branch}, 40_000/cities)}
 		start := cpuTime(t)
@@ -113,11 +119,7 @@ func TestNothingTriesEveryPairOfBranches(t *testing.T) {
 			must(t, open(t, city, floating).EndDay())
 		}
 		return cpuTime(t) - start
-	}
-	best := func(cities int) time.Duration { return min(timeWith(cities), timeWith(cities), timeWith(cities)) }
-	if small, large := best(200), best(1); large > 5*small {
-		t.Errorf("took %v with one large city, and %v with small ones", large, small)
-	}
+	})
 }
 
 // Forty branches, and titles that have one copy each.
@@ -170,47 +172,54 @@ func TestAHugeVanIsPackedInASecondOrSo(t *testing.T) {
 	check(library, 200_000, 0)
 }
 
-func TestAnEveningTakesTimeInProportionToItsCopies(t *testing.T) {
-	// Either way, there are this many copies in all. Under Float they leave because they're reserved,
-	// and most surplus leaves in the second round.
-	const total = 40_000
-	timeWith := func(policy Policy, vanPercent, cities int) (took time.Duration) {
-		copies := total / cities
-		branch := Branch{ShelfSpace: copies / 30, VanCrates: copies * vanPercent / 100 / policy.CrateSize}
-		for range cities {
-			library := open(t, wideCity(copies, branch, roundTheOthers), policy)
-			if policy.Routing == Float {
-				for title := range TitleID(copies) {
-					must(t, library.Borrow(ann, CopyID(title)), library.Reserve(bo, title, roundTheOthers(title)))
-					must(t, library.Return(CopyID(title), north))
-				}
-			} else {
-				bringAllNorth(t, library, copies)
-			}
-			evening, got := timeEvening(t, library)
-			if got.CopiesSent < copies/3 {
-				t.Fatalf("%+v: only %d of %d copies left", policy, got.CopiesSent, copies)
-			}
-			took += evening
-			library.Close()
-		}
-		return took
+// Opens a wide city in which every copy is at North, and most have to leave it tonight. Under Float
+// that's because they're reserved, and most surplus leaves in the second round.
+func openWithAllAtNorth(t *testing.T, copies int, policy Policy, vanPercent int) *Library {
+	branch := Branch{ShelfSpace: copies / 30, VanCrates: copies * vanPercent / 100 / policy.CrateSize}
+	library := open(t, wideCity(copies, branch, roundTheOthers), policy)
+	if policy.Routing != Float {
+		bringAllNorth(t, library, copies)
+		return library
 	}
+	for title := range TitleID(copies) {
+		must(t, library.Borrow(ann, CopyID(title)), library.Reserve(bo, title, roundTheOthers(title)))
+		must(t, library.Return(CopyID(title), north))
+	}
+	return library
+}
 
+// Shares 80,000 copies among this many cities, and times an evening in each.
+func timeEvenings(t *testing.T, cities int, policy Policy, vanPercent int) (took time.Duration) {
+	copies := 80_000 / cities
+
+	// They're all opened first. A small city that had just been set up would still be in the
+	// processor's cache, where a large one doesn't fit.
+	libraries := make([]*Library, cities)
+	for at := range libraries {
+		libraries[at] = openWithAllAtNorth(t, copies, policy, vanPercent)
+		defer libraries[at].Close()
+	}
+	for _, library := range libraries {
+		evening, got := timeEvening(t, library)
+		if got.CopiesSent < copies/3 {
+			t.Fatalf("only %d of %d copies left", got.CopiesSent, copies)
+		}
+		took += evening
+	}
+	return took
+}
+
+func TestAnEveningTakesTimeInProportionToItsCopies(t *testing.T) {
 	for routing := range FloatSurplusToEmptiest + 1 {
 		for _, crateSize := range []int{1, 3} {
 			// The van has room for half of the copies, or for all.
 			for _, vanPercent := range []int{50, 200} {
 				policy := Policy{Routing: routing, HoldDays: 2, CrateSize: crateSize, FillPercent: 30}
-
-				// The machine may be busy, so it has a few tries.
-				small, large := timeWith(policy, vanPercent, 40), timeWith(policy, vanPercent, 1)
-				for try := 1; try < 3 && large > 5*small; try++ {
-					large = timeWith(policy, vanPercent, 1)
-				}
-				if large > 5*small {
-					t.Errorf("%+v, van for %d%%: took %v with one large city, and %v with small ones", policy, vanPercent, large, small)
-				}
+				t.Run(fmt.Sprintf("%+v, van for %d%%", policy, vanPercent), func(t *testing.T) {
+					expectOnePieceIsNoSlower(t, 40, func(cities int) time.Duration {
+						return timeEvenings(t, cities, policy, vanPercent)
+					})
+				})
 			}
 		}
 	}

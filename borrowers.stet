@@ -120,6 +120,10 @@ fn Library.browse(edit self, borrower: BorrowerId, branch: BranchId, edit stocks
   }
 }
 
+fn Library.is_open(self, branch: BranchId) -> Bool {
+  @branches[Int(branch)].timetable.is_open(@today)
+}
+
 // This is for claims, which can't call a method that edits.
 fn a_day_later(crowd: Crowd) -> Crowd {
   var later = copy crowd

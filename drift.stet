@@ -152,9 +152,7 @@ export fn Library.borrow(edit self, borrower: BorrowerId, id: CopyId) fails Refu
 
   @check_borrower(borrower)
   Listing { title, slot } = @listing(id)
-  wanted = @titles[title].books[slot]
-  if wanted.is_available_to(borrower) and wanted.place.branch() is some(at) { @check_open(at) }
-  if @titles[title].lend(slot, borrower, @today) is some(hold) {
+  if @titles[title].lend(slot, borrower, @branches, @today) is some(hold) {
     @records[Int(hold.pickup)].outcomes.canceled += 1
   }
 }
@@ -238,11 +236,7 @@ export fn Library.collect(edit self, borrower: BorrowerId, title: TitleId) -> Co
   claim if succeeds { not @titles[Int(title)].has_reader(borrower) }
 
   @check_request(borrower, title)
-  if @titles[Int(title)].slot_for(borrower) is some(slot) {
-    if @titles[Int(title)].books[slot].place is :hold_shelf(at) { @check_open(at) }
-  }
-
-  collected = @titles[Int(title)].collect(borrower, @today)
+  collected = @titles[Int(title)].collect(borrower, @branches, @today)
   @records[Int(collected.pickup)].outcomes.count_collected(collected.days_waited)
   collected.id
 }
@@ -268,14 +262,6 @@ fn Library.listing(self, id: CopyId) -> Listing fails Refusal {
 
 fn Library.check_branch(self, branch: BranchId) fails Refusal {
   if not 0 <= Int(branch) < @branches.size { fail :unknown_branch }
-}
-
-fn Library.is_open(self, branch: BranchId) -> Bool {
-  @branches[Int(branch)].timetable.is_open(@today)
-}
-
-fn Library.check_open(self, branch: BranchId) fails Refusal {
-  if not @is_open(branch) { fail :branch_closed }
 }
 
 fn Library.check_borrower(self, borrower: BorrowerId) fails Refusal {

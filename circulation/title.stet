@@ -9,7 +9,7 @@ import ./book { Book, Hold, Leg, Step }
 import ./city { Branch, HoldDays }
 import ./ids { BorrowerId, BranchId, CopyId, Day, is_branch }
 import ./refusal { Refusal }
-import ./timetable_rules { can_arrive, hold_days_used }
+import ./timetable_rules { can_arrive, hold_days_used, is_open_on }
 
 // A copy's position among its title's books.
 pub type Slot = Size
@@ -126,21 +126,45 @@ pub fn Title.ticket_for(self, book: Book) -> Ticket? {
   @tickets.get((try book.hold).borrower)
 }
 
+// Only these two change who is in line, so that `line` and `tickets` stay in step. They're given
+// the fields and not the Title, whose claims may not hold until their caller has finished.
+fn join_line(
+  edit line: List<Reservation>,
+  edit tickets: Map<BorrowerId, Ticket>,
+  hold: Hold,
+  today: Day,
+) {
+  ticket = if line.last() is some(last) { last.ticket + 1 } else { 0 }
+  tickets[hold.borrower] = ticket
+  line.push(Reservation { hold, ticket, waiting_since: today })
+}
+
+fn leave_line(
+  edit line: List<Reservation>,
+  edit tickets: Map<BorrowerId, Ticket>,
+  position: Size,
+) -> Reservation {
+  reservation = line.remove(position)
+  tickets.swap_remove(reservation.hold.borrower)
+  reservation
+}
+
 // Gives a copy to the oldest reservation that's waiting, and returns the hold to put on the copy.
+// Every copy that's returned or freed goes through here.
 fn offer(edit line: List<Reservation>, slot: Slot) -> Hold? {
   edit oldest = try line.first_where(reservation => reservation.status is :waiting)
   oldest.status = :filled(slot)
   oldest.hold
 }
 
+// Ends a reservation without a loan of its copy, which goes to the next in line.
 fn Title.withdraw(edit self, position: Size, today: Day) -> Hold {
   require position < @line.size
   claim same_order((old @line)[..position] + (old @line)[position + 1..], @line)
   claim respects_holds(old @books, @books, result.borrower, today)
   claim passes_on(old self, self, result.borrower)
 
-  Reservation { hold, status, .. } = @line.remove(position)
-  @tickets.swap_remove(hold.borrower)
+  Reservation { hold, status, .. } = leave_line(edit @line, edit @tickets, position)
   if status is :filled(slot) { @books[slot].reassign(offer(edit @line, slot), today) }
   hold
 }

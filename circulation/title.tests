@@ -17,7 +17,7 @@ fn shelved_at(homes: [BranchId]) -> Title {
 // Both copies are out, and Ann, Bo and Cy have reserved the title in that order, on day 1.
 fn in_demand() -> Title {
   var title = shelved_at([north, north])
-  for slot in 0..2 { _ = title.lend(slot, walk_in, 0) }
+  for slot in 0..2 { _ = title.lend(slot, walk_in, always_open, 0) }
   for borrower in [ann, bo, cy] { title.reserve(Hold { borrower, pickup: north }, 1) }
   title
 }
@@ -36,7 +36,8 @@ test "returned copies go to the line in order, wherever they're returned" {
 test "a reader's wait ends when the copy reaches the hold shelf" {
   var title = in_demand()
   title.take_back(1, north, 4)
-  expect title.collect(ann, 6) == Collected { id: CopyId(1), pickup: north, days_waited: 3 }
+  expect title.collect(ann, always_open, 6)
+    == Collected { id: CopyId(1), pickup: north, days_waited: 3 }
   expect title.books[1].place == :loan(ann) and title.position_of(ann) is none
 }
 
@@ -44,9 +45,9 @@ test "nobody gets a copy that isn't ready for them" {
   var title = in_demand()
   title.take_back(0, north, 2)
   title.take_back(1, south, 2)
-  expect title.lend(0, walk_in, 2) fails :not_on_shelf
-  expect title.collect(each(bo, cy), 2) fails :not_ready
-  expect title.collect(walk_in, 2) fails :not_reserved
+  expect title.lend(0, walk_in, always_open, 2) fails :not_on_shelf
+  expect title.collect(each(bo, cy), always_open, 2) fails :not_ready
+  expect title.collect(walk_in, always_open, 2) fails :not_reserved
   expect title.take_back(0, north, 2) fails :not_on_loan
 }
 
@@ -66,7 +67,7 @@ test "a paused reader is passed over, and is first again when they resume" {
   expect title.statuses() == [:filled(1), :filled(0), :waiting]
 
   // She reserved it on day 1, and five of the days since then were paused.
-  expect title.collect(ann, 9).days_waited == 3
+  expect title.collect(ann, always_open, 9).days_waited == 3
 }
 
 test "pausing or canceling hands a copy to the next in line" {
@@ -93,7 +94,7 @@ test "only an active reservation can be paused, and only a paused one resumed" {
 test "a reservation takes a copy at its own branch, or else the one that has sat the longest" {
   var title = shelved_at([north, north, south])
   for (slot, branch) in [(0, north), (2, south)] {
-    _ = title.lend(slot, walk_in, 1)
+    _ = title.lend(slot, walk_in, always_open, 1)
     title.take_back(slot, branch, 2)
   }
 

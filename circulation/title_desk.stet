@@ -14,16 +14,23 @@ pub fn Title.reserve(edit self, hold: Hold, today: Day) fails Refusal {
   if @books.is_empty() { fail :no_copies }
   if @position_of(hold.borrower) is not none { fail :already_reserved }
 
-  ticket = if @line.last() is some(last) { last.ticket + 1 } else { 0 }
-  @tickets[hold.borrower] = ticket
-  @line.push(Reservation { hold, ticket, waiting_since: today })
+  join_line(edit @line, edit @tickets, hold, today)
 }
 
 // Lends a copy from the open shelves or a dock. That cancels the borrower's own reservation, if
 // they have one, and returns what it was.
-pub fn Title.lend(edit self, slot: Slot, borrower: BorrowerId, today: Day) -> Hold? fails Refusal {
+pub fn Title.lend(
+  edit self,
+  slot: Slot,
+  borrower: BorrowerId,
+  branches: [Branch],
+  today: Day,
+) -> Hold? fails Refusal {
   require slot < @books.size
-  claim succeeds == (old @books)[slot].is_available_to(borrower)
+  claim succeeds
+    == ((old @books)[slot].is_available_to(borrower)
+      and (old @books)[slot].place.branch() is some(at)
+      and is_open_on(branches, at, today))
   claim if (old @books)[slot].hold is some(hold) and hold.borrower != borrower { fails }
   claim if fails { self == old self } else { @books[slot].place == :loan(borrower) }
   claim if succeeds {
@@ -38,6 +45,8 @@ pub fn Title.lend(edit self, slot: Slot, borrower: BorrowerId, today: Day) -> Ho
   }
 
   if not @books[slot].is_available_to(borrower) { fail :not_on_shelf }
+  check_open(@books[slot], branches, today)
+
   position = @position_of(borrower)
 
   // If this is the very copy that was set aside for them, there's none to pass on.
@@ -63,9 +72,12 @@ pub fn Title.take_back(edit self, slot: Slot, branch: BranchId, today: Day) fail
 pub data Collected { id: CopyId, pickup: BranchId, days_waited: Int }
 
 // Lends a reader the copy that's on the hold shelf for them, which ends their reservation.
-pub fn Title.collect(edit self, borrower: BorrowerId, today: Day) -> Collected fails Refusal {
+pub fn Title.collect(edit self, borrower: BorrowerId, branches: [Branch], today: Day) -> Collected
+    fails Refusal {
   claim succeeds == any book in old @books {
-    book.place is :hold_shelf(_) and book.hold?.borrower == borrower
+    book.place is :hold_shelf(at)
+      and book.hold?.borrower == borrower
+      and is_open_on(branches, at, today)
   }
 
   claim if fails { self == old self } else { only_leaves(borrower, old @line, @line) }
@@ -81,10 +93,10 @@ pub fn Title.collect(edit self, borrower: BorrowerId, today: Day) -> Collected f
   Reservation { hold, waiting_since, status, .. } = @line[position]
   :filled(slot) = status else fail :not_ready
   if @books[slot].place is not :hold_shelf(_) { fail :not_ready }
+  check_open(@books[slot], branches, today)
 
   days_waited = @books[slot].since - waiting_since
-  _ = @line.remove(position)
-  @tickets.swap_remove(borrower)
+  _ = leave_line(edit @line, edit @tickets, position)
   @books[slot].lend(borrower, today)
   Collected { id: @books[slot].id, pickup: hold.pickup, days_waited }
 }
@@ -130,4 +142,11 @@ pub fn Title.cancel(edit self, borrower: BorrowerId, today: Day) -> Hold fails R
   claim if succeeds { passes_on(old self, self, borrower) }
 
   @withdraw(@position_of(borrower) else fail :not_reserved, today)
+}
+
+// Make this check last, since "the branch is closed" is only given if no other refusal applies.
+fn check_open(book: Book, branches: [Branch], today: Day) fails Refusal {
+  if book.place.branch() is some(at) and not branches[Int(at)].timetable.is_open(today) {
+    fail :branch_closed
+  }
 }

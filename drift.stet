@@ -11,7 +11,7 @@ import ./circulation/crowd { Crowd, Visit }
 import ./circulation/given { GivenCity, GivenPolicy }
 import ./circulation/ids { BorrowerId, BranchId, CopyId, Day, TitleId, is_branch }
 import ./circulation/refusal { Refusal }
-import ./circulation/stock { Shelved, Stock, lists_runs, stock_for_vans, take_stock }
+import ./circulation/stock { Sendable, Shelved, Stock, lists_runs, sendable_tonight, take_stock }
 import ./circulation/surplus { pack_surplus }
 import ./circulation/timetable_rules { hold_days_used, is_open_on, is_run }
 import ./circulation/title { Reservation, Slot, Status, Title, same_order }

@@ -23,12 +23,12 @@ export fn Library.end_day(edit self) {
 
   spec settled = @titles
   proof vans_are_empty(settled)
-  stocks = stock_for_vans(@titles, @branches, @today)
+  stocks = sendable_tonight(@titles, @branches, @today)
   vans = pack_vans(stocks, @branches, @policy, @today)
   for from, van in vans {
     // Loading can't undo what was settled above.
     invariant only_loads(settled, @titles)
-    invariant every stock in stocks { is_right_about_holds(stock.dock, @titles) }
+    invariant every stock in stocks { is_right_about_holds(stock.parcels, @titles) }
     invariant left_on_runs(@titles, @branches, @today)
     invariant have_left(@titles, vans, stocks, from)
 
@@ -88,10 +88,10 @@ fn settle(
 }
 
 // Decides what each branch's van takes tonight.
-fn pack_vans(stocks: [Stock], branches: [Branch], policy: Policy, today: Day) -> List<Van> {
+fn pack_vans(stocks: [Sendable], branches: [Branch], policy: Policy, today: Day) -> List<Van> {
   proved require stocks.size == branches.size
   proved require every from, stock in stocks {
-    every parcel in stock.dock { is_run(branches, BranchId(from), parcel.to, today) }
+    every parcel in stock.parcels { is_run(branches, BranchId(from), parcel.to, today) }
   }
 
   claim are_well_packed(result, stocks, branches, policy.crate_size)
@@ -103,21 +103,21 @@ fn pack_vans(stocks: [Stock], branches: [Branch], policy: Policy, today: Day) ->
       van.is_within(branches.size)
         and van.keeps_to_runs(branches, BranchId(at), today)
         and if at < from {
-          van.serves_reserved_first(stocks[at].dock)
+          van.serves_reserved_first(stocks[at].parcels)
         } else {
           van.crates.is_empty()
         }
     }
 
-    vans[from].pack_dock(stock.dock)
+    vans[from].pack_dock(stock.parcels)
   }
 
   // Surplus is packed last, so that it only gets room that nothing else could use.
   if policy.routing.surplus is some(rule) {
     spec before = vans
     pack_surplus(edit vans, stocks, branches, rule, policy.fill_percent, today)
-    prove every from, van in vans { van.serves_reserved_first(stocks[from].dock) } by {
-      extending_displaces_nothing(before[from], van, stocks[from].dock)
+    prove every from, van in vans { van.serves_reserved_first(stocks[from].parcels) } by {
+      extending_displaces_nothing(before[from], van, stocks[from].parcels)
     }
   }
 

@@ -6,7 +6,7 @@ import ./city { Branch }
 import ./ids { BranchId, CopyId, Day }
 import ./timetable_rules { is_run }
 import ./title { Title }
-import ./van { Parcel }
+import ./van { Errand, Parcel }
 
 pub data Shelved { id: CopyId, home: BranchId, since: Day }
 
@@ -14,7 +14,7 @@ pub fn Shelved.new(book: Book) -> Shelved {
   Shelved { id: book.id, home: book.home, since: book.since }
 }
 
-// The lists are in order of title, and then of copy.
+// All that's at one branch. The lists are in order of title, and then of copy number.
 pub data Stock { shelf: List<Shelved> = [], dock: List<Parcel> = [], on_hold_shelf: Int = 0 }
 
 pub fn take_stock(titles: [Title], branch_count: Size) -> List<Stock> {
@@ -41,8 +41,13 @@ pub fn take_stock(titles: [Title], branch_count: Size) -> List<Stock> {
       match book.place {
         :shelf(branch) => stocks[Int(branch)].shelf.push(Shelved(book))
         :dock(leg) => {
-          ticket = title.ticket_for(book)
-          parcel = Parcel { id: book.id, to: leg.to, since: book.since, title: at, ticket }
+          errand: Errand = if title.ticket_for(book) is some(ticket) {
+            :reserved(ticket)
+          } else {
+            :going_home
+          }
+
+          parcel = Parcel { id: book.id, to: leg.to, since: book.since, title: at, errand }
           stocks[Int(leg.from)].dock.push(parcel)
         }
         :hold_shelf(branch) => stocks[Int(branch)].on_hold_shelf += 1
@@ -54,25 +59,44 @@ pub fn take_stock(titles: [Title], branch_count: Size) -> List<Stock> {
   stocks
 }
 
-// Leaves out the docked copies that have no run tonight, so that they hold up nothing.
-pub fn stock_for_vans(titles: [Title], branches: [Branch], today: Day) -> List<Stock> {
+// What one branch could send tonight.
+pub type Sendable {
+  pub readonly shelf: List<Shelved>,
+  // Just the docked copies that have a run tonight, so that the others hold up nothing.
+  pub readonly parcels: List<Parcel>,
+}
+
+pub fn sendable_tonight(titles: [Title], branches: [Branch], today: Day) -> List<Sendable> {
   claim result.size == branches.size and lists_runs(result, titles, branches, today)
   claim every from, stock in result {
-    every parcel in stock.dock {
+    every parcel in stock.parcels {
       is_run(branches, BranchId(from), parcel.to, today) and any title in titles {
         any book in title.books { describes(parcel, book, from) }
       }
     }
   }
 
-  var stocks = take_stock(titles, branches.size)
-  for from, branch in branches {
-    stocks[from].dock.retain(parcel => {
-      branch.timetable.has_run_to(branches[Int(parcel.to)].timetable, today)
+  var sendable = List<Sendable>()
+  for from, stock in take take_stock(titles, branches.size) {
+    var parcels = take stock.dock
+    parcels.retain(parcel => {
+      branches[from].timetable.has_run_to(branches[Int(parcel.to)].timetable, today)
     })
+
+    sendable.push(Sendable { shelf: take stock.shelf, parcels })
   }
 
-  stocks
+  sendable
+}
+
+// The order in which surplus leaves: by time on the shelf, then by title, and then by copy number.
+// The sort is stable, and `take_stock` has already put the shelf in order of the last two.
+pub fn Sendable.shelf_in_turn(self) -> List<Shelved> {
+  claim result.size == @shelf.size and every book in @shelf { result.has(book) }
+
+  var sorted = copy @shelf
+  sorted.sort_by_int(book => book.since)
+  sorted
 }
 
 spec fn describes(parcel: Parcel, book: Book, from: Int) -> Bool {
@@ -97,12 +121,17 @@ spec fn lists_docks(stocks: [Stock], titles: [Title]) -> Bool {
 }
 
 // No docked copy that has a run tonight is left out.
-pub spec fn lists_runs(stocks: [Stock], titles: [Title], branches: [Branch], today: Int) -> Bool {
+pub spec fn lists_runs(
+  stocks: [Sendable],
+  titles: [Title],
+  branches: [Branch],
+  today: Int,
+) -> Bool {
   every title in titles {
     every book in title.books {
       if book.place is :dock(leg) and is_run(branches, leg.from, leg.to, today) {
         stocks.get(Int(leg.from)) is some(stock)
-          and any parcel in stock.dock { describes(parcel, book, Int(leg.from)) }
+          and any parcel in stock.parcels { describes(parcel, book, Int(leg.from)) }
       }
     }
   }

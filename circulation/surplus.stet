@@ -3,7 +3,7 @@
 
 import ./city { Branch, FillPercent, ShelfSpace, SurplusRule }
 import ./ids { BranchId, Day }
-import ./stock { Shelved, Stock }
+import ./stock { Sendable, Shelved }
 import ./timetable_rules { is_run }
 import ./van { Van, copies_for, copies_in }
 
@@ -34,7 +34,7 @@ spec fn Runs.cover(self, van: Van) -> Bool { van.keeps_to_runs(@branches, Branch
 // still overflows to any branch that has shelf space left.
 pub fn pack_surplus(
   edit vans: [Van],
-  stocks: [Stock],
+  stocks: [Sendable],
   branches: [Branch],
   rule: SurplusRule,
   fill_percent: FillPercent,
@@ -79,7 +79,7 @@ pub fn pack_surplus(
 
   // What each branch could still send. One that isn't crowded now sends nothing in either round.
   var unsent = List.filled_by(branches.size, at => {
-    if loads[at].has_surplus() { oldest_first(stocks[at].shelf) } else { List<Shelved>() }
+    if loads[at].has_surplus() { stocks[at].shelf_in_turn() } else { List<Shelved>() }
   })
 
   pack_round(edit vans, edit loads, edit unsent, branches, rule, today)
@@ -104,14 +104,6 @@ pub fn pack_surplus(
       still_accounted_for(stock.shelf, first_unsent[at], unsent[at], first_vans[at], vans[at])
     }
   }
-}
-
-fn oldest_first(shelf: [Shelved]) -> List<Shelved> {
-  claim result.size == shelf.size and every book in shelf { result.has(book) }
-
-  var sorted = copy shelf
-  sorted.sort_by_int(book => book.since)
-  sorted
 }
 
 // The most crowded branch has the first pick.
@@ -271,7 +263,7 @@ spec fn top_up_on_runs(before: [Van], after: [Van], branches: [Branch], today: I
 spec fn bound_for(vans: [Van], to: Int) -> Int { vans.sum(van => copies_for(van.crates, to)) }
 
 // What a branch's shelves will hold once the copies that were added to the vans have moved.
-spec fn will_hold(stocks: [Stock], before: [Van], after: [Van], at: Int) -> Int {
+spec fn will_hold(stocks: [Sendable], before: [Van], after: [Van], at: Int) -> Int {
   stocks[at].shelf.size
     + (bound_for(after, at) - bound_for(before, at))
     - (copies_in(after[at].crates) - copies_in(before[at].crates))

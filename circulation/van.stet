@@ -70,31 +70,60 @@ pub fn Van.pack(edit self, id: CopyId, to: BranchId) {
   }
 }
 
-// A copy that's waiting on the dock. A reserved one has its reader's ticket in its title's line.
-pub data Parcel { id: CopyId, to: BranchId, since: Day, title: Size, ticket: Ticket? }
+// Why a copy is on the dock. A reserved one has its reader's ticket in its title's line.
+pub type Errand = reserved(Ticket) | going_home
 
-pub fn Parcel.is_reserved(self) -> Bool { @ticket is not none }
+// A copy that's waiting on the dock.
+pub data Parcel { id: CopyId, to: BranchId, since: Day, title: Size, errand: Errand }
 
-// Packs reserved copies and then the others, each in order of how long they've waited. Ties go by
-// title, then by place in line, and then by the dock's own order.
-pub fn Van.pack_dock(edit self, dock: [Parcel]) {
+pub fn Parcel.is_reserved(self) -> Bool { @errand is :reserved(_) }
+
+// Among copies of one title, a reserved one goes by its reader's place in line, and any other by
+// its number.
+fn Parcel.rank_in_title(self) -> Int {
+  match @errand {
+    :reserved(ticket) => ticket
+    :going_home => Int(@id)
+  }
+}
+
+// Orders parcels that are all reserved, or all going home: by time on the dock, then by title, and
+// then by their rank in it. On a large backlog, two stable sorts are much faster than one by all
+// three.
+fn in_turn(take parcels: List<Parcel>) -> List<Parcel> {
+  claim every parcel in old parcels { result.has(parcel) }
+  claim every parcel in result { (old parcels).has(parcel) }
+
+  var sorted = parcels
+  sorted.sort_by(parcel => (parcel.title, parcel.rank_in_title()))
+  sorted.sort_by_int(parcel => parcel.since)
+  sorted
+}
+
+// Packs the reserved copies and then the others, each in their turn.
+pub fn Van.pack_dock(edit self, parcels: [Parcel]) {
   proved require @crates.is_empty()
-  claim @extends(old self) and @serves_reserved_first(dock)
+  claim @extends(old self) and @serves_reserved_first(parcels)
   claim every crate in @crates {
-    any parcel in dock { parcel.to == crate.to }
+    any parcel in parcels { parcel.to == crate.to }
   }
 
-  var reserved = dock.filter(parcel => parcel.is_reserved())
-  reserved.sort_by(
-    parcel => (parcel.since, parcel.title, parcel.ticket else panic("it's reserved"))
-  )
-  @pack_each(reserved)
+  // On a large backlog, this is quicker than filtering it twice.
+  var reserved = List<Parcel>(), going_home = List<Parcel>()
+  reserved.reserve(parcels.size)
+  going_home.reserve(parcels.size)
+  for done, parcel in parcels {
+    invariant reserved == parcels[..done].filter(earlier => earlier.is_reserved())
+    invariant going_home == parcels[..done].filter(earlier => not earlier.is_reserved())
+
+    if parcel.is_reserved() { reserved.push(parcel) } else { going_home.push(parcel) }
+  }
+
+  @pack_each(in_turn(reserved))
   spec reserved_only = self
-  proof packs_reserved_tightly(self, dock)
-  var others = dock.filter(parcel => not parcel.is_reserved())
-  others.sort_by(parcel => parcel.since)
-  @pack_each(others)
-  proof extending_displaces_nothing(reserved_only, self, dock)
+  proof packs_reserved_tightly(self, parcels)
+  @pack_each(in_turn(going_home))
+  proof extending_displaces_nothing(reserved_only, self, parcels)
 }
 
 // Packs those that there's room for.
@@ -140,30 +169,30 @@ pub spec fn Van.is_full_for(self, to: Int) -> Bool {
 }
 
 // A reserved copy is only left behind if other reserved copies leave no room for it.
-pub spec fn Van.serves_reserved_first(self, dock: [Parcel]) -> Bool {
-  every parcel in dock {
+pub spec fn Van.serves_reserved_first(self, parcels: [Parcel]) -> Bool {
+  every parcel in parcels {
     if parcel.is_reserved() {
-      @carries(parcel.id) or @is_full_of_reserved(dock, Int(parcel.to))
+      @carries(parcel.id) or @is_full_of_reserved(parcels, Int(parcel.to))
     }
   }
 }
 
 // Its reserved copies alone need all its crates, and fill those that go to this branch.
-pub spec fn Van.is_full_of_reserved(self, dock: [Parcel], to: Int) -> Bool {
+pub spec fn Van.is_full_of_reserved(self, parcels: [Parcel], to: Int) -> Bool {
   @crates.size == @max_crates
-    and reserved_for(@crates, to, dock) >= crates_for(@crates, to) * @crate_size
+    and reserved_for(@crates, to, parcels) >= crates_for(@crates, to) * @crate_size
     and every other: Size {
-      reserved_for(@crates, other, dock) > (crates_for(@crates, other) - 1) * @crate_size
+      reserved_for(@crates, other, parcels) > (crates_for(@crates, other) - 1) * @crate_size
     }
 }
 
-pub spec fn is_reserved_in(dock: [Parcel], id: CopyId) -> Bool {
-  any parcel in dock { parcel.id == id and parcel.is_reserved() }
+pub spec fn is_reserved_in(parcels: [Parcel], id: CopyId) -> Bool {
+  any parcel in parcels { parcel.id == id and parcel.is_reserved() }
 }
 
-pub spec fn reserved_for(crates: [Crate], to: Int, dock: [Parcel]) -> Int {
+pub spec fn reserved_for(crates: [Crate], to: Int, parcels: [Parcel]) -> Int {
   crates.sum(crate => {
-    if Int(crate.to) == to { crate.copies.count(id => is_reserved_in(dock, id)) } else { 0 }
+    if Int(crate.to) == to { crate.copies.count(id => is_reserved_in(parcels, id)) } else { 0 }
   })
 }
 

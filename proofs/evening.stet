@@ -22,28 +22,33 @@ proof fn hold_days_pass_singly(titles: [Title], branches: [Branch], hold_days: I
   claim last_days_are_open(titles, branches, hold_days, today)
 }
 
-spec fn are_well_packed(vans: [Van], stocks: [Stock], branches: [Branch], crate_size: Int) -> Bool {
+spec fn are_well_packed(
+  vans: [Van],
+  stocks: [Sendable],
+  branches: [Branch],
+  crate_size: Int,
+) -> Bool {
   vans.size == branches.size and stocks.size == branches.size and every from, van in vans {
     van.max_crates == branches[from].van_crates
       and van.crate_size == crate_size
       and van.is_within(branches.size)
-      and van.serves_reserved_first(stocks[from].dock)
+      and van.serves_reserved_first(stocks[from].parcels)
   }
 }
 
 // The first `count` vans have left with just what was packed in them, and the rest are empty.
-spec fn have_left(titles: [Title], vans: [Van], stocks: [Stock], count: Int) -> Bool {
+spec fn have_left(titles: [Title], vans: [Van], stocks: [Sendable], count: Int) -> Bool {
   stocks.size == vans.size and every from, van in vans {
     (every to in 0..vans.size {
       aboard(titles, from, to) == if from < count { copies_for(van.crates, to) } else { 0 }
-    }) and if from < count { has_taken(titles, from, van.crates, stocks[from].dock) }
+    }) and if from < count { has_taken(titles, from, van.crates, stocks[from].parcels) }
   }
 }
 
 proof fn loaded_vans_keep_rules(
   before: [Title],
   after: [Title],
-  stocks: [Stock],
+  stocks: [Sendable],
   vans: [Van],
   branches: [Branch],
   crate_size: CrateSize,
@@ -75,8 +80,8 @@ proof fn loaded_vans_keep_rules(
     if book.place is :dock(leg) {
       from = Int(leg.from)
       prove not vans[from].carries(book.id)
-      prove vans[from].is_full_of_reserved(stocks[from].dock, Int(leg.to))
-      full_van_has_no_room(after, leg, vans[from], stocks[from].dock, branches)
+      prove vans[from].is_full_of_reserved(stocks[from].parcels, Int(leg.to))
+      full_van_has_no_room(after, leg, vans[from], stocks[from].parcels, branches)
     }
   }
 }
@@ -121,9 +126,9 @@ spec fn loads_copies(before: [Title], after: [Title], from: Int, to: Int, ids: [
         aboard(after, start, end) == aboard(before, start, end) + added
       }
     })
-    and every dock: List<Parcel> {
-      if is_right_about_holds(dock, before) {
-        added = ids.count(id => is_reserved_in(dock, id))
+    and every parcels: List<Parcel> {
+      if is_right_about_holds(parcels, before) {
+        added = ids.count(id => is_reserved_in(parcels, id))
         reserved_aboard(after, from, to) >= reserved_aboard(before, from, to) + added
       }
     }
@@ -139,8 +144,8 @@ spec fn loads_van(before: [Title], after: [Title], from: Int, crates: [Crate]) -
         aboard(after, start, end) == aboard(before, start, end) + added
       }
     })
-    and every dock: List<Parcel> {
-      if is_right_about_holds(dock, before) { has_taken(after, from, crates, dock) }
+    and every parcels: List<Parcel> {
+      if is_right_about_holds(parcels, before) { has_taken(after, from, crates, parcels) }
     }
 }
 
@@ -161,18 +166,18 @@ spec fn keeps_reserved_aboard(before: [Title], after: [Title]) -> Bool {
 }
 
 // Each copy that this list calls reserved really is.
-spec fn is_right_about_holds(dock: [Parcel], titles: [Title]) -> Bool {
+spec fn is_right_about_holds(parcels: [Parcel], titles: [Title]) -> Bool {
   every title in titles {
     every book in title.books {
-      if is_reserved_in(dock, book.id) { book.hold is not none }
+      if is_reserved_in(parcels, book.id) { book.hold is not none }
     }
   }
 }
 
 // The copies in these crates are on their way, and the reserved ones are still reserved.
-spec fn has_taken(titles: [Title], from: Int, crates: [Crate], dock: [Parcel]) -> Bool {
+spec fn has_taken(titles: [Title], from: Int, crates: [Crate], parcels: [Parcel]) -> Bool {
   (every crate in crates { are_in_vans(titles, crate.copies) }) and every to: Size {
-    reserved_aboard(titles, from, to) >= reserved_for(crates, to, dock)
+    reserved_aboard(titles, from, to) >= reserved_for(crates, to, parcels)
   }
 }
 
@@ -180,14 +185,15 @@ proof fn full_van_has_no_room(
   titles: [Title],
   leg: Leg,
   van: Van,
-  dock: [Parcel],
+  parcels: [Parcel],
   branches: [Branch],
 ) {
   spec from = Int(leg.from)
 
   require is_branch(leg.from, branches.size) and is_branch(leg.to, branches.size)
   require van.is_within(branches.size) and van.max_crates == branches[from].van_crates
-  require has_taken(titles, from, van.crates, dock) and van.is_full_of_reserved(dock, Int(leg.to))
+  require has_taken(titles, from, van.crates, parcels)
+    and van.is_full_of_reserved(parcels, Int(leg.to))
   require branches.size <= 1 << 48
 
   claim has_no_room(titles, leg, branches, van.crate_size)

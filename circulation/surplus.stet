@@ -1,7 +1,7 @@
 // Sends copies from crowded shelves to branches that have room, in whatever space is left on
 // tonight's runs.
 
-part surplus_rules, surplus_lemmas
+part surplus_rules, surplus_invariants
 
 import ./city { Branch, FillPercent, ShelfSpace, SurplusRule }
 import ./ids { BranchId, Day }
@@ -87,26 +87,9 @@ pub fn pack_surplus(
   })
 
   pack_round(edit vans, edit counts, edit unsent, branches, rule, today)
-  prove every at, stock in stocks {
-    if counts[at].has_surplus() { all_are_left_or_packed(stock.shelf, unsent[at], vans[at]) }
-  }
-
   if fill_percent < 100 {
-    spec first_vans = vans
-    spec first_unsent = unsent
     counts = counts.map(count => ShelfCount { ..count, fill_percent: 100 })
-    prove every at, count in counts {
-      if count.has_surplus() { stocks[at].shelf.size > branches[at].shelf_space }
-    }
-
     pack_round(edit vans, edit counts, edit unsent, branches, rule, today)
-    prove every at, stock in stocks {
-      if counts[at].copies > counts[at].shelf_space {
-        all_are_left_or_packed(stock.shelf, unsent[at], vans[at])
-      }
-    } by {
-      still_left_or_packed(stock.shelf, first_unsent[at], unsent[at], first_vans[at], vans[at])
-    }
   }
 }
 
@@ -130,6 +113,15 @@ fn pack_round(
   claim if every count in old counts { not count.has_surplus() } { identical(vans, old vans) }
   claim every from, van in vans {
     has_sent_all_it_can(van, counts, Runs { branches, from, today }, unsent[from], rule)
+  }
+
+  // A copy that an earlier round packed is still in its van, so rounds can follow one another.
+  claim every at, van in vans {
+    every shelf: List<Shelved> {
+      if all_are_left_or_packed(shelf, (old unsent)[at], (old vans)[at]) {
+        all_are_left_or_packed(shelf, unsent[at], van)
+      }
+    }
   }
 
   var crowded = List.filled_by(counts.size, at => at).filter(at => counts[at].has_surplus())

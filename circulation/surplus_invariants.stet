@@ -79,18 +79,3 @@ spec fn has_sent_all_it_can(
     }
   }
 }
-
-// A second round loses track of no copy, since what the first packed is still in the van.
-proof fn still_left_or_packed(
-  shelf: [Shelved],
-  left: [Shelved],
-  later: [Shelved],
-  before: Van,
-  after: Van,
-) {
-  claim if after.extends(before)
-      and all_are_left_or_packed(shelf, left, before)
-      and all_are_left_or_packed(left, later, after) {
-    all_are_left_or_packed(shelf, later, after)
-  }
-}

@@ -8,7 +8,7 @@ pub data Leg { from: BranchId, to: BranchId }
 pub type Place =
   | shelf(BranchId)
   | hold_shelf(BranchId)
-  | dock(Leg)  // It's waiting at `from` for a van that has room.
+  | dock(Leg)  // It's waiting at `from` for a run to `to`, with room in the van.
   | van(Leg)
   | loan(BorrowerId)
 

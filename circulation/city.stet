@@ -1,4 +1,5 @@
-// What the caller supplies to start a simulation.
+// What the caller supplies to start a simulation, and the checks that it makes sense. The largest
+// of those finds any branch that never has a van run to some other, where a copy would be stranded.
 
 import ./book { Leg }
 import ./ids { BranchId, TitleId }
@@ -36,7 +37,8 @@ pub data Borrower {
   other_branch_chance: Chance = 0.0,
   // The chance each day that they come in for a title.
   visit_chance: Chance = 0.0,
-  // The chance that they reserve it if it isn't on the shelf. Otherwise they take any copy that is.
+  // The chance that they reserve it, if their branch has no unreserved copy on its open shelves or
+  // its dock. Otherwise they take any copy from the open shelves.
   reserve_chance: Chance = 0.0,
   // The chance each day that they collect a copy that's ready for them.
   collect_chance: Chance = 0.0,
@@ -66,7 +68,8 @@ pub data Policy {
   hold_days: HoldDays,
   // How many copies fit in a crate.
   crate_size: CrateSize,
-  // A branch's copies beyond this share of its shelf space are surplus.
+  // A branch's copies beyond this share of its shelf space are surplus, and go to branches that are
+  // below it. If it's under 100, a second round then sends what still overflows, as if it were 100.
   fill_percent: FillPercent,
 } where fill_percent >= 1 or routing.surplus is none
 

@@ -57,7 +57,10 @@ proof fn loaded_vans_keep_rules(
   require lists_runs(stocks, before, branches, today)
     and are_well_packed(vans, stocks, branches, crate_size)
   require only_loads(before, after) and have_left(after, vans, stocks, vans.size)
-  require branches.size <= 1 << 48 and every title in after { title.is_within(branches.size) }
+  require every title in after { title.is_within(branches.size) }
+
+  // This is for `full_van_has_no_room`, which says why.
+  require branches.size <= 1 << 48
   claim vans_fit(after, branches, crate_size)
     and reserved_go_first(after, branches, crate_size, today)
 
@@ -194,6 +197,9 @@ proof fn full_van_has_no_room(
   require van.is_within(branches.size) and van.max_crates == branches[from].van_crates
   require has_taken(titles, from, van.crates, parcels)
     and van.is_full_of_reserved(parcels, Int(leg.to))
+
+  // Every list in real code is within this limit, so it rules out no city. A lemma's lists have no
+  // limit, and the prover is slower to see that each branch's number is a `Size` without one.
   require branches.size <= 1 << 48
 
   claim has_no_room(titles, leg, branches, van.crate_size)

@@ -67,10 +67,13 @@ const (
 )
 
 type Policy struct {
-	Routing     Routing
-	HoldDays    int // How many whole days a reader has to collect a copy, at least 1. Closed days don't count.
-	CrateSize   int // How many copies fit in a crate, at least 1.
-	FillPercent int // A branch's copies beyond this share of its shelf space are surplus. Only surplus routings need it. Once every branch has reached it, only overflow moves.
+	Routing   Routing
+	HoldDays  int // How many whole days a reader has to collect a copy, at least 1. Closed days don't count.
+	CrateSize int // How many copies fit in a crate, at least 1.
+
+	// A branch's copies beyond this share of its shelf space are surplus. Only the surplus routings
+	// need it. Once every branch has reached it, only overflow moves.
+	FillPercent int
 }
 
 func (p Policy) toC() C.drift_GivenPolicy {

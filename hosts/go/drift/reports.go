@@ -121,7 +121,7 @@ type Place interface{ isPlace() }
 type (
 	Shelf     struct{ Branch BranchID }
 	HoldShelf struct{ Branch BranchID }
-	Dock      struct{ From, To BranchID } // It's waiting at From for a van that has room.
+	Dock      struct{ From, To BranchID } // It's waiting at From for a run to To, with room in the van.
 	Van       struct{ From, To BranchID }
 	Loan      struct{ Borrower BorrowerID }
 )

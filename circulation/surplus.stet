@@ -211,7 +211,9 @@ fn pack_for_emptiest(
 
 fn emptiest_in_reach(van: Van, counts: [ShelfCount], runs: Runs) -> Size? {
   claim if result is some(to) {
-    is_run(runs.branches, BranchId(runs.from), BranchId(to), runs.today)
+    to < counts.size
+      and can_send(van, counts, runs, to)
+      and is_run(runs.branches, BranchId(runs.from), BranchId(to), runs.today)
   }
 
   claim if result is none {

@@ -19,29 +19,27 @@ None.
 13. At a fill percent up to 100, a branch only stays overfull if its van can't take any more surplus, as the routing sends it, to a branch with shelf space left.
 
 ## Other rules
+README.md explains the terms, and has the rules that aren't here.
 
 ### At the desk
 - A reader can have one open reservation for a title, and none for a title that has no copies. They may reserve a title that they have on loan.
 - Until the evening's search, anyone may borrow an unreserved copy, even of a title that was reserved earlier that day.
-- A docked copy can be borrowed whether or not the branch that it's bound for is open. It doesn't count as sent, and the copies that stay keep their turns. One that's set aside for someone else is refused with "the copy isn't on the open shelves".
+- A docked copy can be borrowed whether or not the branch that it's bound for is open, and the copies that stay keep their turns. One that's set aside for someone else is refused with "the copy isn't on the open shelves".
 - Borrowing a title cancels one's own reservation for it, paused or not, even if that very copy was on the dock for it. That counts as canceled at its pickup branch, and adds no wait.
 - "The branch is closed" is only given if no other refusal applies. Readers can reserve, pause, resume and cancel on any day, and a copy that's returned at a closed branch is dealt with at once.
 
 ### Pauses and hold days
-- A copy that's freed by a pause, a cancellation, a loan, an expiry or an exchange is treated as a returned one. If it's in a van, it finishes that trip first.
-- There's no limit on pausing. A reader who resumes gets the next free copy, with fresh hold days, and takes nobody else's.
+- A copy that's freed by a pause, a cancellation, a loan, an expiry or an exchange is routed as a returned one is. If it's in a van, it finishes that trip first.
+- There's no limit on pausing. A reader who resumes gets the next free copy, and takes nobody else's.
 - Hold days are the days on which the pickup branch is open, after the day when the copy reached the hold shelf. One that reaches it on day 10, with 3 hold days, expires on the evening of day 13, or of day 14 if the branch is closed on day 12. An expired reservation is over, and doesn't rejoin the line.
 
 ### The evening's search
-- Each evening the vans are unloaded, uncollected copies expire, the search fills reservations, and then crates are packed. So an expired copy catches that evening's van to its next reader.
-- The search covers open and closed branches alike. It always serves the oldest reservation that it can, by a first copy or an exchange, until it can serve none.
-- A reservation is filled from its pickup branch if possible. Otherwise it gets the unreserved copy that has the soonest run there, tonight included, even if that van will have no room, or a later reader wants the copy where it is.
-- An exchange gives up a reservation's docked copy for an unreserved one on the open shelves or the dock of its pickup branch. A copy that's in a van or on a hold shelf is never exchanged, and two readers never swap copies.
+- The search covers open and closed branches alike. It keeps serving the oldest reservation that it can, by a first copy or an exchange, and a copy at the pickup branch comes before any that needs a van.
+- It doesn't spare a copy that a later reader wants where it is, and two readers never swap copies.
 
 ### Vans
-- Each branch has its own van, which takes a set number of crates on each evening that it runs. A crate goes straight to one branch, and is unloaded the next evening. There's no depot.
-- There's a run from one branch to another on an evening if the first is open that day, it isn't one of its no-van days, and the second is open the next day. Copies only leave on a run, and one that has none tonight holds up no others.
-- A van takes reserved copies, then copies that are going home, and then surplus. A copy that would need another crate is passed over for ones that fit an open crate. If reservations always fill the van, the others never leave.
+- A docked copy with no run tonight holds up no others, even unreserved ones.
+- A copy that would need another crate is passed over for ones that fit an open crate. If reservations always fill the van, the others never leave.
 
 ### Turns and ties
 - Between copies that are otherwise equal, the search, the van and surplus all take the one that has been longest on its shelf or dock. A copy that's borrowed and returned starts afresh.
@@ -56,11 +54,10 @@ None.
 
 ### Made-up borrowers
 - Each day they pause, resume and collect, then return what's due, and then make their visits in a random order. They don't collect a copy on the morning when another's trip frees it. They also collect and return what the caller reserved or borrowed for them.
-- A visitor takes at most one copy. For the title that they came for, that's the lowest-numbered one on their branch's open shelves, or else the lowest-numbered unreserved one on its dock. If there's neither, they reserve the title or browse. If they've already reserved it, they browse.
+- A visitor takes at most one copy. If their branch has no unreserved copy of the title that they came for, they reserve it or browse. If they've already reserved it, they browse.
 - A browser takes any copy from the open shelves, even one that an earlier visitor's loan freed that day, and never one from the dock.
 - While out of town they do nothing but pause, and on coming back they resume all their reservations.
 - On a day when their own branch is closed, they collect nothing anywhere and lose any visit that they planned, but still return copies, pause and resume. To collect at another branch, they need both to be open.
-- A seed gives the same trips, visits and wanted titles under every policy and timetable.
 
 ### Reports
 - A wait runs from placing a reservation until the collected copy reached the hold shelf, less the days paused. Closed days count, and so do the days that a reader left a copy on the hold shelf before pausing. A median or a percentile is the fewest days that were enough for that share of readers.
@@ -71,4 +68,4 @@ None.
 ### Settings
 - A day's weekday is its number modulo 7. Order and repeats don't matter in a branch's ClosedDays and NoVanDays.
 - A bad setting's error says whose it is, its name in Go and what's allowed, as in "borrower 2: VisitChance must be from 0 to 1". If several are bad, it names one.
-- `New` refuses a weekday that isn't from 0 to 6, and a branch that's closed all week. If nothing else is wrong, it also refuses a city in which some branch never has a run to some other, and names one such pair.
+- `New` refuses a weekday that isn't from 0 to 6, and a branch that's closed all week. It only refuses a city for a missing run if nothing else is wrong.

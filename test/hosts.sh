@@ -11,7 +11,12 @@ go test -race -count=1 ./...
 go run ./compare -scale 50 -days 7 > /dev/null
 go run ./compare -scale 50 -days 7 -weekly > /dev/null
 
-# README.md's example, in a module of its own, has to build from its vendor folder alone.
+# What README.md shows of compare's report has to be just what it prints.
+shown=$(sed -n '/^```text$/,/^```$/{/^```/!p;}' ../../README.md)
+printed=$(go run ./compare | sed -n "/^Books stay where they're returned$/,/^$/p")
+test "$printed" = "$shown" || { echo "compare printed $printed"; exit 1; }
+
+# README.md's Go example, in a module of its own, has to build from its vendor folder alone.
 work=$(mktemp -d)
 trap 'rm -rf "$work"' EXIT
 mkdir "$work/bookdrift" "$work/example"

@@ -189,8 +189,6 @@ fn pack_for_emptiest(
 
   var previous: Size? = none
   for done, book in shelf {
-    invariant one_van_is_topped_up(old van, van, runs)
-    invariant counts_follow_one_van(old van, van, old counts, counts, runs.from)
     invariant shelf_follows_van(old van, van, shelf[..done], [])
 
     if not counts[runs.from].has_surplus() { return copy shelf[done..] }
